@@ -1,0 +1,15 @@
+# Notes
+
+## Open questions
+- **What is the region?** Taken to be equal-sized buffers that the host lends one at a time, and gets back one at a time. So a block can't be larger than a segment, whose size the caller chooses.
+- **What if a shrink can be met only in part?** The heap drains what it can, and says how far short that leaves it.
+- **Does space that was "found" stay found?** Taken to be so. It's reserved, and a new block is refused sooner than take it.
+
+## Rules that must always hold
+1. My block stays where it is, with the bytes that I wrote, until I ask to move it or free it.
+2. Neither a new block nor a replacement lands in a draining segment.
+3. A segment starts draining only once every block in it has space elsewhere, so a move that I was advised to make never fails, however long I wait.
+4. A segment goes back to the host only when it holds no live bytes.
+5. Asking whether a block should move takes constant time, and the answer is yes just when the block is holding a draining segment open.
+6. A progress report lists every emptied segment, and the label of every block that holds another open.
+7. A handle that I've freed or replaced never reaches anybody's bytes.
