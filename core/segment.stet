@@ -29,7 +29,16 @@ pub type Kind =
   | leaving   // A block in a draining segment. Its stamp is the address of its reservation.
   | reserved  // Space for a leaving block. Its stamp is that block's serial number.
 
-pub type Segment { pub bytes: List<u8> }
+pub type Segment {
+  pub bytes: List<u8>,
+
+  // Has a bit for each granule, which is set where a live block starts. Without it, a stale handle
+  // could take somebody's data for a header.
+  live_starts: List<u64>,
+
+  // The sum of the live blocks' spans.
+  pub readonly occupied: Offset = 0,
+}
 
 // The span of a chunk that holds a block of this size.
 pub inline fn span_for(size: Offset) -> Int {
@@ -42,7 +51,8 @@ pub inline fn span_for(size: Offset) -> Int {
 pub fn Segment.new(take bytes: List<u8>) -> Segment {
   require min_span <= bytes.size < 1 << 32, bytes.size % granule == 0
 
-  var segment = Segment { bytes }
+  live_starts = List.filled(bytes.size.ceil_div(64 * granule), u64(0))
+  var segment = Segment { bytes, live_starts }
   segment.write_gap(0, segment.bytes.size)
   segment
 }
@@ -53,6 +63,16 @@ inline fn Segment.set_tag(edit self, at: Offset, tag: u32) { @bytes.store_le32(a
 pub inline fn Segment.size(self, at: Offset) -> Offset { @bytes.load_le32(at) }
 pub inline fn Segment.label(self, at: Offset) -> LabelIndex { @tag(at) >> label_shift }
 pub inline fn Segment.kind(self, at: Offset) -> Kind { Kind.all[@tag(at) & kind_mask] }
+
+pub inline fn Segment.stamp(self, at: Offset) -> u64 { @bytes.load_le64(at + 8) }
+
+pub inline fn Segment.set_stamp(edit self, at: Offset, stamp: u64) {
+  @bytes.store_le64(at + 8, stamp)
+}
+
+pub inline fn Segment.payload(self, at: Offset) -> edit [u8] {
+  @bytes[at + header_size..at + header_size + @size(at)]
+}
 
 pub inline fn Segment.span(self, at: Offset) -> Offset {
   if @kind(at) is :gap { @size(at) } else { span_for(@size(at)) }
@@ -114,3 +134,20 @@ inline fn Segment.write_gap(edit self, at: Offset, span: Offset) {
   @set_tag(at, u32(Int(Kind.gap)))
   @bytes.store_le32(at + span - 4, u32(span))
 }
+
+pub inline fn Segment.is_live(self, at: Offset) -> Bool {
+  @live_starts.get(start_word(at)) is some(word) and (word & start_bit(at)) != 0
+}
+
+pub inline fn Segment.mark_live(edit self, at: Offset) {
+  @live_starts[start_word(at)] |= start_bit(at)
+  @occupied += span_for(@size(at))
+}
+
+pub inline fn Segment.mark_dead(edit self, at: Offset) {
+  @live_starts[start_word(at)] &= ~start_bit(at)
+  @occupied -= span_for(@size(at))
+}
+
+inline fn start_word(at: Offset) -> Int { at / granule / 64 }
+inline fn start_bit(at: Offset) -> u64 { u64(1) << (at / granule % 64) }

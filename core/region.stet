@@ -1,0 +1,44 @@
+// Hands out and takes back chunks, and keeps the index of gaps in step with the segments.
+import ./address { Address }
+import ./gaps { Gaps }
+import ./segment { Kind, LabelIndex, Offset, Segment, span_for }
+
+pub type Region { pub segments: List<Segment>, gaps: Gaps }
+
+pub fn Region.new() -> Region { Region { segments: [], gaps: Gaps.new() } }
+
+// Returns the new segment's index.
+pub fn Region.add(edit self, take memory: List<u8>) -> u32 {
+  index = u32(@segments.size)
+  span = memory.size
+  @segments.push(Segment.new(take memory))
+  @gaps.add(edit @segments, Address.at(index, 0), span)
+  index
+}
+
+// Makes a chunk in the shortest gap that fits. If there's none, it changes nothing.
+pub inline fn Region.place(edit self, size: Offset, kind: Kind, label: LabelIndex) -> Address? {
+  span = span_for(size)
+  chunk = try @gaps.best_fit(@segments, span)
+  (index, at) = (chunk.index(), chunk.offset())
+  gap_span = @segments[index].size(at)
+  @gaps.remove(edit @segments, chunk, gap_span)
+  rest = @segments[index].carve(at, size, kind, label)
+  @gaps.add(edit @segments, Address.at(index, at + span), rest)
+  chunk
+}
+
+// Turns a chunk into a gap, and merges that with the gaps beside it.
+pub fn Region.release(edit self, chunk: Address) {
+  (index, at) = (chunk.index(), chunk.offset())
+  end = at + span_for(@segments[index].size(at))
+  before = @segments[index].gap_before(at)
+  after = @segments[index].gap_after(end)
+  merged = Address.at(index, at - before)
+  span = end + after - merged.offset()
+
+  @gaps.remove(edit @segments, merged, before)
+  @gaps.remove(edit @segments, Address.at(index, end), after)
+  @segments[index].clear(merged.offset(), span)
+  @gaps.add(edit @segments, merged, span)
+}
