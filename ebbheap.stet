@@ -1,10 +1,13 @@
 // A heap that can give memory back. Its host lends it segments of one size, and it cuts them into
-// blocks.
+// blocks. To empty a segment, the heap reserves space elsewhere for each block in it, and then
+// waits for their owners to move them.
 
 pub module
 
+import cost
 import ./core/address { Address }
 import ./core/region { Region }
+import ./core/reservations
 import ./core/segment { LabelIndex, granule, header_size, min_span }
 
 // A block's header has 32 bits for a size, which sets the upper limit.
@@ -30,6 +33,7 @@ SegmentId is Shown {
 }
 
 pub type AllocateError = too_large | no_room
+pub type DrainError = no_room | unknown_segment
 pub data StaleBlock {}
 
 AllocateError is Shown {
@@ -37,6 +41,15 @@ AllocateError is Shown {
     match self {
       :too_large => "the block and its header are larger than the heap's segment_size"
       :no_room => "no open segment has room for the block"
+    }
+  }
+}
+
+DrainError is Shown {
+  fn text(self) -> Text {
+    match self {
+      :no_room => "no space was found in other segments for the segment's blocks"
+      :unknown_segment => "the segment isn't in this heap"
     }
   }
 }
@@ -91,46 +104,54 @@ pub fn EbbHeap.max_block_size(self) -> Size { @segment_size - header_size }
 // Makes a block in the shortest gap that fits. Its bytes are whatever was there before.
 pub fn EbbHeap.allocate(edit self, size: Size, label: Label) -> Block fails AllocateError {
   require label.index < @label_names.size
+  claim if fails { identical(self, old self) }
   claim never allocates
 
   if size > @max_block_size() { fail :too_large }
-  address = @region.place(size, :settled, label.index) else fail :no_room
+  address = @region.place(size, :block, label.index) else fail :no_room
   @hand_out(address)
 }
 
-// Brings a settled chunk to life, under a serial number that no other handle has had.
+// Brings a new block to life, under a serial number that no other handle has had.
 inline fn EbbHeap.hand_out(edit self, address: Address) -> Block {
   block = Block { address, serial: @next_serial }
   @next_serial += 1
-  edit home = @region.segments[address.index()]
+  edit home = @region.home(address)
   home.set_stamp(address.offset(), block.serial)
   home.mark_live(address.offset())
   block
 }
 
 pub fn EbbHeap.free(edit self, block: Block) fails StaleBlock {
+  claim fails == not (old self).has(block)
+  claim if fails { identical(self, old self) }
   claim never allocates
 
   if not @has(block) { fail StaleBlock {} }
+  if @is_in_draining_segment(block) {
+    @region.release(reservations.room_for(@region, block.address))
+  }
+
   @retire(block.address)
 }
 
 inline fn EbbHeap.retire(edit self, address: Address) {
-  @region.segments[address.index()].mark_dead(address.offset())
+  @region.home(address).mark_dead(address.offset())
   @region.release(address)
 }
 
 // Whether the handle is still good.
 pub inline fn EbbHeap.has(self, block: Block) -> Bool {
   home = @region.segments.get(block.address.index()) else return false
-  home.is_live(block.address.offset()) and home.stamp(block.address.offset()) == block.serial
+  home.is_live(block.address.offset())
+    and reservations.serial_of(@region, block.address) == block.serial
 }
 
 // Returns the block's own bytes, as many as were asked for. Whoever can edit the heap can edit
 // them.
 pub inline fn EbbHeap.bytes(self, block: Block) -> edit [u8] fails StaleBlock {
   if not @has(block) { fail StaleBlock {} }
-  @region.segments[block.address.index()].payload(block.address.offset())
+  @region.home(block.address).payload(block.address.offset())
 }
 
 pub fn EbbHeap.segment_of(self, block: Block) -> SegmentId fails StaleBlock {
@@ -140,3 +161,54 @@ pub fn EbbHeap.segment_of(self, block: Block) -> SegmentId fails StaleBlock {
 
 // Where the block's bytes start in its segment. It's a multiple of 16.
 pub fn Block.offset(self) -> Size { @address.offset() + header_size }
+
+// Starts draining a segment, unless it's draining already. Each of its blocks gets space in an open
+// segment, which nothing else can take. If that can't be found for them all, the segment stays open
+// and nothing is reserved.
+pub fn EbbHeap.drain(edit self, id: SegmentId) fails DrainError {
+  if not @has_segment(id) { fail :unknown_segment }
+  if @is_draining(id) { return }
+  if not reservations.start_drain(edit @region, id.index) { fail :no_room }
+}
+
+// Opens a draining segment again, and lets go of the space that was reserved for its blocks.
+// Returns false if the segment wasn't draining.
+pub fn EbbHeap.cancel_drain(edit self, id: SegmentId) -> ignorable Bool {
+  if not @is_draining(id) { return false }
+  reservations.cancel_drain(edit @region, id.index)
+  true
+}
+
+pub fn EbbHeap.is_draining(self, id: SegmentId) -> Bool {
+  @has_segment(id) and @region.segments[id.index].state is :draining
+}
+
+fn EbbHeap.has_segment(self, id: SegmentId) -> Bool { @segment_numbers.get(id.index) == id.number }
+
+// Whether the block is holding a draining segment open. A stale handle holds nothing open. It takes
+// constant time, and doesn't touch the memory of a block in an open segment.
+pub fn EbbHeap.should_move(self, block: Block) -> Bool {
+  claim if result { @has(block) }
+  claim cost.steps() <= 0  // It runs no loop and no recursion.
+  claim never allocates
+
+  @is_in_draining_segment(block) and @has(block)
+}
+
+inline fn EbbHeap.is_in_draining_segment(self, block: Block) -> Bool {
+  @region.segments.get(block.address.index()) is some(home) and home.state is :draining
+}
+
+// Copies a block that should move into the space reserved for it, and returns its replacement. The
+// old handle is then stale. Any other live block is returned as it is.
+pub fn EbbHeap.relocate(edit self, block: Block) -> Block fails StaleBlock {
+  claim fails == not (old self).has(block)
+  claim if not (old self).should_move(block) { identical(self, old self) }
+  claim never allocates
+
+  if not @has(block) { fail StaleBlock {} }
+  if not @is_in_draining_segment(block) { return block }
+  room = reservations.move_in(edit @region, block.address)
+  @retire(block.address)
+  @hand_out(room)
+}

@@ -1,4 +1,5 @@
-// Hands out and takes back chunks, and keeps the index of gaps in step with the segments.
+// Hands out and takes back chunks, and keeps the index of gaps in step with the segments. Only
+// the gaps of open segments are in the index, which is what steers chunks away from the others.
 import ./address { Address }
 import ./gaps { Gaps }
 import ./segment { Kind, LabelIndex, Offset, Segment, span_for }
@@ -37,8 +38,41 @@ pub fn Region.release(edit self, chunk: Address) {
   merged = Address.at(index, at - before)
   span = end + after - merged.offset()
 
+  if @segments[index].state is :draining {
+    @segments[index].clear(merged.offset(), span)
+    return
+  }
+
   @gaps.remove(edit @segments, merged, before)
   @gaps.remove(edit @segments, Address.at(index, end), after)
   @segments[index].clear(merged.offset(), span)
   @gaps.add(edit @segments, merged, span)
 }
+
+// Stops placing chunks in a segment.
+pub fn Region.close(edit self, index: u32) {
+  require @segments[index].state is :open
+
+  @segments[index].state = :draining
+  for at in @gaps_in(index) {
+    span = @segments[index].size(at)
+    @gaps.remove(edit @segments, Address.at(index, at), span)
+  }
+}
+
+pub fn Region.reopen(edit self, index: u32) {
+  require @segments[index].state is :draining
+
+  @segments[index].state = :open
+  for at in @gaps_in(index) {
+    span = @segments[index].size(at)
+    @gaps.add(edit @segments, Address.at(index, at), span)
+  }
+}
+
+fn Region.gaps_in(self, index: u32) -> List<Offset> {
+  @segments[index].chunks().filter(at => @segments[index].kind(at) is :gap)
+}
+
+// The segment that a chunk is in.
+pub inline fn Region.home(self, chunk: Address) -> edit Segment { @segments[chunk.index()] }

@@ -3,7 +3,7 @@
 //
 //   0   size    u32   a block's size as it was asked for, or a gap's span
 //   4   tag     u32   the kind in bits 0 and 1, "follows a gap" in bit 2, and then the label
-//   8   stamp   u64   depends on the kind
+//   8   stamp   u64   a block's serial number, except during a drain (see reservations.stet)
 //
 // A gap repeats its span in its last four bytes, so that the next chunk can find its start. Two
 // gaps are never neighbors.
@@ -23,14 +23,13 @@ const label_shift = 3
 pub type Offset = Int where 0 <= it < 1 << 32
 pub type LabelIndex = u32 where it < 1 << 29
 
-pub type Kind =
-  | gap
-  | settled   // A block in an open segment. Its stamp is its serial number.
-  | leaving   // A block in a draining segment. Its stamp is the address of its reservation.
-  | reserved  // Space for a leaving block. Its stamp is that block's serial number.
+pub type Kind = gap | block | reserved
+
+pub type State = open | draining
 
 pub type Segment {
   pub bytes: List<u8>,
+  pub state: State = :open,
 
   // Has a bit for each granule, which is set where a live block starts. Without it, a stale handle
   // could take somebody's data for a header.
@@ -63,6 +62,10 @@ inline fn Segment.set_tag(edit self, at: Offset, tag: u32) { @bytes.store_le32(a
 pub inline fn Segment.size(self, at: Offset) -> Offset { @bytes.load_le32(at) }
 pub inline fn Segment.label(self, at: Offset) -> LabelIndex { @tag(at) >> label_shift }
 pub inline fn Segment.kind(self, at: Offset) -> Kind { Kind.all[@tag(at) & kind_mask] }
+
+pub inline fn Segment.set_kind(edit self, at: Offset, kind: Kind) {
+  @set_tag(at, (@tag(at) & ~kind_mask) | u32(Int(kind)))
+}
 
 pub inline fn Segment.stamp(self, at: Offset) -> u64 { @bytes.load_le64(at + 8) }
 

@@ -1,0 +1,100 @@
+// Every block in a draining segment is the guest of a room: a reserved chunk with the same size and
+// label, in an open segment. The guest's stamp is the room's address. The room's stamp keeps the
+// guest's serial number meanwhile, and the guest's address follows the room's header.
+import ./address { Address }
+import ./region { Region }
+import ./segment { header_size }
+
+// Closes an open segment and reserves a room for each occupant, or returns false and leaves every
+// chunk as it was. A room for another segment's block is an occupant too, since that block mustn't
+// land here.
+pub fn start_drain(edit region: Region, index: u32) -> Bool {
+  occupants = occupants_of(region, index)
+  region.close(index)
+  rooms = find_rooms(edit region, occupants) else {
+    region.reopen(index)
+    return false
+  }
+
+  for i, occupant in occupants {
+    serial = region.home(occupant).stamp(occupant.offset())
+    if region.home(occupant).kind(occupant.offset()) is :reserved {
+      guest = guest_of(region, occupant)
+      book(edit region, guest, rooms[i], serial)
+      region.release(occupant)
+    } else {
+      book(edit region, occupant, rooms[i], serial)
+    }
+  }
+
+  true
+}
+
+// The largest come first, before small ones can break up the gaps that they need.
+fn occupants_of(region: Region, index: u32) -> List<Address> {
+  home = region.segments[index]
+  var starts = home.chunks().filter(at => home.kind(at) is not :gap)
+  starts.sort_by_int(at => -home.span(at))
+  starts.map(at => Address.at(index, at))
+}
+
+// Reserves a room for every occupant, or for none.
+fn find_rooms(edit region: Region, occupants: [Address]) -> List<Address>? {
+  var rooms = List<Address>()
+  for occupant in occupants {
+    size = region.home(occupant).size(occupant.offset())
+    label = region.home(occupant).label(occupant.offset())
+    room = region.place(size, :reserved, label) else {
+      for found in reverse rooms { region.release(found) }
+      return none
+    }
+
+    rooms.push(room)
+  }
+
+  rooms
+}
+
+fn book(edit region: Region, guest: Address, room: Address, serial: u64) {
+  region.home(guest).set_stamp(guest.offset(), u64(room))
+  region.home(room).set_stamp(room.offset(), serial)
+  region.home(room).bytes.store_le64(room.offset() + header_size, u64(guest))
+}
+
+pub fn cancel_drain(edit region: Region, index: u32) {
+  for guest in occupants_of(region, index) {
+    room = room_for(region, guest)
+    serial = serial_of(region, guest)
+    region.home(guest).set_stamp(guest.offset(), serial)
+    region.release(room)
+  }
+
+  region.reopen(index)
+}
+
+// Copies a guest's bytes to its room, turns the room into a block and returns it.
+pub fn move_in(edit region: Region, guest: Address) -> Address {
+  room = room_for(region, guest)
+  if region.home(room).state is not :open { panic("a room is always in an open segment") }
+
+  region.segments.edit_two(guest.index(), room.index(), (from, to) => {
+    to.payload(room.offset()).copy_from(from.payload(guest.offset()))
+    to.set_kind(room.offset(), :block)
+  })
+
+  room
+}
+
+pub inline fn room_for(region: Region, guest: Address) -> Address {
+  Address(region.home(guest).stamp(guest.offset()))
+}
+
+fn guest_of(region: Region, room: Address) -> Address {
+  Address(region.home(room).bytes.load_le64(room.offset() + header_size))
+}
+
+// The serial number of a live block, whether or not it has a room.
+pub inline fn serial_of(region: Region, block: Address) -> u64 {
+  keeper = if region.home(block).state is :draining { room_for(region, block) } else { block }
+  region.home(keeper).stamp(keeper.offset())
+}
