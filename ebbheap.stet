@@ -32,6 +32,18 @@ SegmentId is Shown {
   fn text(self) -> Text { "segment {@number}" }
 }
 
+// Every draining segment is in one of these lists. Both are in order of number.
+pub data Progress { emptied: List<SegmentId>, held_open: List<HeldOpen> }
+
+// The holders are in order of label.
+pub data HeldOpen { segment: SegmentId, holders: List<Holder> }
+
+// The blocks with one label in one segment. Their bytes don't include headers or padding.
+pub data Holder { label: Text, blocks: Size, bytes: Size }
+
+// A segment that's the host's again. The memory is the very list that was lent, and isn't wiped.
+pub data Returned { segment: SegmentId, memory: List<u8> }
+
 pub type AllocateError = too_large | no_room
 pub type DrainError = no_room | unknown_segment
 pub data StaleBlock {}
@@ -79,7 +91,8 @@ pub fn EbbHeap.add_segment(edit self, take memory: List<u8>) -> ignorable Segmen
   require memory.size == @segment_size
 
   index = @region.add(take memory)
-  @segment_numbers.push(@segments_added)
+  @segment_numbers.grow_to(@region.segments.size, 0)
+  @segment_numbers[index] = @segments_added
   @segments_added += 1
   @id_of(index)
 }
@@ -183,7 +196,9 @@ pub fn EbbHeap.is_draining(self, id: SegmentId) -> Bool {
   @has_segment(id) and @region.segments[id.index].state is :draining
 }
 
-fn EbbHeap.has_segment(self, id: SegmentId) -> Bool { @segment_numbers.get(id.index) == id.number }
+fn EbbHeap.has_segment(self, id: SegmentId) -> Bool {
+  @segment_numbers.get(id.index) == id.number and @region.segments[id.index].state is not :returned
+}
 
 // Whether the block is holding a draining segment open. A stale handle holds nothing open. It takes
 // constant time, and doesn't touch the memory of a block in an open segment.
@@ -211,4 +226,56 @@ pub fn EbbHeap.relocate(edit self, block: Block) -> Block fails StaleBlock {
   room = reservations.move_in(edit @region, block.address)
   @retire(block.address)
   @hand_out(room)
+}
+
+// Lists the segments that the heap holds, open or draining, in order of number.
+pub fn EbbHeap.segments(self) -> List<SegmentId> {
+  var ids = List<SegmentId>()
+  for index, home in @region.segments {
+    if home.state is not :returned { ids.push(@id_of(u32(index))) }
+  }
+
+  ids.sort_by_int(id => id.number)
+  ids
+}
+
+// Reports on the draining segments. It visits each of their blocks, so call it after a walk, and
+// not after each move.
+pub fn EbbHeap.progress(self) -> Progress {
+  var report = Progress { emptied: [], held_open: [] }
+  for id in @segments() {
+    if @region.segments[id.index].is_emptied() {
+      report.emptied.push(id)
+    } else if @is_draining(id) {
+      report.held_open.push(HeldOpen { segment: id, holders: @holders_of(id) })
+    }
+  }
+
+  report
+}
+
+fn EbbHeap.holders_of(self, id: SegmentId) -> List<Holder> {
+  home = @region.segments[id.index]
+  var holders = Map<LabelIndex, Holder>()
+  for at in home.chunks() {
+    if home.kind(at) is not :block { continue }
+    label = home.label(at)
+    edit holder = holders.get_or_insert_by(label, () => Holder {
+      label: @label_names[label],
+      blocks: 0,
+      bytes: 0,
+    })
+
+    holder.blocks += 1
+    holder.bytes += home.size(at)
+  }
+
+  holders.values().sorted_by(holder => holder.label[..])
+}
+
+// Takes the emptied segments out of the heap, in order of number. Hand their memory to the host, or
+// drop it to free it.
+pub fn EbbHeap.take_emptied(edit self) -> List<Returned> {
+  emptied = @segments().filter(id => @region.segments[id.index].is_emptied())
+  emptied.map(id => Returned { segment: id, memory: @region.remove(id.index) })
 }

@@ -4,17 +4,30 @@ import ./address { Address }
 import ./gaps { Gaps }
 import ./segment { Kind, LabelIndex, Offset, Segment, span_for }
 
-pub type Region { pub segments: List<Segment>, gaps: Gaps }
+pub type Region {
+  pub segments: List<Segment>,
+  gaps: Gaps,
+  vacant: List<u32> = [],  // The indexes of returned segments, for new ones to use.
+}
 
 pub fn Region.new() -> Region { Region { segments: [], gaps: Gaps.new() } }
 
 // Returns the new segment's index.
 pub fn Region.add(edit self, take memory: List<u8>) -> u32 {
-  index = u32(@segments.size)
   span = memory.size
-  @segments.push(Segment.new(take memory))
+  added = Segment.new(take memory)
+  index = @vacant.pop() else u32(@segments.size)
+  if index < @segments.size { @segments[index] = take added } else { @segments.push(take added) }
   @gaps.add(edit @segments, Address.at(index, 0), span)
   index
+}
+
+// Takes an emptied segment out, and returns its memory.
+pub fn Region.remove(edit self, index: u32) -> List<u8> {
+  require @segments[index].is_emptied()
+
+  @vacant.push(index)
+  @segments[index].surrender()
 }
 
 // Makes a chunk in the shortest gap that fits. If there's none, it changes nothing.

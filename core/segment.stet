@@ -25,7 +25,8 @@ pub type LabelIndex = u32 where it < 1 << 29
 
 pub type Kind = gap | block | reserved
 
-pub type State = open | draining
+// A returned segment has no bytes. It only keeps a place in the region's list.
+pub type State = open | draining | returned
 
 pub type Segment {
   pub bytes: List<u8>,
@@ -55,6 +56,21 @@ pub fn Segment.new(take bytes: List<u8>) -> Segment {
   segment.write_gap(0, segment.bytes.size)
   segment
 }
+
+// Gives up the memory of a segment that has been emptied.
+pub fn Segment.surrender(edit self) -> List<u8> {
+  // Returning live bytes is the worst that the heap could do, so all three records of them have to
+  // agree that there are none.
+  require @occupied == 0
+  require @live_starts.all(word => word == 0)
+  require @kind(0) is :gap and @size(0) == @bytes.size
+
+  @state = :returned
+  @live_starts = []
+  @bytes.take()
+}
+
+pub fn Segment.is_emptied(self) -> Bool { @state is :draining and @occupied == 0 }
 
 inline fn Segment.tag(self, at: Offset) -> u32 { @bytes.load_le32(at + 4) }
 inline fn Segment.set_tag(edit self, at: Offset, tag: u32) { @bytes.store_le32(at + 4, tag) }
