@@ -32,6 +32,10 @@ SegmentId is Shown {
   fn text(self) -> Text { "segment {@number}" }
 }
 
+// Whether the heap will reach a target once its draining segments have been returned. If not, it
+// says by how many bytes the heap will still be too large.
+pub type Outlook = on_target | over_by(Size)
+
 // Every draining segment is in one of these lists. Both are in order of number.
 pub data Progress { emptied: List<SegmentId>, held_open: List<HeldOpen> }
 
@@ -175,9 +179,27 @@ pub fn EbbHeap.segment_of(self, block: Block) -> SegmentId fails StaleBlock {
 // Where the block's bytes start in its segment. It's a multiple of 16.
 pub fn Block.offset(self) -> Size { @address.offset() + header_size }
 
-// Starts draining a segment, unless it's draining already. Each of its blocks gets space in an open
-// segment, which nothing else can take. If that can't be found for them all, the segment stays open
-// and nothing is reserved.
+// Starts draining the most sparsely used segments, until the open ones come to at most `target`
+// bytes. It passes over a segment whose blocks it can't find space for. No block moves, and drains
+// that have already started go on, and count toward the target.
+pub fn EbbHeap.shrink_to(edit self, target: Size) -> Outlook {
+  var candidates = @segments().filter(id => not @is_draining(id))
+  candidates.sort_by_int(id => @region.segments[id.index].occupied)
+
+  // The segments that stay open have to hold every block, so it's no use trying to go below that.
+  needed = @used_bytes()
+  var open_bytes = candidates.size * @segment_size
+  for id in candidates {
+    if open_bytes <= target or open_bytes - @segment_size < needed { break }
+    if reservations.start_drain(edit @region, id.index) { open_bytes -= @segment_size }
+  }
+
+  if open_bytes <= target { :on_target } else { :over_by(open_bytes - target) }
+}
+
+// Starts draining a segment of your choice, unless it's draining already. Each of its blocks gets
+// space in an open segment, which nothing else can take. If that can't be found for them all, the
+// segment stays open and nothing is reserved.
 pub fn EbbHeap.drain(edit self, id: SegmentId) fails DrainError {
   if not @has_segment(id) { fail :unknown_segment }
   if @is_draining(id) { return }
@@ -237,6 +259,17 @@ pub fn EbbHeap.segments(self) -> List<SegmentId> {
 
   ids.sort_by_int(id => id.number)
   ids
+}
+
+// The size of all the segments that the heap holds.
+pub fn EbbHeap.held_bytes(self) -> Size { @region.segments.sum(home => home.bytes.size) }
+
+// What the live blocks take up, with their headers and padding.
+pub fn EbbHeap.used_bytes(self) -> Size { @region.segments.sum(home => Int(home.occupied)) }
+
+// The same for one segment, or none if it has been returned.
+pub fn EbbHeap.used_bytes_in(self, id: SegmentId) -> Size? {
+  if @has_segment(id) { @region.segments[id.index].occupied } else { none }
 }
 
 // Reports on the draining segments. It visits each of their blocks, so call it after a walk, and
