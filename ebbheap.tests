@@ -1,0 +1,267 @@
+// Runs the heap beside a model of what its owners and its host have been promised. The model
+// doesn't choose where blocks go. It remembers where the heap put them, and holds it to that.
+import random
+import ./core/segment { Kind }
+
+const names: List<Text> = ["meshes", "sounds", "text"]
+
+type Kept { block: Block, label: Text, contents: List<u8>, segment: SegmentId, offset: Int }
+type Lent { id: SegmentId, is_draining: Bool = false }
+
+type Trial {
+  heap: EbbHeap,
+  rng: random.Rng,
+  kept: List<Kept> = [],
+  lent: List<Lent> = [],
+  stale: List<Block> = [],
+  spare: List<List<u8>> = [],  // Returned memory, which is lent again with its old headers in it.
+}
+
+// A number picks a block or a segment, or stands for a size.
+type Step =
+  | lend
+  | allocate(u8)
+  | free(u8)
+  | write(u8)
+  | relocate(u8)
+  | drain(u8)
+  | cancel(u8)
+  | shrink(u8)
+  | collect
+
+fn footprint(size: Int) -> Int { 16 + max(size, 1).round_up(16) }
+
+fn Trial.new(segment_size: SegmentSize, seed: Int) -> Trial {
+  var trial = Trial { heap: EbbHeap.new(segment_size), rng: random.new(seed) }
+  for _ in 0..3 { trial.lend() }
+  trial
+}
+
+fn Trial.run(edit self, step: Step) {
+  match step {
+    :lend => @lend()
+    :allocate(n) => @allocate(Int(n).pow(4) * @heap.segment_size / Int(255).pow(4))
+    :free(n) => if @kept.size > 0 { @free(n % @kept.size) }
+    :write(n) => if @kept.size > 0 { @write(n % @kept.size) }
+    :relocate(n) => if @kept.size > 0 { @relocate(n % @kept.size) }
+    :drain(n) => if @lent.size > 0 { @drain(n % @lent.size) }
+    :cancel(n) => if @lent.size > 0 { @cancel(n % @lent.size) }
+    :shrink(n) => @shrink(@lent.size * @heap.segment_size * n / 255)
+    :collect => @collect()
+  }
+
+  @check_blocks()
+  @check_report()
+  @check_space()
+}
+
+fn Trial.is_draining(self, id: SegmentId) -> Bool {
+  (@lent.first_where(lent => lent.id == id) else panic("{id} has been returned")).is_draining
+}
+
+fn Trial.kept_in(self, id: SegmentId) -> List<Kept> { @kept.filter(kept => kept.segment == id) }
+
+fn Trial.lend(edit self) {
+  memory = @spare.pop() else @rng.bytes(@heap.segment_size)
+  @lent.push(Lent { id: @heap.add_segment(memory) })
+}
+
+fn Trial.allocate(edit self, size: Size) {
+  name = names[@rng.below(names.size)]
+  label = @heap.label(name)
+  block = @heap.allocate(size, label) catch e {
+    expect (e is :too_large) == (size + 16 > @heap.segment_size)
+    expect @spans_of(:gap).all(span => span < footprint(size))
+    return
+  }
+
+  segment = @heap.segment_of(block)
+  expect not @is_draining(segment)
+  contents = @rng.bytes(size)
+  @heap.bytes(block).copy_from(contents)
+  @kept.push(Kept { block, label: name, contents, segment, offset: block.offset() })
+}
+
+fn Trial.free(edit self, i: Int) {
+  block = @kept.swap_remove(i).block
+  @heap.free(block)
+  @stale.push(block)
+}
+
+fn Trial.write(edit self, i: Int) {
+  @kept[i].contents = @rng.bytes(@kept[i].contents.size)
+  @heap.bytes(@kept[i].block).copy_from(@kept[i].contents)
+}
+
+fn Trial.relocate(edit self, i: Int) {
+  before = @kept[i]
+  block = @heap.relocate(before.block)
+  expect (block != before.block) == @is_draining(before.segment)
+  if block == before.block { return }
+
+  segment = @heap.segment_of(block)
+  expect not @is_draining(segment)
+  @stale.push(before.block)
+  @kept[i] = Kept { ..before, block, segment, offset: block.offset() }
+}
+
+fn Trial.drain(edit self, i: Int) {
+  id = @lent[i].id
+  layout = @layout()
+  @heap.drain(id) catch :no_room {
+    expect @layout() == layout
+
+    // A wholly free segment would have had room for anything.
+    expect not @lent.any(
+      other => other.id != id
+        and not other.is_draining
+        and layout[other.id.index] == [(:gap, @heap.segment_size)]
+    )
+    return
+  }
+
+  @lent[i].is_draining = true
+}
+
+fn Trial.cancel(edit self, i: Int) {
+  expect @heap.cancel_drain(@lent[i].id) == @lent[i].is_draining
+  @lent[i].is_draining = false
+}
+
+fn Trial.shrink(edit self, target: Size) {
+  outlook = @heap.shrink_to(target)
+  var has_started_any = false
+  for edit lent in @lent {
+    if not lent.is_draining and @heap.is_draining(lent.id) {
+      lent.is_draining = true
+      has_started_any = true
+    }
+  }
+
+  excess = @lent.count(lent => not lent.is_draining) * @heap.segment_size - target
+  expect outlook == if excess > 0 { :over_by(excess) } else { :on_target }
+  if has_started_any { expect excess + @heap.segment_size > 0 }
+}
+
+fn Trial.collect(edit self) {
+  emptied = @expected_report().emptied
+  returned = @heap.take_emptied()
+  expect returned.map(back => back.segment) == emptied
+  @lent.retain(lent => not emptied.has(lent.id))
+  for back in take returned { @spare.push(back.memory) }
+}
+
+fn Trial.check_blocks(self) {
+  for kept in @kept {
+    expect @heap.bytes(kept.block) == kept.contents
+    expect @heap.segment_of(kept.block) == kept.segment
+    expect @heap.region.segments[kept.segment.index].bytes[kept.offset..].starts_with(kept.contents)
+    expect @heap.should_move(kept.block) == @is_draining(kept.segment)
+  }
+
+  expect not @stale.any(block => @heap.has(block) or @heap.should_move(block))
+}
+
+fn Trial.expected_report(self) -> Progress {
+  var report = Progress { emptied: [], held_open: [] }
+  for lent in @lent {
+    if not lent.is_draining { continue }
+    inside = @kept_in(lent.id)
+    holders = names.filter_map(label => {
+      sizes = inside.filter(kept => kept.label == label).map(kept => kept.contents.size)
+      if sizes.is_empty() { none } else { Holder { label, blocks: sizes.size, bytes: sizes.sum() } }
+    })
+
+    if inside.is_empty() {
+      report.emptied.push(lent.id)
+    } else {
+      report.held_open.push(HeldOpen { segment: lent.id, holders })
+    }
+  }
+
+  report
+}
+
+fn Trial.check_report(self) {
+  expect @heap.progress() == @expected_report()
+  expect @heap.segments() == @lent.map(lent => lent.id)
+  expect @heap.used_bytes() == @kept.sum(kept => footprint(kept.contents.size))
+}
+
+// Open segments have one reservation of the right size for each block that should move.
+fn Trial.check_space(self) {
+  needed = @kept.filter_map(kept => if @is_draining(kept.segment) {
+    footprint(kept.contents.size)
+  } else {
+    none
+  })
+
+  expect @spans_of(:reserved).sorted() == needed.sorted()
+}
+
+// Reads each segment's chunks from its memory, without the index of gaps.
+fn Trial.layout(self) -> List<List<(Kind, Int)>> {
+  @heap.region.segments.map(home => home.chunks().map(at => (home.kind(at), Int(home.span(at)))))
+}
+
+// The spans of one kind of chunk, in the open segments.
+fn Trial.spans_of(self, wanted: Kind) -> List<Int> {
+  layout = @layout()
+  var spans = List<Int>()
+  for lent in @lent {
+    for (kind, span) in layout[lent.id.index] {
+      if kind == wanted and not lent.is_draining { spans.push(span) }
+    }
+  }
+
+  spans
+}
+
+// Every promised move can still be made, and then every segment can be had back.
+fn Trial.finish(edit self) {
+  for i in 0..@kept.size { @relocate(i) }
+  @run(:collect)
+  expect not @lent.any(lent => lent.is_draining)
+
+  while not @kept.is_empty() { @free(0) }
+  @run(:shrink(0))
+  @run(:collect)
+  expect @heap.held_bytes() == 0
+}
+
+test "any steps keep the rules" (steps: List<Step>) {
+  var trial = Trial.new(256, 0)
+  for step in steps { trial.run(step) }
+  trial.finish()
+}
+
+// Mostly allocates or mostly frees, so that the heap is by turns full and sparse.
+fn draw_step(edit rng: random.Rng, is_filling: Bool) -> Step {
+  n = u8(rng.below(256))
+  match rng.below(100) {
+    0..=2 => :lend
+    3..=6 => :drain(n)
+    7..=10 => :cancel(n)
+    11..=12 => :shrink(n)
+    13..=14 => :collect
+    15..=19 => :write(n)
+    20..=34 => :relocate(n)
+    35..=49 => if is_filling { :free(n) } else { :allocate(n) }
+    else => if is_filling { :allocate(n) } else { :free(n) }
+  }
+}
+
+test "long runs keep the rules" {
+  set_time_limit(120s)
+  seed = each(0..6)
+  var trial = Trial.new(each(208, 2048, 32_768), seed), rng = random.stream(seed, 1)
+  for turn in 0..1200 {
+    if turn % 200 == 0 {
+      for _ in 0..6 { trial.lend() }
+    }
+
+    trial.run(draw_step(edit rng, turn % 200 < 130))
+  }
+
+  trial.finish()
+}
