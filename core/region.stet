@@ -27,6 +27,8 @@ pub fn Region.remove(edit self, index: u32) -> List<u8> {
   require @segments[index].is_emptied()
 
   @vacant.push(index)
+
+  // allow(slow-guard): the check reads one word for each KiB, once in a segment's life.
   @segments[index].surrender()
 }
 
