@@ -13,3 +13,13 @@
 5. Asking whether a block should move takes constant time, and the answer is yes just when the block is holding a draining segment open.
 6. A progress report lists every emptied segment, and the label of every block that holds another open.
 7. A handle that I've freed or replaced never reaches anybody's bytes.
+
+## Other rules
+- Space is looked for one segment at a time, largest block first, each in the shortest gap that fits. So a drain can be refused although some cleverer packing exists.
+- A segment's sparseness counts its live blocks, and not the space reserved in it. Of two that are equally sparse, the older drains first.
+- A segment with space reserved in it can drain too, once that space has been found again elsewhere.
+- Segments that are already draining count toward a target. A higher target doesn't cancel their drains.
+- An empty segment is returned only if it's draining. It stays in the progress report until it's taken.
+- A block of no bytes holds its segment open like any other.
+- Relocating a block that needn't move returns the same handle.
+- Lending memory of the wrong size is the caller's bug, and panics.
