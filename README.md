@@ -50,7 +50,6 @@ A segment's size is a multiple of 16, from 32 bytes to just under 4 GiB. A block
 
 ## What's proved, and what isn't
 Proved:
-- `should_move` runs no loop and no recursion, so it takes constant time.
 - `relocate` changes nothing unless `should_move` is true of the block.
 - `free` and `relocate` fail just when `has` is false. That `has` knows every stale handle is only tested.
 - An `allocate`, `free` or `relocate` that fails changes nothing.
@@ -58,8 +57,7 @@ Proved:
 
 Checked on every call, with a panic: a segment that's returned has no live block, and a replacement's segment is open.
 
-Only tested, by examples and against a model (ebbheap.tests): blocks keep their places and bytes until their owners ask, new blocks stay out of draining segments, every block that should move has space reserved, and the advice and the reports are right. The best fit is tested against a plain list, and the choice of segments by examples.
-
+Only tested, by examples and against a model (ebbheap.tests): blocks keep their places and bytes until their owners ask, new blocks stay out of draining segments, every block that should move has space reserved, and the advice and the reports are right. The best fit is tested against a plain list, and the choice of segments by examples. `should_move` takes constant time because it has no loop and no search. That isn't proved, but a test asks it of a quarter of a million blocks in one segment.
 ## Speed
 The work in `allocate` and `free` doesn't grow with the number of blocks. `shrink_to`, `drain`, `cancel_drain` and `progress` visit the blocks of the segments concerned, and use scratch lists for one segment's blocks at a time.
 

@@ -4,7 +4,6 @@
 
 pub module
 
-import cost
 import ./core/address { Address }
 import ./core/region { Region }
 import ./core/reservations
@@ -223,10 +222,11 @@ fn EbbHeap.has_segment(self, id: SegmentId) -> Bool {
 }
 
 // Whether the block is holding a draining segment open. A stale handle holds nothing open. It takes
-// constant time, and doesn't touch the memory of a block in an open segment.
+// constant time, so nothing that it calls may loop or search. It doesn't touch the memory of a
+// block in an open segment.
 pub fn EbbHeap.should_move(self, block: Block) -> Bool {
   claim if result { @has(block) }
-  claim cost.steps() <= 0  // It runs no loop and no recursion.
+  claim terminates
   claim never allocates
 
   @is_in_draining_segment(block) and @has(block)

@@ -1,5 +1,5 @@
 import ebbheap { StaleBlock }
-import ./helpers { scene }
+import ./helpers { dirty_memory, heap_of, scene }
 
 test "a block stays until its owner asks, and then moves with its bytes" {
   var s = scene([".a..", "bb.."])
@@ -80,4 +80,15 @@ test "a handle stays stale when its block comes back to the same place" {
   s.heap.drain(s.segments[1])
   expect s.move_all() == [0]
   expect not s.heap.has(first)
+}
+
+// If each answer visited the segment's blocks, this would be far over a test's time limit.
+test "advice stays quick in a draining segment with very many blocks" {
+  count = 250_000
+  var heap = heap_of(1, 32 * count)
+  label = heap.label("crowd")
+  blocks = List.filled_by(count, _ => heap.allocate(16, label))
+  heap.add_segment(dirty_memory(32 * count))
+  heap.drain(heap.segment_of(blocks[0]))
+  for _ in 0..10 { expect blocks.all(block => heap.should_move(block)) }
 }
