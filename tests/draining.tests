@@ -92,3 +92,22 @@ test "advice stays quick in a draining segment with very many blocks" {
   heap.drain(heap.segment_of(blocks[0]))
   for _ in 0..10 { expect blocks.all(block => heap.should_move(block)) }
 }
+
+// So would this, if each answer visited the heap's segments, its gaps or its labels.
+test "advice stays quick among very many segments and labels" {
+  count = 100_000
+  var heap = heap_of(2 * count, 32)
+  blocks = List.filled_by(2 * count, n => {
+    label = heap.label("owner {n}")
+    heap.allocate(16, label)
+  })
+
+  // There are then as many draining segments as full, reserved, free and returned ones.
+  added = List.filled_by(3 * count, _ => heap.add_segment(dirty_memory(32)))
+  for id in added[..count] { heap.drain(id) }
+  for block in blocks[..count] { heap.drain(heap.segment_of(block)) }
+  expect heap.take_emptied().size == count
+  for _ in 0..10 {
+    expect every n, block in blocks { heap.should_move(block) == (n < count) }
+  }
+}
