@@ -1,0 +1,15 @@
+// Makes one call with the number that it's given, for test/misuse.sh.
+import ebbheap { EbbHeap }
+
+fn main() {
+  [call, argument] = Env.args() else panic("usage: misuse lend|label NUMBER")
+  number = argument.to_int() else panic("that isn't a number")
+  var heap = EbbHeap.new(64)
+  heap.add_segment(List.filled(if call == "lend" { number } else { 64 }, u8(0)))
+
+  if call == "label" {
+    var other = EbbHeap.new(64)
+    labels = [heap.label("ours"), other.label("first"), other.label("second")]
+    _ = heap.allocate(1, labels[number])
+  }
+}
