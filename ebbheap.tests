@@ -128,19 +128,45 @@ fn Trial.cancel(edit self, i: Int) {
   @lent[i].is_draining = false
 }
 
+// Goes through the open segments in the order that they have to be tried. Each has to drain while
+// the target isn't met, unless its blocks may not have fitted, and none may drain after that.
 fn Trial.shrink(edit self, target: Size) {
+  layout = @layout()
+  in_order = @lent
+    .filter(lent => not lent.is_draining)
+    .map(lent => lent.id)
+    .sorted_by(id => (@kept_in(id).sum(kept => footprint(kept.contents.size)), id.number))
+
   outlook = @heap.shrink_to(target)
-  var has_started_any = false
-  for edit lent in @lent {
-    if not lent.is_draining and @heap.is_draining(lent.id) {
-      lent.is_draining = true
-      has_started_any = true
+  layout_after = @layout()
+  var open = copy in_order, promised = 0
+  for id in in_order {
+    others = open.filter(other => other != id)
+    is_wanted = open.size * @heap.segment_size > target
+    if @heap.is_draining(id) {
+      expect is_wanted
+      open = others
+      promised += occupants_in(layout[id.index]).sum()
+    } else if is_wanted {
+      gaps = others.flat_map(other => spans_in(layout[other.index], :gap))
+
+      // Its occupants include the space that this call reserved in it.
+      expect may_not_fit(occupants_in(layout_after[id.index]), gaps, promised)
     }
   }
 
-  excess = @lent.count(lent => not lent.is_draining) * @heap.segment_size - target
+  for edit lent in @lent { lent.is_draining = not open.has(lent.id) }
+  excess = open.size * @heap.segment_size - target
   expect outlook == if excess > 0 { :over_by(excess) } else { :on_target }
-  if has_started_any { expect excess + @heap.segment_size > 0 }
+}
+
+// Whether some choice of gaps leaves a chunk with none, when the largest are placed first and
+// `promised` bytes have been taken already. For that, every gap has to be cut too short for it.
+fn may_not_fit(spans: [Int], gaps: [Int], promised: Int) -> Bool {
+  spans.any(span => {
+    placed_first = spans.filter(other => other >= span).sum() - span
+    promised + placed_first >= gaps.sum(gap => max(gap - span + 16, 0))
+  })
 }
 
 fn Trial.collect(edit self) {
@@ -204,17 +230,20 @@ fn Trial.layout(self) -> List<List<(Kind, Int)>> {
   @heap.region.segments.map(home => home.chunks().map(at => (home.kind(at), Int(home.span(at)))))
 }
 
+fn spans_in(chunks: [(Kind, Int)], wanted: Kind) -> List<Int> {
+  chunks.filter(chunk => chunk.0 == wanted).map(chunk => chunk.1)
+}
+
+fn occupants_in(chunks: [(Kind, Int)]) -> List<Int> {
+  spans_in(chunks, :block) + spans_in(chunks, :reserved)
+}
+
 // The spans of one kind of chunk, in the open segments.
 fn Trial.spans_of(self, wanted: Kind) -> List<Int> {
   layout = @layout()
-  var spans = List<Int>()
-  for lent in @lent {
-    for (kind, span) in layout[lent.id.index] {
-      if kind == wanted and not lent.is_draining { spans.push(span) }
-    }
-  }
-
-  spans
+  @lent
+    .filter(lent => not lent.is_draining)
+    .flat_map(lent => spans_in(layout[lent.id.index], wanted))
 }
 
 // Every promised move can still be made, and then every segment can be had back.

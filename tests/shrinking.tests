@@ -1,4 +1,5 @@
-import ./helpers { Scene, heap_of, scene }
+import random
+import ./helpers { Scene, dirty_memory, heap_of, scene }
 
 fn draining(s: Scene) -> List<Int> {
   s.segments.filter(id => s.heap.is_draining(id)).map(id => id.number)
@@ -41,4 +42,42 @@ test "an empty heap gives back everything" {
   var heap = heap_of(count, 64)
   expect heap.shrink_to(0) == :on_target
   expect heap.take_emptied().size == count and heap.held_bytes() == 0
+}
+
+test "of two equally sparse segments the older drains, though the newer took an earlier one's place" {
+  var s = scene(["..", ".."])
+  s.heap.drain(s.segments[0])
+  newer = s.heap.add_segment(s.heap.take_emptied()[0].memory)
+  expect s.heap.shrink_to(64) == :on_target
+  expect s.heap.is_draining(s.segments[1]) and not s.heap.is_draining(newer)
+}
+
+// With blocks of one size, packing is only counting, so there's just one right answer.
+test "with blocks of one size, just the sparsest and oldest segments drain" (seed: Int) {
+  (count, capacity, span) = (12, 4, 48)
+  var rng = random.new(seed), heap = heap_of(count, capacity * span)
+
+  // Lending segments again puts their ages out of step with their places in the heap.
+  for _ in 0..count {
+    heap.drain(heap.segments()[rng.below(count)])
+    heap.add_segment(heap.take_emptied()[0].memory)
+  }
+
+  label = heap.label("same")
+  blocks = List.filled_by(count * capacity, _ => heap.allocate(span - 16, label))
+  share_kept = rng.float()
+  var homes = List<Int>()
+  for block in blocks {
+    if rng.chance(share_kept) {
+      homes.push(heap.segment_of(block).number)
+    } else {
+      heap.free(block)
+    }
+  }
+
+  target = rng.below(heap.held_bytes() + 1)
+  staying = max(target / heap.segment_size, homes.size.ceil_div(capacity))
+  in_order = heap.segments().sorted_by(id => (homes.count(home => home == id.number), id.number))
+  _ = heap.shrink_to(target)
+  expect in_order.filter(id => heap.is_draining(id)) == in_order[..count - staying]
 }
