@@ -186,13 +186,15 @@ pub fn EbbHeap.shrink_to(edit self, target: Size) -> Outlook {
   candidates.sort_by_int(id => @region.segments[id.index].occupied)
 
   // The segments that stay open have to hold every block, so it's no use trying to go below that.
-  needed = @used_bytes()
-  var open_bytes = candidates.size * @segment_size
-  for id in candidates {
-    if open_bytes <= target or open_bytes - @segment_size < needed { break }
-    if reservations.start_drain(edit @region, id.index) { open_bytes -= @segment_size }
+  staying = max(target / @segment_size, @used_bytes().ceil_div(@segment_size))
+  var open_count = candidates.size, tried = 0
+  while open_count > staying and tried < candidates.size {
+    indexes = candidates[tried..].first_items(open_count - staying).map(id => id.index)
+    open_count -= reservations.start_drains(edit @region, indexes)
+    tried += indexes.size
   }
 
+  open_bytes = open_count * @segment_size
   if open_bytes <= target { :on_target } else { :over_by(open_bytes - target) }
 }
 
@@ -202,7 +204,7 @@ pub fn EbbHeap.shrink_to(edit self, target: Size) -> Outlook {
 pub fn EbbHeap.drain(edit self, id: SegmentId) fails DrainError {
   if not @has_segment(id) { fail :unknown_segment }
   if @is_draining(id) { return }
-  if not reservations.start_drain(edit @region, id.index) { fail :no_room }
+  if reservations.start_drains(edit @region, [id.index]) == 0 { fail :no_room }
 }
 
 // Opens a draining segment again, and lets go of the space that was reserved for its blocks.

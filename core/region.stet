@@ -53,7 +53,7 @@ pub fn Region.release(edit self, chunk: Address) {
   merged = Address.at(index, at - before)
   span = end + after - merged.offset()
 
-  if @segments[index].state is :draining {
+  if @segments[index].state is not :open {
     @segments[index].clear(merged.offset(), span)
     return
   }
@@ -64,19 +64,23 @@ pub fn Region.release(edit self, chunk: Address) {
   @gaps.add(edit @segments, merged, span)
 }
 
-// Stops placing chunks in a segment.
-pub fn Region.close(edit self, index: u32) {
+// Stops placing chunks in a segment, and returns the span of its longest gap.
+pub fn Region.close(edit self, index: u32) -> ignorable Offset {
   require @segments[index].state is :open
 
-  @segments[index].state = :draining
+  @segments[index].state = :closed
+  var longest: Offset = 0
   for at in @gaps_in(index) {
     span = @segments[index].size(at)
     @gaps.remove(edit @segments, Address.at(index, at), span)
+    longest = max(longest, span)
   }
+
+  longest
 }
 
 pub fn Region.reopen(edit self, index: u32) {
-  require @segments[index].state is :draining
+  require @segments[index].state is :closed | :draining
 
   @segments[index].state = :open
   for at in @gaps_in(index) {

@@ -3,19 +3,35 @@
 // guest's serial number meanwhile, and the guest's address follows the room's header.
 import ./address { Address }
 import ./region { Region }
-import ./segment { header_size }
+import ./segment { header_size, span_for }
+import ./shortlist { Shortlist }
 
-// Closes an open segment and reserves a room for each occupant, or returns false and leaves every
+// Tries to start draining each of these open segments in turn, and returns how many it started.
+// They're all closed first. Otherwise each could be given the rooms of those before it, and have to
+// find them all again.
+pub fn start_drains(edit region: Region, indexes: [u32]) -> Size {
+  var waiting = Shortlist.new(indexes), started: Size = 0
+  for place, index in indexes { waiting.set_longest_gap(place, region.close(index)) }
+  for place, index in indexes {
+    waiting.remove(place)
+    if start_drain(edit region, index, edit waiting) { started += 1 }
+  }
+
+  started
+}
+
+// Reserves a room for each occupant of a segment, or returns false and leaves it open, with every
 // chunk as it was. A room for another segment's block is an occupant too, since that block mustn't
 // land here.
-pub fn start_drain(edit region: Region, index: u32) -> Bool {
+fn start_drain(edit region: Region, index: u32, edit waiting: Shortlist) -> Bool {
+  if region.segments[index].state is :open { region.close(index) }
   occupants = occupants_of(region, index)
-  region.close(index)
-  rooms = find_rooms(edit region, occupants) else {
+  rooms = find_rooms(edit region, occupants, edit waiting) else {
     region.reopen(index)
     return false
   }
 
+  region.segments[index].state = :draining
   for i, occupant in occupants {
     serial = region.home(occupant).stamp(occupant.offset())
     if region.home(occupant).kind(occupant.offset()) is :reserved {
@@ -39,12 +55,14 @@ fn occupants_of(region: Region, index: u32) -> List<Address> {
 }
 
 // Reserves a room for every occupant, or for none.
-fn find_rooms(edit region: Region, occupants: [Address]) -> List<Address>? {
+fn find_rooms(
+  edit region: Region,
+  occupants: [Address],
+  edit waiting: Shortlist,
+) -> List<Address>? {
   var rooms = List<Address>()
   for occupant in occupants {
-    size = region.home(occupant).size(occupant.offset())
-    label = region.home(occupant).label(occupant.offset())
-    room = region.place(size, :reserved, label) else {
+    room = find_room(edit region, occupant, edit waiting) else {
       for found in reverse rooms { region.release(found) }
       return none
     }
@@ -53,6 +71,17 @@ fn find_rooms(edit region: Region, occupants: [Address]) -> List<Address>? {
   }
 
   rooms
+}
+
+// If no open segment has space, this opens the last waiting one that has, so that a segment is
+// never refused for the sake of one that's behind it in line.
+fn find_room(edit region: Region, occupant: Address, edit waiting: Shortlist) -> Address? {
+  size = region.home(occupant).size(occupant.offset())
+  label = region.home(occupant).label(occupant.offset())
+  if region.place(size, :reserved, label) is some(room) { return room }
+
+  region.reopen(try waiting.take_last_fit(span_for(size)))
+  region.place(size, :reserved, label)
 }
 
 fn book(edit region: Region, guest: Address, room: Address, serial: u64) {

@@ -25,8 +25,9 @@ pub type LabelIndex = u32 where it < 1 << 29
 
 pub type Kind = gap | block | reserved
 
-// A returned segment has no bytes. It only keeps a place in the region's list.
-pub type State = open | draining | returned
+// A closed segment takes no new chunks, and is waiting its turn to drain. None is left closed
+// between calls. A returned segment has no bytes. It only keeps a place in the region's list.
+pub type State = open | closed | draining | returned
 
 pub type Segment {
   pub bytes: List<u8>,

@@ -37,6 +37,12 @@ test "scattered blocks are packed into one full segment" {
   expect s.move_all() == [3, 3, 3, 3]
 }
 
+test "a block that fits only in segments that were to drain goes to the least sparse of them" {
+  var s = scene(["aa......", "bbb.....", "ccc.....", "d.e.f.g.", "h.i.j.k.", "l.m.n.o."])
+  expect s.heap.shrink_to(768) == :on_target and draining(s) == [0, 1, 3]
+  expect s.move_all()[..3] == [2, 2, 2]
+}
+
 test "an empty heap gives back everything" {
   count = each(0, 3)
   var heap = heap_of(count, 64)
