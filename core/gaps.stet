@@ -9,21 +9,13 @@
 //
 // The links are kept inside the gaps, so the index never allocates.
 import ./address { Address, nowhere }
-import ./segment { Offset, Segment, granule, min_span }
+import ./segment { Link, Offset, Segment, granule, min_span }
 
 const row_bits = 6
 const row_size = 1 << row_bits
 const row_count = 23  // This is enough for any Offset.
 const bin_count = row_count * row_size
 const min_tree_span = 2 * row_size * granule
-
-// Where a gap keeps each link. Only a gap in a tree has the last two.
-table Link | at: Int {
-  next     | 8
-  previous | 16
-  low      | 24
-  high     | 32
-}
 
 // A place that points to the head of a chain.
 type Slot = root(Int) | child(Address, Link)
@@ -218,9 +210,9 @@ inline fn span_of(segments: [Segment], gap: Address) -> Offset {
 }
 
 inline fn link(segments: [Segment], gap: Address, which: Link) -> Address {
-  Address(segments[gap.index()].bytes.load_le64(gap.offset() + which.at))
+  Address(segments[gap.index()].link(gap.offset(), which))
 }
 
 inline fn set_link(edit segments: [Segment], gap: Address, which: Link, to: Address) {
-  segments[gap.index()].bytes.store_le64(gap.offset() + which.at, u64(to))
+  segments[gap.index()].set_link(gap.offset(), which, u64(to))
 }

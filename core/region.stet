@@ -68,7 +68,7 @@ pub fn Region.release(edit self, chunk: Address) {
 pub fn Region.close(edit self, index: u32) -> ignorable Offset {
   require @segments[index].state is :open
 
-  @segments[index].state = :closed
+  @segments[index].set_state(:closed)
   var longest: Offset = 0
   for at in @gaps_in(index) {
     span = @segments[index].size(at)
@@ -82,7 +82,7 @@ pub fn Region.close(edit self, index: u32) -> ignorable Offset {
 pub fn Region.reopen(edit self, index: u32) {
   require @segments[index].state is :closed | :draining
 
-  @segments[index].state = :open
+  @segments[index].set_state(:open)
   for at in @gaps_in(index) {
     span = @segments[index].size(at)
     @gaps.add(edit @segments, Address.at(index, at), span)

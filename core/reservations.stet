@@ -3,7 +3,7 @@
 // guest's serial number meanwhile, and the guest's address follows the room's header.
 import ./address { Address }
 import ./region { Region }
-import ./segment { header_size, span_for }
+import ./segment { span_for }
 import ./shortlist { Shortlist }
 
 // Tries to start draining each of these open segments in turn, and returns how many it started.
@@ -31,7 +31,7 @@ fn start_drain(edit region: Region, index: u32, edit waiting: Shortlist) -> Bool
     return false
   }
 
-  region.segments[index].state = :draining
+  region.segments[index].set_state(:draining)
   for i, occupant in occupants {
     serial = region.home(occupant).stamp(occupant.offset())
     if region.home(occupant).kind(occupant.offset()) is :reserved {
@@ -87,7 +87,7 @@ fn find_room(edit region: Region, occupant: Address, edit waiting: Shortlist) ->
 fn book(edit region: Region, guest: Address, room: Address, serial: u64) {
   region.home(guest).set_stamp(guest.offset(), u64(room))
   region.home(room).set_stamp(room.offset(), serial)
-  region.home(room).bytes.store_le64(room.offset() + header_size, u64(guest))
+  region.home(room).set_guest(room.offset(), u64(guest))
 }
 
 pub fn cancel_drain(edit region: Region, index: u32) {
@@ -107,8 +107,7 @@ pub fn move_in(edit region: Region, guest: Address) -> Address {
   if region.home(room).state is not :open { panic("a room is always in an open segment") }
 
   region.segments.edit_two(guest.index(), room.index(), (from, to) => {
-    to.payload(room.offset()).copy_from(from.payload(guest.offset()))
-    to.set_kind(room.offset(), :block)
+    to.fill(room.offset(), from.payload(guest.offset()))
   })
 
   room
@@ -119,7 +118,7 @@ pub inline fn room_for(region: Region, guest: Address) -> Address {
 }
 
 fn guest_of(region: Region, room: Address) -> Address {
-  Address(region.home(room).bytes.load_le64(room.offset() + header_size))
+  Address(region.home(room).guest(room.offset()))
 }
 
 // The serial number of a live block, whether or not it has a room.

@@ -7,6 +7,11 @@
 //
 // A gap repeats its span in its last four bytes, so that the next chunk can find its start. Two
 // gaps are never neighbors.
+//
+// The claims are in terms of `chunk` and `is_sound`, from the part.
+part proofs/segment
+
+import ./words { get32, get64, is_same_outside, put32, put64, run_at, u32_at, u64_at }
 
 pub const granule = 16
 pub const header_size = 16
@@ -25,6 +30,14 @@ pub type LabelIndex = u32 where it < 1 << 29
 
 pub type Kind = gap | block | reserved
 
+// Where a gap keeps each of its links (see gaps.stet). Only a gap in a tree has the last two.
+pub table Link | at: Int {
+  next         | 8
+  previous     | 16
+  low          | 24
+  high         | 32
+}
+
 // A closed segment takes no new chunks, and is waiting its turn to drain. None is left closed
 // between calls. A returned segment has no bytes. It only keeps a place in the region's list.
 pub type State = open | closed | draining | returned
@@ -39,11 +52,15 @@ pub type Segment {
 
   // The sum of the live blocks' spans.
   pub readonly occupied: Offset = 0,
+
+  // Where the chunks start.
+  starts: ProofOnly<SpecSet<Int>>,
 }
 
 // The span of a chunk that holds a block of this size.
 pub inline fn span_for(size: Offset) -> Int {
   claim result >= size + header_size and result >= min_span and result % granule == 0
+  claim result == padded(size)
 
   max((size + header_size + granule - 1) & ~(granule - 1), min_span)
 }
@@ -51,10 +68,13 @@ pub inline fn span_for(size: Offset) -> Int {
 // Makes a segment that's one gap.
 pub fn Segment.new(take bytes: List<u8>) -> Segment {
   require min_span <= bytes.size < 1 << 32, bytes.size % granule == 0
+  claim result.is_sound() and result.state is :open and result.chunk(0).is_gap_of(bytes.size)
+  claim every at: Int { at == 0 or result.chunk(at) == Chunk {} }
 
   live_starts = List.filled(bytes.size.ceil_div(64 * granule), u64(0))
-  var segment = Segment { bytes, live_starts }
+  var segment = Segment { bytes, live_starts, starts: proof_only(SpecSet<Int>().with_key(0)) }
   segment.write_gap(0, segment.bytes.size)
+  proof zeros_mark_nothing(segment.live_starts)
   segment
 }
 
@@ -65,43 +85,153 @@ pub fn Segment.surrender(edit self) -> List<u8> {
   require @occupied == 0
   require @live_starts.all(word => word == 0)
   require @kind(0) is :gap and @size(0) == @bytes.size
+  proved require @is_sound()
+  claim @is_sound() and @state is :returned
+  claim every at: Int {
+    @chunk(at) == Chunk {} and not (old self).chunk(at).is_occupant()
+  }
 
   @state = :returned
   @live_starts = []
+  @starts = proof_only(SpecSet<Int>())
+  proof zeros_mark_nothing(@live_starts)
   @bytes.take()
+}
+
+pub inline fn Segment.set_state(edit self, state: State) {
+  proved require @is_sound() and @state is not :returned and state is not :returned
+  claim @is_sound() and @state == state
+  claim every at: Int { @chunk(at) == (old self).chunk(at) }
+
+  @state = state
 }
 
 pub fn Segment.is_emptied(self) -> Bool { @state is :draining and @occupied == 0 }
 
-inline fn Segment.tag(self, at: Offset) -> u32 { @bytes.load_le32(at + 4) }
-inline fn Segment.set_tag(edit self, at: Offset, tag: u32) { @bytes.store_le32(at + 4, tag) }
+inline fn Segment.tag(self, at: Offset) -> u32 { get32(@bytes, at + 4) }
+inline fn Segment.set_tag(edit self, at: Offset, tag: u32) { put32(edit @bytes, at + 4, tag) }
 
-pub inline fn Segment.size(self, at: Offset) -> Offset { @bytes.load_le32(at) }
-pub inline fn Segment.label(self, at: Offset) -> LabelIndex { @tag(at) >> label_shift }
-pub inline fn Segment.kind(self, at: Offset) -> Kind { Kind.all[@tag(at) & kind_mask] }
+inline fn new_tag(kind: Kind, label: LabelIndex) -> u32 {
+  claim fields_of(result) == Tag { kind, follows_gap: false, label }
 
-pub inline fn Segment.set_kind(edit self, at: Offset, kind: Kind) {
-  @set_tag(at, (@tag(at) & ~kind_mask) | u32(Int(kind)))
+  (label << label_shift) | u32(Int(kind))
 }
 
-pub inline fn Segment.stamp(self, at: Offset) -> u64 { @bytes.load_le64(at + 8) }
+inline fn with_kind(tag: u32, kind: Kind) -> u32 {
+  claim fields_of(result) == Tag { ..fields_of(tag), kind }
+
+  (tag & ~kind_mask) | u32(Int(kind))
+}
+
+inline fn with_follows_gap(tag: u32, follows_gap: Bool) -> u32 {
+  claim fields_of(result) == Tag { ..fields_of(tag), follows_gap }
+
+  if follows_gap { tag | follows_gap_bit } else { tag & ~follows_gap_bit }
+}
+
+pub inline fn Segment.size(self, at: Offset) -> Offset {
+  claim if @chunk(at).exists() { result == @chunk(at).size }
+
+  get32(@bytes, at)
+}
+
+pub inline fn Segment.label(self, at: Offset) -> LabelIndex {
+  claim if @chunk(at).is_occupant() { result == @chunk(at).label }
+
+  @tag(at) >> label_shift
+}
+
+pub inline fn Segment.kind(self, at: Offset) -> Kind {
+  claim if @chunk(at).exists() { @chunk(at).kind == result }
+
+  Kind.all[@tag(at) & kind_mask]
+}
+
+pub inline fn Segment.stamp(self, at: Offset) -> u64 {
+  claim if @chunk(at).is_occupant() { result == @chunk(at).stamp }
+
+  get64(@bytes, at + 8)
+}
 
 pub inline fn Segment.set_stamp(edit self, at: Offset, stamp: u64) {
-  @bytes.store_le64(at + 8, stamp)
+  proved require @is_sound() and @chunk(at).is_occupant()
+  claim @differs_only_at(old self, at) and @chunk(at) == Chunk { ..(old self).chunk(at), stamp }
+
+  proof chunk_is_whole(self, at)
+  put64(edit @bytes, at + 8, stamp)
+  proof edit_stays_in_chunk(old self, self, at)
+}
+
+// What a reserved chunk keeps after its header, to say whose it is.
+pub inline fn Segment.guest(self, at: Offset) -> u64 {
+  claim if @chunk(at).kind == :reserved { result == @chunk(at).guest }
+
+  get64(@bytes, at + header_size)
+}
+
+pub inline fn Segment.set_guest(edit self, at: Offset, guest: u64) {
+  proved require @is_sound() and @chunk(at).kind == :reserved
+  claim @differs_only_at(old self, at) and @chunk(at) == Chunk { ..(old self).chunk(at), guest }
+
+  proof chunk_is_whole(self, at)
+  put64(edit @bytes, at + header_size, guest)
+  proof edit_stays_in_chunk(old self, self, at)
+}
+
+pub inline fn Segment.link(self, at: Offset, which: Link) -> u64 {
+  claim if @chunk(at).has_link(which) { result == @chunk(at).link(which) }
+
+  get64(@bytes, at + which.at)
+}
+
+pub inline fn Segment.set_link(edit self, at: Offset, which: Link, to: u64) {
+  proved require @is_sound() and @chunk(at).has_link(which)
+  claim @differs_only_at(old self, at) and @chunk(at) == (old self).chunk(at).with_link(which, to)
+
+  proof chunk_is_whole(self, at)
+  put64(edit @bytes, at + which.at, to)
+  proof edit_stays_in_chunk(old self, self, at)
 }
 
 pub inline fn Segment.payload(self, at: Offset) -> edit [u8] {
   @bytes[at + header_size..at + header_size + @size(at)]
 }
 
+// Turns a reserved chunk into a block that has these bytes.
+pub inline fn Segment.fill(edit self, at: Offset, contents: [u8]) {
+  proved require @is_sound() and @chunk(at).kind == :reserved
+  claim @differs_only_at(old self, at)
+  claim @chunk(at) == Chunk { ..(old self).chunk(at), kind: :block, guest: 0, contents }
+
+  @payload(at).copy_from(contents)
+  proof words.same_bytes_read_the_same(
+    old @bytes,
+    @bytes,
+    at + header_size,
+    at + header_size + contents.size,
+  )
+  prove run_at(@bytes, at + header_size, contents.size) == contents
+  @set_tag(at, with_kind(@tag(at), :block))
+  proof edit_stays_in_chunk(old self, self, at)
+}
+
 pub inline fn Segment.span(self, at: Offset) -> Offset {
+  claim if @chunk(at).exists() { result == @chunk(at).span() }
+
   if @kind(at) is :gap { @size(at) } else { span_for(@size(at)) }
 }
 
 // Returns where each chunk starts, in order.
 pub fn Segment.chunks(self) -> List<Offset> {
+  proved require @is_sound()
+  claim every at: Offset { result.has(at) == @chunk(at).exists() }
+  claim result.all_distinct(at => at)
+
   var starts = List<Offset>(), at = 0
   while at < @bytes.size {
+    invariant @is_boundary(at) and starts.all_distinct(start => start)
+    invariant every start: Offset { starts.has(start) == (start < at and @chunk(start).exists()) }
+
     starts.push(at)
     at += @span(at)
   }
@@ -117,56 +247,130 @@ pub inline fn Segment.carve(
   kind: Kind,
   label: LabelIndex,
 ) -> Offset {
-  span = span_for(size)
-  rest: Offset = @size(at) - span
-  @bytes.store_le32(at, u32(size))
-  @set_tag(at, (label << label_shift) | u32(Int(kind)))
-
-  end = at + span
-  if rest > 0 {
-    @write_gap(end, rest)
-  } else if end < @bytes.size {
-    @set_tag(end, @tag(end) & ~follows_gap_bit)
+  proved require @is_sound() and @chunk(at).kind == :gap and kind is not :gap
+  claim @is_sound() and @state == old @state
+  claim result == (old self).chunk(at).size - padded(size)
+  claim @chunk(at).is_new(kind, size, label)
+  claim every other: Int {
+    if result > 0 and other == at + padded(size) {
+      @chunk(other).is_gap_of(result) and not (old self).chunk(other).exists()
+    } else {
+      other == at or @chunk(other) == (old self).chunk(other)
+    }
   }
 
+  span = span_for(size)
+  rest: Offset = @size(at) - span
+  end = at + span
+  proof chunk_is_whole(self, at)
+  if rest == 0 and end < @bytes.size { @set_follows_gap(end, false) }
+
+  spec whole = self
+  put32(edit @bytes, at, u32(size))
+  @set_tag(at, new_tag(kind, label))
+  if rest > 0 {
+    @write_gap(end, rest)
+    @starts = proof_only(@starts.with_key(end))
+  }
+
+  proof recut_run_is_sound(whole, self, at, if rest > 0 { end } else { at }, end + rest)
   rest
 }
 
 // The span of the gap that ends where this chunk starts, or 0 if there's none.
 pub inline fn Segment.gap_before(self, at: Offset) -> Offset {
-  if (@tag(at) & follows_gap_bit) != 0 { @bytes.load_le32(at - 4) } else { 0 }
+  proved require @is_sound() and @chunk(at).exists()
+  claim result == 0 or @chunk(at - result).is_gap_of(result)
+
+  if (@tag(at) & follows_gap_bit) != 0 { get32(@bytes, at - 4) } else { 0 }
 }
 
 // The span of the gap that starts where a chunk ends, or 0 if there's none.
 pub inline fn Segment.gap_after(self, end: Offset) -> Offset {
+  proved require @is_boundary(end)
+  claim result == 0 or @chunk(end).is_gap_of(result)
+
   if end < @bytes.size and @kind(end) is :gap { @size(end) } else { 0 }
 }
 
 // Turns a run of chunks into one gap. The run has to include any gap on either side.
 pub inline fn Segment.clear(edit self, at: Offset, span: Offset) {
-  @write_gap(at, span)
+  proved require @is_sound() and @chunk(at).exists() and span > 0 and @is_boundary(at + span)
+  proved require every inside in at..at + span { not @chunk(inside).is_live }
+  claim @is_sound() and @state == old @state and @chunk(at).is_gap_of(span)
+  claim every other: Int {
+    other == at
+      or @chunk(other) == if at < other < at + span { Chunk {} } else { (old self).chunk(other) }
+  }
+
   end = at + span
-  if end < @bytes.size { @set_tag(end, @tag(end) | follows_gap_bit) }
+  proof {
+    boundary_is_aligned(self, at)
+    boundary_is_aligned(self, end)
+  }
+
+  @write_gap(at, span)
+  @starts = proof_only(@starts.filter(start => start <= at or start >= end))
+  proof recut_run_is_sound(old self, self, at, at, end)
+  if end < @bytes.size { @set_follows_gap(end, true) }
+}
+
+inline fn Segment.set_follows_gap(edit self, at: Offset, follows_gap: Bool) {
+  proved require @is_sound() and @chunk(at).exists()
+  proved require if follows_gap { @has_gap_ending_at(at) }
+  claim @differs_only_at(old self, at) and @chunk(at) == (old self).chunk(at)
+  claim @tag_at(at).follows_gap == follows_gap and @bytes.size == old @bytes.size
+
+  proof chunk_is_whole(self, at)
+  @set_tag(at, with_follows_gap(@tag(at), follows_gap))
+  proof edit_stays_in_chunk(old self, self, at)
 }
 
 inline fn Segment.write_gap(edit self, at: Offset, span: Offset) {
-  @bytes.store_le32(at, u32(span))
-  @set_tag(at, u32(Int(Kind.gap)))
-  @bytes.store_le32(at + span - 4, u32(span))
+  put32(edit @bytes, at, u32(span))
+  @set_tag(at, new_tag(:gap, 0))
+  put32(edit @bytes, at + span - 4, u32(span))
 }
 
 pub inline fn Segment.is_live(self, at: Offset) -> Bool {
+  claim if @is_sound() and at % granule == 0 { result == @chunk(at).is_live }
+
   @live_starts.get(start_word(at)) is some(word) and (word & start_bit(at)) != 0
 }
 
 pub inline fn Segment.mark_live(edit self, at: Offset) {
-  @live_starts[start_word(at)] |= start_bit(at)
+  proved require @is_sound() and @chunk(at).kind == :block
+  claim @differs_only_at(old self, at)
+    and @chunk(at) == Chunk { ..(old self).chunk(at), is_live: true }
+
+  proof chunk_is_whole(self, at)
+  set_mark(edit @live_starts, at, true)
   @occupied += span_for(@size(at))
+  proof edit_stays_in_chunk(old self, self, at)
 }
 
 pub inline fn Segment.mark_dead(edit self, at: Offset) {
-  @live_starts[start_word(at)] &= ~start_bit(at)
+  proved require @is_sound() and @chunk(at).kind == :block
+  claim @differs_only_at(old self, at)
+    and @chunk(at) == Chunk { ..(old self).chunk(at), is_live: false }
+
+  proof chunk_is_whole(self, at)
+  set_mark(edit @live_starts, at, false)
   @occupied -= span_for(@size(at))
+  proof edit_stays_in_chunk(old self, self, at)
+}
+
+inline fn set_mark(edit marks: List<u64>, at: Offset, is_set: Bool) {
+  proved require at % granule == 0
+  claim every other: Int {
+    is_marked(marks, other) == if other == at { is_set } else { is_marked(old marks, other) }
+  }
+
+  if is_set {
+    marks[start_word(at)] |= start_bit(at)
+  } else {
+    marks[start_word(at)] &= ~start_bit(at)
+  }
 }
 
 inline fn start_word(at: Offset) -> Int { at / granule / 64 }

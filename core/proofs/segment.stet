@@ -1,0 +1,347 @@
+// What a segment's bytes mean, and when they're laid out properly.
+part of segment
+
+// All that's known of the chunk at an offset. If none starts there, it has no kind. A field that
+// its kind doesn't have is left at its default.
+pub spec data Chunk {
+  kind: Kind? = none,
+  size: Int = 0,
+  label: Int = 0,
+  stamp: u64 = 0,
+  is_live: Bool = false,
+  contents: List<u8> = [],
+  guest: u64 = 0,
+  next: u64 = 0,
+  previous: u64 = 0,
+  low: u64 = 0,
+  high: u64 = 0,
+}
+
+pub spec fn Chunk.exists(self) -> Bool { @kind is not none }
+pub spec fn Chunk.is_occupant(self) -> Bool { @kind == :block or @kind == :reserved }
+pub spec fn Chunk.is_gap_of(self, span: Int) -> Bool { @kind == :gap and @size == span }
+
+pub spec fn Chunk.span(self) -> Int {
+  if @kind == :gap { @size } else { padded(@size) }
+}
+
+pub spec fn Chunk.is_new(self, kind: Kind, size: Int, label: Int) -> Bool {
+  @kind == kind and @size == size and @label == label and not @is_live
+}
+
+// A link has to end before the span that's repeated in the gap's last four bytes.
+pub spec fn Chunk.has_link(self, which: Link) -> Bool { @kind == :gap and which.at + 12 <= @size }
+
+pub spec fn Chunk.link(self, which: Link) -> u64 {
+  match which {
+    :next => @next
+    :previous => @previous
+    :low => @low
+    :high => @high
+  }
+}
+
+pub spec fn Chunk.with_link(self, which: Link, to: u64) -> Chunk {
+  match which {
+    :next => Chunk { ..self, next: to }
+    :previous => Chunk { ..self, previous: to }
+    :low => Chunk { ..self, low: to }
+    :high => Chunk { ..self, high: to }
+  }
+}
+
+pub spec fn padded(size: Int) -> Int {
+  opaque
+
+  claim result >= size + 16 and result >= 32 and result % 16 == 0
+
+  16 + (max(size, 1) + 15) / 16 * 16
+}
+
+spec data Tag { kind: Kind, follows_gap: Bool, label: Int }
+
+spec fn fields_of(tag: u32) -> Tag {
+  opaque
+  kind: Kind = if (tag & 3) == 0 { :gap } else if (tag & 3) == 1 { :block } else { :reserved }
+  Tag { kind, follows_gap: (tag & 4) != 0, label: tag >> 3 }
+}
+
+spec fn is_marked(marks: [u64], at: Int) -> Bool {
+  opaque
+  0 <= at < 1024 * marks.size and at % 16 == 0 and has_bit(marks[at / 1024], at / 16 % 64)
+}
+
+spec fn Segment.tag_at(self, at: Int) -> Tag { fields_of(u32_at(@bytes, at + 4)) }
+
+pub spec fn Segment.chunk(self, at: Int) -> Chunk {
+  opaque
+
+  claim result.exists() == @starts.has(at)
+  claim result.exists() or result == Chunk {}
+  claim if result.is_live { result.kind == :block }
+
+  if not @starts.has(at) { return Chunk {} }
+
+  (kind, label) = (@tag_at(at).kind, @tag_at(at).label)
+  size = u32_at(@bytes, at)
+  stamp = u64_at(@bytes, at + 8)
+  match kind {
+    :block => Chunk {
+      kind,
+      size,
+      label,
+      stamp,
+      is_live: is_marked(@live_starts, at),
+      contents: run_at(@bytes, at + 16, size),
+    }
+    :reserved => Chunk { kind, size, label, stamp, guest: u64_at(@bytes, at + 16) }
+    :gap => Chunk {
+      kind,
+      size,
+      next: if size >= 20 { u64_at(@bytes, at + 8) } else { 0 },
+      previous: if size >= 28 { u64_at(@bytes, at + 16) } else { 0 },
+      low: if size >= 36 { u64_at(@bytes, at + 24) } else { 0 },
+      high: if size >= 44 { u64_at(@bytes, at + 32) } else { 0 },
+    }
+  }
+}
+
+pub spec fn Segment.is_boundary(self, at: Int) -> Bool { at == @bytes.size or @chunk(at).exists() }
+
+spec fn Segment.end_of(self, at: Int) -> Int { at + @chunk(at).span() }
+
+// The chunk lies within the segment, and the next one starts just where it ends.
+spec fn Segment.is_whole_at(self, at: Int) -> Bool {
+  opaque
+  end = @end_of(at)
+  0 <= at < end <= @bytes.size
+    and at % 16 == 0
+    and end % 16 == 0
+    and @is_boundary(end)
+    and every inside: Int {
+      if at < inside < end { not @chunk(inside).exists() }
+    }
+}
+
+spec fn Segment.is_tiled(self) -> Bool {
+  @bytes.size < 1 << 32 and @bytes.size % 16 == 0 and @is_boundary(0) and every at: Int {
+    if @chunk(at).exists() { @is_whole_at(at) }
+  }
+}
+
+spec fn Segment.has_gap_ending_at(self, at: Int) -> Bool {
+  span = u32_at(@bytes, at - 4)
+  @chunk(at - span).is_gap_of(span)
+}
+
+// A chunk that says that it follows a gap can find that gap's start.
+spec fn Segment.can_look_back_from(self, at: Int) -> Bool {
+  if @chunk(at).exists() and @tag_at(at).follows_gap { @has_gap_ending_at(at) }
+}
+
+pub spec fn Segment.is_sound(self) -> Bool {
+  opaque
+  @is_tiled()
+    and (every at: Int { @can_look_back_from(at) })
+    and (@state is :returned) == (@bytes.size == 0)
+    and every at: Int {
+      if is_marked(@live_starts, at) { @chunk(at).kind == :block }
+    }
+}
+
+// The segment is still sound, and only the chunk at this offset may have changed.
+pub spec fn Segment.differs_only_at(self, before: Segment, at: Int) -> Bool {
+  @is_sound()
+    and @state == before.state
+    and every other: Int { other == at or @chunk(other) == before.chunk(other) }
+}
+
+proof fn zeros_mark_nothing(marks: [u64]) {
+  require every word in marks { word == 0 }
+  claim every at: Int { not is_marked(marks, at) }
+}
+
+proof fn boundary_is_aligned(segment: Segment, at: Int) {
+  require segment.is_sound() and segment.is_boundary(at)
+  claim 0 <= at <= segment.bytes.size < 1 << 32 and at % 16 == 0
+}
+
+pub proof fn chunk_is_whole(segment: Segment, at: Int) {
+  spec end = at + segment.chunk(at).span()
+
+  require segment.is_sound() and segment.chunk(at).exists()
+
+  claim 0 <= at < end <= segment.bytes.size < 1 << 32 and at % 16 == 0 and end % 16 == 0
+  claim segment.is_boundary(end) and segment.state is not :returned
+  claim every inside: Int {
+    if at < inside < end { segment.chunk(inside) == Chunk {} }
+  }
+}
+
+// The two differ only within a run of whole chunks.
+spec fn differ_only_in_run(before: Segment, after: Segment, from: Int, to: Int) -> Bool {
+  before.chunk(from).exists()
+    and from < to
+    and before.is_boundary(to)
+    and after.state == before.state
+    and is_same_outside(before.bytes, after.bytes, from, to)
+    and (every at: Int {
+      from <= at < to or after.starts.has(at) == before.starts.has(at)
+    })
+    and every at: Int {
+      from <= at < to or is_marked(after.live_starts, at) == is_marked(before.live_starts, at)
+    }
+}
+
+proof fn other_chunk_is_kept(before: Segment, after: Segment, from: Int, to: Int, at: Int) {
+  require before.is_sound() and differ_only_in_run(before, after, from, to) and not from <= at < to
+  claim after.chunk(at) == before.chunk(at)
+
+  if before.starts.has(at) {
+    prove before.chunk(at).exists()
+    chunk_is_whole(before, at)
+    prove before.end_of(at) <= from or to <= at
+    prove after.tag_at(at) == before.tag_at(at)
+      and u32_at(after.bytes, at) == u32_at(before.bytes, at)
+  }
+}
+
+proof fn other_chunk_looks_back(before: Segment, after: Segment, from: Int, to: Int, at: Int) {
+  require before.is_sound() and differ_only_in_run(before, after, from, to) and not from < at <= to
+  require before.chunk(at).exists()
+    and (before.tag_at(at).follows_gap or before.has_gap_ending_at(at))
+  claim after.has_gap_ending_at(at)
+
+  chunk_is_whole(before, at)
+  prove before.can_look_back_from(at)
+  gap = at - u32_at(before.bytes, at - 4)
+  chunk_is_whole(before, gap)
+  prove at <= from or to <= gap
+  other_chunk_is_kept(before, after, from, to, gap)
+}
+
+// A run of chunks has been made into one or two, of which the last starts at `last`.
+proof fn recut_run_is_sound(before: Segment, after: Segment, from: Int, last: Int, to: Int) {
+  require before.is_sound() and differ_only_in_run(before, after, from, to)
+  require from <= last < to and last % 16 == 0
+  require after.starts.has(from) and after.starts.has(last)
+  require every at: Int {
+    if from < at < to and at != last { not after.starts.has(at) }
+  }
+
+  require after.end_of(last) == to and (last == from or after.end_of(from) == last)
+  require if after.tag_at(from).follows_gap {
+    before.tag_at(from).follows_gap or before.has_gap_ending_at(from)
+  }
+
+  require last == from or not after.tag_at(last).follows_gap
+  require if to < before.bytes.size and before.tag_at(to).follows_gap {
+    after.chunk(last).kind == :gap and u32_at(after.bytes, to - 4) == to - last
+  }
+
+  require every at: Int {
+    if from <= at < to and is_marked(after.live_starts, at) { after.chunk(at).kind == :block }
+  }
+
+  claim after.is_sound()
+  claim every at: Int { from <= at < to or after.chunk(at) == before.chunk(at) }
+  claim every at: Int {
+    if from < at < to and at != last { after.chunk(at) == Chunk {} }
+  }
+
+  boundary_is_aligned(before, from)
+  boundary_is_aligned(before, to)
+  prove every at: Int {
+    if not from <= at < to { after.chunk(at) == before.chunk(at) }
+  } by {
+    other_chunk_is_kept(before, after, from, to, at)
+  }
+
+  prove every at: Int {
+    if from < at < to and at != last { after.chunk(at) == Chunk {} }
+  }
+
+  prove after.chunk(from).exists() and after.chunk(last).exists()
+  prove after.is_tiled() by { recut_run_is_tiled(before, after, from, last, to) }
+  prove every at: Int { after.can_look_back_from(at) } by {
+    if after.chunk(at).exists() and after.tag_at(at).follows_gap {
+      chunk_is_whole(before, at)
+      if at != to { other_chunk_looks_back(before, after, from, to, at) }
+    }
+  }
+}
+
+proof fn recut_run_is_tiled(before: Segment, after: Segment, from: Int, last: Int, to: Int) {
+  require before.is_sound() and after.bytes.size == before.bytes.size
+  require before.chunk(from).exists() and before.is_boundary(to)
+  require from <= last < to and last % 16 == 0
+  require every at: Int { from <= at < to or after.chunk(at) == before.chunk(at) }
+  require every at: Int {
+    if from < at < to and at != last { after.chunk(at) == Chunk {} }
+  }
+
+  require after.chunk(from).exists() and after.chunk(last).exists()
+  require after.end_of(last) == to and (last == from or after.end_of(from) == last)
+  claim after.is_tiled()
+
+  boundary_is_aligned(before, from)
+  boundary_is_aligned(before, to)
+  prove every at: Int {
+    if after.chunk(at).exists() { after.is_whole_at(at) }
+  } by {
+    if not from <= at < to { chunk_is_whole(before, at) }
+  }
+}
+
+// One chunk has been edited, but keeps its size, and stays a gap or an occupant.
+proof fn edit_stays_in_chunk(before: Segment, after: Segment, at: Int) {
+  spec (was, now, end) = (before.chunk(at), after.chunk(at), before.end_of(at))
+
+  require before.is_sound() and differ_only_in_run(before, after, at, end)
+  require identical(after.starts, before.starts)
+  require now.size == was.size and (now.kind == :gap) == (was.kind == :gap)
+  require if was.kind == :gap {
+    u32_at(after.bytes, end - 4) == u32_at(before.bytes, end - 4)
+  }
+
+  require if after.tag_at(at).follows_gap {
+    before.tag_at(at).follows_gap or before.has_gap_ending_at(at)
+  }
+
+  require every other: Int {
+    if is_marked(after.live_starts, other) {
+      if other == at { now.kind == :block } else { is_marked(before.live_starts, other) }
+    }
+  }
+
+  claim after.differs_only_at(before, at)
+
+  chunk_is_whole(before, at)
+  if end < before.bytes.size and before.tag_at(end).follows_gap {
+    prove before.can_look_back_from(end)
+    gap = end - u32_at(before.bytes, end - 4)
+    chunk_is_whole(before, gap)
+    prove gap == at
+  }
+
+  recut_run_is_sound(before, after, at, at, end)
+}
+
+// Only the bytes of the block at this offset differ, as when its owner has written to them.
+pub spec fn Segment.is_written_at(self, before: Segment, at: Int) -> Bool {
+  (from, to) = (at + header_size, at + header_size + before.chunk(at).size)
+  identical(self, Segment { ..before, bytes: @bytes })
+    and @bytes.size == before.bytes.size
+    and every i in 0..@bytes.size { from <= i < to or @bytes[i] == before.bytes[i] }
+}
+
+pub proof fn write_stays_in_block(before: Segment, after: Segment, at: Int) {
+  require before.is_sound() and before.chunk(at).kind == :block and after.is_written_at(before, at)
+  claim after.differs_only_at(before, at)
+  claim after.chunk(at) == Chunk { ..before.chunk(at), contents: after.chunk(at).contents }
+
+  from = at + header_size
+  chunk_is_whole(before, at)
+  words.same_bytes_read_the_same(before.bytes, after.bytes, from, from + before.chunk(at).size)
+  edit_stays_in_chunk(before, after, at)
+}
