@@ -1,4 +1,4 @@
-import ./segment { Offset }
+import ./segment { Chunk, Offset, Segment }
 
 // Where a chunk starts: its segment's index in the high half, and its offset in the low half.
 pub type Address = distinct u64
@@ -7,8 +7,40 @@ pub type Address = distinct u64
 pub const nowhere = Address(u64.max_value())
 
 pub inline fn Address.at(index: u32, offset: Offset) -> Address {
+  claim result.index() == index and result.offset() == offset
+
   Address((u64(index) << 32) | u64(offset))
 }
 
 pub inline fn Address.index(self) -> u32 { u32(u64(self) >> 32) }
 pub inline fn Address.offset(self) -> Offset { u32.wrap(u64(self)) }
+
+// The words in which the claims describe a list of segments.
+
+pub spec fn chunk_at(segments: [Segment], address: Address) -> Chunk {
+  opaque
+
+  claim result.exists() or result == Chunk {}
+  claim if result.is_live { result.kind == :block }
+
+  index = address.index()
+  if index < segments.size { segments[index].chunk(address.offset()) } else { Chunk {} }
+}
+
+pub spec fn are_sound(segments: [Segment]) -> Bool {
+  every index in 0..segments.size { segments[index].is_sound() }
+}
+
+pub spec fn have_same_states(before: [Segment], after: [Segment]) -> Bool {
+  after.size == before.size
+    and every index in 0..after.size { after[index].state == before[index].state }
+}
+
+pub proof fn nowhere_has_no_chunk(segments: [Segment]) {
+  require are_sound(segments)
+  claim not chunk_at(segments, nowhere).exists()
+
+  if chunk_at(segments, nowhere).exists() {
+    segment.chunk_is_whole(segments[nowhere.index()], nowhere.offset())
+  }
+}
