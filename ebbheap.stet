@@ -132,9 +132,8 @@ pub fn EbbHeap.allocate(edit self, size: Size, label: Label) -> Block fails Allo
 inline fn EbbHeap.hand_out(edit self, address: Address) -> Block {
   block = Block { address, serial: @next_serial }
   @next_serial += 1
-  edit home = @region.home(address)
-  home.set_stamp(address.offset(), block.serial)
-  home.mark_live(address.offset())
+  @region.set_stamp(address, block.serial)
+  @region.set_live(address, true)
   block
 }
 
@@ -152,7 +151,7 @@ pub fn EbbHeap.free(edit self, block: Block) fails StaleBlock {
 }
 
 inline fn EbbHeap.retire(edit self, address: Address) {
-  @region.home(address).mark_dead(address.offset())
+  @region.set_live(address, false)
   @region.release(address)
 }
 
@@ -167,7 +166,7 @@ pub inline fn EbbHeap.has(self, block: Block) -> Bool {
 // them.
 pub inline fn EbbHeap.bytes(self, block: Block) -> edit [u8] fails StaleBlock {
   if not @has(block) { fail StaleBlock {} }
-  @region.home(block.address).payload(block.address.offset())
+  @region.payload(block.address)
 }
 
 pub fn EbbHeap.segment_of(self, block: Block) -> SegmentId fails StaleBlock {

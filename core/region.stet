@@ -1,23 +1,39 @@
 // Hands out and takes back chunks, and keeps the index of gaps in step with the segments. Only
 // the gaps of open segments are in the index, which is what steers chunks away from the others.
-import ./address { Address }
+part proofs/region
+
+import ./address { Address, chunk_at }
 import ./gaps { Gaps }
-import ./segment { Kind, LabelIndex, Offset, Segment, span_for }
+import ./segment { Chunk, Kind, LabelIndex, Offset, Segment, State, min_span, span_for }
 
 pub type Region {
-  pub segments: List<Segment>,
+  pub readonly segments: List<Segment>,
   gaps: Gaps,
   vacant: List<u32> = [],  // The indexes of returned segments, for new ones to use.
 }
 
-pub fn Region.new() -> Region { Region { segments: [], gaps: Gaps.new() } }
+pub fn Region.new() -> Region {
+  claim result.is_sound() and result.segments.is_empty()
+  claim every chunk: Address { result.occupant(chunk) == Chunk {} }
+
+  Region { segments: [], gaps: Gaps.new() }
+}
 
 // Returns the new segment's index.
 pub fn Region.add(edit self, take memory: List<u8>) -> u32 {
+  proved require @is_sound()
+  claim (old self).state(result) is :returned and @differs_only_in_state(old self, result, :open)
+
   span = memory.size
   added = Segment.new(take memory)
   index = @vacant.pop() else u32(@segments.size)
   if index < @segments.size { @segments[index] = take added } else { @segments.push(take added) }
+  proof {
+    returned_segment_has_no_chunk(old self, index)
+    only_one_segment_differs(old @segments, @segments, index)
+    gaps.other_chunks_dont_matter(@gaps, old @segments, @segments)
+  }
+
   @gaps.add(edit @segments, Address.at(index, 0), span)
   index
 }
@@ -25,52 +41,128 @@ pub fn Region.add(edit self, take memory: List<u8>) -> u32 {
 // Takes an emptied segment out, and returns its memory.
 pub fn Region.remove(edit self, index: u32) -> List<u8> {
   require @segments[index].is_emptied()
+  proved require @is_sound()
+  claim @differs_only_in_state(old self, index, :returned)
 
   @vacant.push(index)
 
   // allow(slow-guard): the check reads one word for each KiB, once in a segment's life.
-  @segments[index].surrender()
+  memory = @segments[index].surrender()
+  proof only_one_segment_differs(old @segments, @segments, index)
+  proof gaps.other_chunks_dont_matter(@gaps, old @segments, @segments)
+  memory
 }
 
 // Makes a chunk in the shortest gap that fits. If there's none, it changes nothing.
 pub inline fn Region.place(edit self, size: Offset, kind: Kind, label: LabelIndex) -> Address? {
+  proved require @is_sound() and kind is not :gap
+  claim if result is none { identical(self, old self) }
+  claim if result is some(placed) {
+    @differs_only_at(old self, placed)
+      and @state(placed.index()) is :open
+      and (old self).occupant(placed) == Chunk {}
+      and @occupant(placed).is_new(kind, size, label)
+  }
+
   span = span_for(size)
   chunk = try @gaps.best_fit(@segments, span)
   (index, at) = (chunk.index(), chunk.offset())
   gap_span = @segments[index].size(at)
   @gaps.remove(edit @segments, chunk, gap_span)
+  spec uncut = @segments
   rest = @segments[index].carve(at, size, kind, label)
+  proof only_one_segment_differs(uncut, @segments, index)
+  proof gaps.other_chunks_dont_matter(@gaps, uncut, @segments)
+  proof links_dont_touch_occupants(old @segments, uncut)
+  prove every other: Address {
+    other == chunk or @occupant(other) == occupant_at(uncut, other)
+  }
+
+  spec cut = @segments
   @gaps.add(edit @segments, Address.at(index, at + span), rest)
+  proof links_dont_touch_occupants(cut, @segments)
   chunk
 }
 
 // Turns a chunk into a gap, and merges that with the gaps beside it.
 pub fn Region.release(edit self, chunk: Address) {
+  proved require @is_sound() and @occupant(chunk).exists() and not @occupant(chunk).is_live
+  claim @differs_only_at(old self, chunk) and @occupant(chunk) == Chunk {}
+
   (index, at) = (chunk.index(), chunk.offset())
+  proof segment.chunk_is_whole(@segments[index], at)
   end = at + span_for(@segments[index].size(at))
   before = @segments[index].gap_before(at)
   after = @segments[index].gap_after(end)
   merged = Address.at(index, at - before)
-  span = end + after - merged.offset()
+  prove before == 0 or chunk_at(@segments, merged).is_gap_of(before)
+  prove after == 0 or chunk_at(@segments, Address.at(index, end)).is_gap_of(after)
 
-  if @segments[index].state is not :open {
-    @segments[index].clear(merged.offset(), span)
-    return
+  is_open = @segments[index].state is :open
+  if is_open {
+    @gaps.remove(edit @segments, merged, before)
+    @gaps.remove(edit @segments, Address.at(index, end), after)
   }
 
-  @gaps.remove(edit @segments, merged, before)
-  @gaps.remove(edit @segments, Address.at(index, end), after)
-  @segments[index].clear(merged.offset(), span)
-  @gaps.add(edit @segments, merged, span)
+  proof links_dont_touch_occupants(old @segments, @segments)
+  @merge(chunk, end, before, after)
+  spec cleared = @segments
+  if is_open {
+    @gaps.add(edit @segments, merged, end + after - merged.offset())
+  }
+
+  proof links_dont_touch_occupants(cleared, @segments)
+}
+
+// Makes one gap of a chunk and the unlisted gaps on either side of it, whose spans may be 0.
+inline fn Region.merge(edit self, chunk: Address, end: Offset, before: Offset, after: Offset) {
+  spec merged = Address.at(chunk.index(), chunk.offset() - before)
+  spec next = Address.at(chunk.index(), end)
+
+  proved require @gaps.is_sound(@segments) and before <= chunk.offset()
+  proved require @occupant(chunk).exists() and not @occupant(chunk).is_live
+  proved require end == chunk.offset() + @occupant(chunk).span() and not @gaps.has(chunk)
+  proved require before == 0
+    or (chunk_at(@segments, merged).is_gap_of(before) and not @gaps.has(merged))
+  proved require after == 0 or (chunk_at(@segments, next).is_gap_of(after) and not @gaps.has(next))
+  claim identical(self, Region { ..old self, segments: @segments }) and @gaps.is_sound(@segments)
+  claim address.have_same_states(old @segments, @segments)
+  claim chunk_at(@segments, merged).is_gap_of(end + after - merged.offset())
+  claim every other: Address {
+    is_gone = other == chunk or (other == next and after > 0)
+    other == merged
+      or chunk_at(@segments, other)
+        == if is_gone { Chunk {} } else { chunk_at(old @segments, other) }
+  }
+
+  claim every other: Address {
+    @occupant(other) == if other == chunk { Chunk {} } else { (old self).occupant(other) }
+  }
+
+  (index, start) = (chunk.index(), chunk.offset() - before)
+  proof run_has_three_chunks(@segments[index], chunk.offset(), before, after)
+  @segments[index].clear(start, end + after - start)
+  proof only_one_segment_differs(old @segments, @segments, index)
 }
 
 // Stops placing chunks in a segment, and returns the span of its longest gap.
 pub fn Region.close(edit self, index: u32) -> ignorable Offset {
   require @segments[index].state is :open
+  proved require @is_sound()
+  claim @differs_only_in_state(old self, index, :closed)
 
-  @segments[index].set_state(:closed)
+  starts = @gaps_in(index)
+  @set_state(index, :closed)
+  spec closed = @segments
   var longest: Offset = 0
-  for at in @gaps_in(index) {
+  for done, at in starts {
+    invariant @gaps.is_sound(@segments) and gaps.differ_only_in_links(closed, @segments)
+    invariant every gap: Address {
+      @gaps.has(gap) == ((old @gaps).has(gap) and not is_among(gap, index, starts[..done]))
+    }
+
+    prove starts.has(at) and not starts[..done].has(at)
+    prove chunk_at(closed, Address.at(index, at)).kind == :gap
     span = @segments[index].size(at)
     @gaps.remove(edit @segments, Address.at(index, at), span)
     longest = max(longest, span)
@@ -81,17 +173,117 @@ pub fn Region.close(edit self, index: u32) -> ignorable Offset {
 
 pub fn Region.reopen(edit self, index: u32) {
   require @segments[index].state is :closed | :draining
+  proved require @is_sound()
+  claim @differs_only_in_state(old self, index, :open)
 
-  @segments[index].set_state(:open)
-  for at in @gaps_in(index) {
+  starts = @gaps_in(index)
+  @set_state(index, :open)
+  spec opened = @segments
+  for done, at in starts {
+    invariant @gaps.is_sound(@segments) and gaps.differ_only_in_links(opened, @segments)
+    invariant every gap: Address {
+      @gaps.has(gap)
+        == ((old @gaps).has(gap)
+          or (is_among(gap, index, starts[..done]) and is_usable(opened, gap)))
+    }
+
+    prove starts.has(at) and not starts[..done].has(at)
+    prove chunk_at(opened, Address.at(index, at)).kind == :gap
     span = @segments[index].size(at)
     @gaps.add(edit @segments, Address.at(index, at), span)
   }
 }
 
+pub fn Region.start_draining(edit self, index: u32) {
+  proved require @is_sound() and @state(index) is :closed
+  claim @differs_only_in_state(old self, index, :draining)
+
+  @set_state(index, :draining)
+}
+
+// The caller has to bring the index of gaps into line.
+fn Region.set_state(edit self, index: u32, state: State) {
+  proved require @is_sound() and @state(index) is not :returned and state is not :returned
+  claim identical(self, Region { ..old self, segments: @segments }) and @gaps.is_sound(@segments)
+  claim @segments.size == old @segments.size
+  claim every other: u32 {
+    @state(other) == if other == index { state } else { (old self).state(other) }
+  }
+
+  claim every chunk: Address { chunk_at(@segments, chunk) == chunk_at(old @segments, chunk) }
+
+  @segments[index].set_state(state)
+  proof only_one_segment_differs(old @segments, @segments, index)
+  proof gaps.other_chunks_dont_matter(@gaps, old @segments, @segments)
+}
+
 fn Region.gaps_in(self, index: u32) -> List<Offset> {
+  proved require @is_sound()
+  claim result.all_distinct(at => at)
+  claim every gap: Address {
+    if gap.index() == index {
+      result.has(gap.offset()) == (chunk_at(@segments, gap).kind == :gap)
+    }
+  }
+
   @segments[index].chunks().filter(at => @segments[index].kind(at) is :gap)
 }
 
 // The segment that a chunk is in.
-pub inline fn Region.home(self, chunk: Address) -> edit Segment { @segments[chunk.index()] }
+pub inline fn Region.home(self, chunk: Address) -> read Segment { @segments[chunk.index()] }
+
+pub inline fn Region.payload(self, block: Address) -> edit [u8] {
+  @segments[block.index()].payload(block.offset())
+}
+
+pub inline fn Region.stamp(self, chunk: Address) -> u64 {
+  claim if @occupant(chunk).exists() { result == @occupant(chunk).stamp }
+
+  @home(chunk).stamp(chunk.offset())
+}
+
+pub inline fn Region.set_stamp(edit self, chunk: Address, stamp: u64) {
+  proved require @is_sound() and @occupant(chunk).exists()
+  claim @differs_only_at(old self, chunk)
+  claim @occupant(chunk) == Chunk { ..(old self).occupant(chunk), stamp }
+
+  @segments[chunk.index()].set_stamp(chunk.offset(), stamp)
+  proof edit_stays_in_occupant(old self, self, chunk)
+}
+
+pub inline fn Region.set_guest(edit self, room: Address, guest: Address) {
+  proved require @is_sound() and @occupant(room).kind == :reserved
+  claim @differs_only_at(old self, room)
+  claim @occupant(room) == Chunk { ..(old self).occupant(room), guest: u64(guest) }
+
+  @segments[room.index()].set_guest(room.offset(), u64(guest))
+  proof edit_stays_in_occupant(old self, self, room)
+}
+
+pub inline fn Region.set_live(edit self, block: Address, is_live: Bool) {
+  proved require @is_sound() and @occupant(block).kind == :block
+  claim @differs_only_at(old self, block)
+  claim @occupant(block) == Chunk { ..(old self).occupant(block), is_live }
+
+  edit home = @segments[block.index()]
+  if is_live { home.mark_live(block.offset()) } else { home.mark_dead(block.offset()) }
+  proof edit_stays_in_occupant(old self, self, block)
+}
+
+// Turns a reserved chunk into a copy of a block from another segment.
+pub inline fn Region.copy_block(edit self, block: Address, room: Address) {
+  spec contents = (old self).occupant(block).contents
+
+  proved require @is_sound()
+    and @occupant(block).kind == :block
+    and @occupant(room).kind == :reserved
+  claim @differs_only_at(old self, room)
+  claim @occupant(room) == Chunk { ..(old self).occupant(room), kind: :block, guest: 0, contents }
+
+  proof segment.chunk_is_whole(@segments[block.index()], block.offset())
+  @segments.edit_two(block.index(), room.index(), (from, to) => {
+    to.fill(room.offset(), from.payload(block.offset()))
+  })
+
+  proof edit_stays_in_occupant(old self, self, room)
+}

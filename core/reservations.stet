@@ -31,9 +31,9 @@ fn start_drain(edit region: Region, index: u32, edit waiting: Shortlist) -> Bool
     return false
   }
 
-  region.segments[index].set_state(:draining)
+  region.start_draining(index)
   for i, occupant in occupants {
-    serial = region.home(occupant).stamp(occupant.offset())
+    serial = region.stamp(occupant)
     if region.home(occupant).kind(occupant.offset()) is :reserved {
       guest = guest_of(region, occupant)
       book(edit region, guest, rooms[i], serial)
@@ -85,16 +85,16 @@ fn find_room(edit region: Region, occupant: Address, edit waiting: Shortlist) ->
 }
 
 fn book(edit region: Region, guest: Address, room: Address, serial: u64) {
-  region.home(guest).set_stamp(guest.offset(), u64(room))
-  region.home(room).set_stamp(room.offset(), serial)
-  region.home(room).set_guest(room.offset(), u64(guest))
+  region.set_stamp(guest, u64(room))
+  region.set_stamp(room, serial)
+  region.set_guest(room, guest)
 }
 
 pub fn cancel_drain(edit region: Region, index: u32) {
   for guest in occupants_of(region, index) {
     room = room_for(region, guest)
     serial = serial_of(region, guest)
-    region.home(guest).set_stamp(guest.offset(), serial)
+    region.set_stamp(guest, serial)
     region.release(room)
   }
 
@@ -106,16 +106,11 @@ pub fn move_in(edit region: Region, guest: Address) -> Address {
   room = room_for(region, guest)
   if region.home(room).state is not :open { panic("a room is always in an open segment") }
 
-  region.segments.edit_two(guest.index(), room.index(), (from, to) => {
-    to.fill(room.offset(), from.payload(guest.offset()))
-  })
-
+  region.copy_block(guest, room)
   room
 }
 
-pub inline fn room_for(region: Region, guest: Address) -> Address {
-  Address(region.home(guest).stamp(guest.offset()))
-}
+pub inline fn room_for(region: Region, guest: Address) -> Address { Address(region.stamp(guest)) }
 
 fn guest_of(region: Region, room: Address) -> Address {
   Address(region.home(room).guest(room.offset()))
@@ -124,5 +119,5 @@ fn guest_of(region: Region, room: Address) -> Address {
 // The serial number of a live block, whether or not it has a room.
 pub inline fn serial_of(region: Region, block: Address) -> u64 {
   keeper = if region.home(block).state is :draining { room_for(region, block) } else { block }
-  region.home(keeper).stamp(keeper.offset())
+  region.stamp(keeper)
 }

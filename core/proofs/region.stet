@@ -1,0 +1,138 @@
+// To its callers, a region is the states of its segments and the occupants of its addresses. Gaps
+// are its own affair.
+part of region
+
+pub spec fn Region.state(self, index: u32) -> State {
+  if index < @segments.size { @segments[index].state } else { :returned }
+}
+
+// The block or the reserved chunk that starts at an address.
+pub spec fn Region.occupant(self, address: Address) -> Chunk { occupant_at(@segments, address) }
+
+spec fn occupant_at(segments: [Segment], address: Address) -> Chunk {
+  opaque
+
+  claim result.is_occupant() or result == Chunk {}
+  claim if result.is_live { result.kind == :block }
+
+  chunk = chunk_at(segments, address)
+  if chunk.is_occupant() { chunk } else { Chunk {} }
+}
+
+pub spec fn Region.is_sound(self) -> Bool {
+  opaque
+  @gaps.is_sound(@segments)
+    and (every gap: Address {
+      @gaps.has(gap) == (is_usable(@segments, gap) and @state(gap.index()) is :open)
+    })
+    and @vacant.all_distinct(index => index)
+    and every index in @vacant { index < @segments.size and @state(index) is :returned }
+}
+
+// The region is still sound, and only the occupant of this address may have changed.
+pub spec fn Region.differs_only_at(self, before: Region, address: Address) -> Bool {
+  @is_sound()
+    and (every index: u32 { @state(index) == before.state(index) })
+    and every other: Address {
+      other == address or @occupant(other) == before.occupant(other)
+    }
+}
+
+// The region is still sound, and nothing has changed but that one segment has this state.
+pub spec fn Region.differs_only_in_state(self, before: Region, index: u32, state: State) -> Bool {
+  @is_sound()
+    and (every other: u32 {
+      @state(other) == if other == index { state } else { before.state(other) }
+    })
+    and every address: Address { @occupant(address) == before.occupant(address) }
+}
+
+spec fn is_usable(segments: [Segment], gap: Address) -> Bool {
+  chunk_at(segments, gap).kind == :gap and chunk_at(segments, gap).size >= min_span
+}
+
+spec fn is_among(chunk: Address, index: u32, starts: [Offset]) -> Bool {
+  chunk.index() == index and starts.has(chunk.offset())
+}
+
+pub proof fn returned_segment_has_no_chunk(region: Region, index: u32) {
+  require region.is_sound() and region.state(index) is :returned
+  claim every chunk: Address {
+    if chunk.index() == index { chunk_at(region.segments, chunk) == Chunk {} }
+  } by {
+    if chunk_at(region.segments, chunk).exists() {
+      segment.chunk_is_whole(region.segments[index], chunk.offset())
+    }
+  }
+}
+
+proof fn only_one_segment_differs(before: [Segment], after: [Segment], index: u32) {
+  require address.are_sound(before) and index < after.size and after[index].is_sound()
+  require after.size == max(before.size, index + 1) and index <= before.size
+  require every other in 0..before.size { other == index or identical(after[other], before[other]) }
+  claim address.are_sound(after)
+  claim every chunk: Address {
+    chunk_at(after, chunk)
+      == if chunk.index() == index {
+        after[index].chunk(chunk.offset())
+      } else {
+        chunk_at(before, chunk)
+      }
+  }
+
+  claim every chunk: Address {
+    if chunk.index() == index and index < before.size {
+      chunk_at(before, chunk) == before[index].chunk(chunk.offset())
+    }
+  }
+}
+
+proof fn links_dont_touch_occupants(before: [Segment], after: [Segment]) {
+  require gaps.differ_only_in_links(before, after)
+  claim every chunk: Address { occupant_at(after, chunk) == occupant_at(before, chunk) }
+}
+
+// A chunk and the gaps on either side of it, whose spans may be 0, make a run with no other chunk.
+proof fn run_has_three_chunks(home: Segment, at: Int, before: Offset, after: Offset) {
+  spec end = at + home.chunk(at).span()
+
+  require home.is_sound() and home.chunk(at).exists()
+  require before == 0 or home.chunk(at - before).is_gap_of(before)
+  require after == 0 or home.chunk(end).is_gap_of(after)
+
+  claim home.is_boundary(end + after)
+  claim every inside: Int {
+    if at - before < inside < end + after and inside != at and inside != end {
+      home.chunk(inside) == Chunk {}
+    }
+  }
+
+  segment.chunk_is_whole(home, at)
+  if before > 0 { segment.chunk_is_whole(home, at - before) }
+  if after > 0 { segment.chunk_is_whole(home, end) }
+}
+
+spec fn Region.differs_only_in_segment(self, before: Region, index: u32) -> Bool {
+  identical(self, Region { ..before, segments: @segments })
+    and index < @segments.size
+    and @segments.size == before.segments.size
+    and every other in 0..@segments.size {
+      other == index or identical(@segments[other], before.segments[other])
+    }
+}
+
+proof fn edit_stays_in_occupant(before: Region, after: Region, chunk: Address) {
+  spec (index, at) = (chunk.index(), chunk.offset())
+
+  require before.is_sound() and before.occupant(chunk).exists()
+  require after.differs_only_in_segment(before, index)
+  require after.segments[index].differs_only_at(before.segments[index], at)
+  require after.segments[index].chunk(at).is_occupant()
+
+  claim after.differs_only_at(before, chunk)
+  claim before.occupant(chunk) == before.segments[index].chunk(at)
+  claim after.occupant(chunk) == after.segments[index].chunk(at)
+
+  only_one_segment_differs(before.segments, after.segments, index)
+  gaps.other_chunks_dont_matter(before.gaps, before.segments, after.segments)
+}
