@@ -124,17 +124,14 @@ pub fn EbbHeap.allocate(edit self, size: Size, label: Label) -> Block fails Allo
   claim never allocates
 
   if size > @max_block_size() { fail :too_large }
-  address = @region.place(size, :block, label.index) else fail :no_room
-  @hand_out(address)
+  address = reservations.add_block(edit @region, size, label.index, @next_serial) else fail :no_room
+  hand_out(edit @next_serial, address)
 }
 
-// Brings a new block to life, under a serial number that no other handle has had.
-inline fn EbbHeap.hand_out(edit self, address: Address) -> Block {
-  block = Block { address, serial: @next_serial }
-  @next_serial += 1
-  @region.set_stamp(address, block.serial)
-  @region.set_live(address, true)
-  block
+// Makes the handle for a block that has just been given the next serial number.
+inline fn hand_out(edit next_serial: u64, address: Address) -> Block {
+  next_serial += 1
+  Block { address, serial: next_serial - 1 }
 }
 
 pub fn EbbHeap.free(edit self, block: Block) fails StaleBlock {
@@ -143,16 +140,7 @@ pub fn EbbHeap.free(edit self, block: Block) fails StaleBlock {
   claim never allocates
 
   if not @has(block) { fail StaleBlock {} }
-  if @is_in_draining_segment(block) {
-    @region.release(reservations.room_for(@region, block.address))
-  }
-
-  @retire(block.address)
-}
-
-inline fn EbbHeap.retire(edit self, address: Address) {
-  @region.set_live(address, false)
-  @region.release(address)
+  reservations.remove_block(edit @region, block.address)
 }
 
 // Whether the handle is still good.
@@ -246,9 +234,8 @@ pub fn EbbHeap.relocate(edit self, block: Block) -> Block fails StaleBlock {
 
   if not @has(block) { fail StaleBlock {} }
   if not @is_in_draining_segment(block) { return block }
-  room = reservations.move_in(edit @region, block.address)
-  @retire(block.address)
-  @hand_out(room)
+  room = reservations.move_in(edit @region, block.address, @next_serial)
+  hand_out(edit @next_serial, room)
 }
 
 // Lists the segments that the heap holds, open or draining, in order of number.

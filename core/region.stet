@@ -195,7 +195,8 @@ pub fn Region.reopen(edit self, index: u32) {
 }
 
 pub fn Region.start_draining(edit self, index: u32) {
-  proved require @is_sound() and @state(index) is :closed
+  require @segments[index].state is :closed
+  proved require @is_sound()
   claim @differs_only_in_state(old self, index, :draining)
 
   @set_state(index, :draining)
@@ -229,6 +230,25 @@ fn Region.gaps_in(self, index: u32) -> List<Offset> {
   @segments[index].chunks().filter(at => @segments[index].kind(at) is :gap)
 }
 
+// The largest come first, so that a drain places them before small ones can break up their gaps.
+pub fn Region.occupants_of(self, index: u32) -> List<Address> {
+  proved require @is_sound()
+  claim @are_occupants_of(result, index)
+
+  home = @segments[index]
+  var starts = home.chunks().filter(at => home.kind(at) is not :gap)
+  prove starts.all_distinct(at => at)
+  prove every at: Offset { starts.has(at) == home.chunk(at).is_occupant() }
+  starts.sort_by_int(at => -home.span(at))
+  prove starts.all_distinct(at => at)
+  prove every at: Offset { starts.has(at) == home.chunk(at).is_occupant() }
+  prove every chunk: Address {
+    is_among(chunk, index, starts) == (chunk.index() == index and @occupant(chunk).exists())
+  }
+
+  starts.map(at => Address.at(index, at))
+}
+
 // The segment that a chunk is in.
 pub inline fn Region.home(self, chunk: Address) -> read Segment { @segments[chunk.index()] }
 
@@ -240,6 +260,23 @@ pub inline fn Region.stamp(self, chunk: Address) -> u64 {
   claim if @occupant(chunk).exists() { result == @occupant(chunk).stamp }
 
   @home(chunk).stamp(chunk.offset())
+}
+
+pub inline fn Region.size_and_label(self, chunk: Address) -> (Offset, LabelIndex) {
+  claim if @occupant(chunk).exists() {
+    result.0 == @occupant(chunk).size and result.1 == @occupant(chunk).label
+  }
+
+  (@home(chunk).size(chunk.offset()), @home(chunk).label(chunk.offset()))
+}
+
+// Whose a reserved chunk is. It's none for a block.
+pub inline fn Region.guest_of(self, chunk: Address) -> Address? {
+  claim if @occupant(chunk).kind == :block { result is none }
+  claim if @occupant(chunk).kind == :reserved { result == Address(@occupant(chunk).guest) }
+
+  home = @home(chunk)
+  if home.kind(chunk.offset()) is :reserved { Address(home.guest(chunk.offset())) } else { none }
 }
 
 pub inline fn Region.set_stamp(edit self, chunk: Address, stamp: u64) {

@@ -1,57 +1,89 @@
 // Every block in a draining segment is the guest of a room: a reserved chunk with the same size and
 // label, in an open segment. The guest's stamp is the room's address. The room's stamp keeps the
 // guest's serial number meanwhile, and the guest's address follows the room's header.
+part proofs/reservations
+
 import ./address { Address }
 import ./region { Region }
-import ./segment { span_for }
+import ./segment { Chunk, LabelIndex, Offset, span_for }
 import ./shortlist { Shortlist }
 
 // Tries to start draining each of these open segments in turn, and returns how many it started.
 // They're all closed first. Otherwise each could be given the rooms of those before it, and have to
 // find them all again.
 pub fn start_drains(edit region: Region, indexes: [u32]) -> Size {
-  var waiting = Shortlist.new(indexes), started: Size = 0
-  for place, index in indexes { waiting.set_longest_gap(place, region.close(index)) }
+  proved require are_sound(region)
+  claim are_sound(region) and have_same_blocks(old region, region)
+  claim every index: u32 {
+    region.state(index) == (old region).state(index)
+      or (result > 0 and indexes.has(index) and has_started(old region, region, index))
+  }
+
+  claim result < indexes.size or every index in indexes { region.state(index) is :draining }
+
+  var waiting = close_all(edit region, indexes), started: Size = 0
   for place, index in indexes {
+    invariant are_sound_or_closed(region) and have_same_blocks(old region, region)
+    invariant every other: u32 {
+      region.state(other) == (old region).state(other)
+        or (started > 0 and indexes.has(other) and has_started(old region, region, other))
+        or (region.state(other) is :closed and indexes[place..].has(other))
+    }
+
+    invariant started <= place
+    invariant started < place or every done in indexes[..place] { region.state(done) is :draining }
+
     waiting.remove(place)
+    spec before = region
+    if region.segments[index].state is :open { region.close(index) }
+    proof closing_doesnt_matter(before, region)
     if start_drain(edit region, index, edit waiting) { started += 1 }
   }
 
   started
 }
 
-// Reserves a room for each occupant of a segment, or returns false and leaves it open, with every
+fn close_all(edit region: Region, indexes: [u32]) -> Shortlist {
+  proved require are_sound(region)
+  claim are_sound_or_closed(region) and have_same_blocks(old region, region)
+  claim has_closed(old region, region, indexes)
+
+  var waiting = Shortlist.new(indexes)
+  for place, index in indexes {
+    invariant are_sound_or_closed(region) and have_same_blocks(old region, region)
+    invariant has_closed(old region, region, indexes[..place])
+
+    spec before = region
+    waiting.set_longest_gap(place, region.close(index))
+    proof closing_doesnt_matter(before, region)
+  }
+
+  waiting
+}
+
+// Reserves a room for each occupant of a closed segment, or returns false and opens it, with every
 // chunk as it was. A room for another segment's block is an occupant too, since that block mustn't
 // land here.
 fn start_drain(edit region: Region, index: u32, edit waiting: Shortlist) -> Bool {
-  if region.segments[index].state is :open { region.close(index) }
-  occupants = occupants_of(region, index)
+  require region.segments[index].state is :closed
+  proved require are_sound_or_closed(region)
+  claim are_sound_or_closed(region) and have_same_blocks(old region, region)
+  claim region.state(index) == if result { :draining } else { :open }
+  claim every other: u32 {
+    other == index or is_at_most_reopened(old region, region, other)
+  }
+
+  occupants = region.occupants_of(index)
   rooms = find_rooms(edit region, occupants, edit waiting) else {
     region.reopen(index)
+    proof closing_doesnt_matter(old region, region)
     return false
   }
 
   region.start_draining(index)
-  for i, occupant in occupants {
-    serial = region.stamp(occupant)
-    if region.home(occupant).kind(occupant.offset()) is :reserved {
-      guest = guest_of(region, occupant)
-      book(edit region, guest, rooms[i], serial)
-      region.release(occupant)
-    } else {
-      book(edit region, occupant, rooms[i], serial)
-    }
-  }
-
+  proof nothing_is_booked_at_first(old region, region, index, occupants, rooms)
+  book_all(edit region, occupants, rooms)
   true
-}
-
-// The largest come first, before small ones can break up the gaps that they need.
-fn occupants_of(region: Region, index: u32) -> List<Address> {
-  home = region.segments[index]
-  var starts = home.chunks().filter(at => home.kind(at) is not :gap)
-  starts.sort_by_int(at => -home.span(at))
-  starts.map(at => Address.at(index, at))
 }
 
 // Reserves a room for every occupant, or for none.
@@ -60,10 +92,20 @@ fn find_rooms(
   occupants: [Address],
   edit waiting: Shortlist,
 ) -> List<Address>? {
+  proved require region.is_sound()
+    and every occupant in occupants { region.occupant(occupant).exists() }
+  claim has_gained(old region, region, result else [])
+  claim if result is some(rooms) {
+    are_rooms_for(region, rooms, occupants) and rooms.size == occupants.size
+  }
+
   var rooms = List<Address>()
-  for occupant in occupants {
+  for i, occupant in occupants {
+    invariant has_gained(old region, region, rooms)
+    invariant rooms.size == i and are_rooms_for(region, rooms, occupants)
+
     room = find_room(edit region, occupant, edit waiting) else {
-      for found in reverse rooms { region.release(found) }
+      release_all(edit region, rooms)
       return none
     }
 
@@ -76,48 +118,181 @@ fn find_rooms(
 // If no open segment has space, this opens the last waiting one that has, so that a segment is
 // never refused for the sake of one that's behind it in line.
 fn find_room(edit region: Region, occupant: Address, edit waiting: Shortlist) -> Address? {
-  size = region.home(occupant).size(occupant.offset())
-  label = region.home(occupant).label(occupant.offset())
+  proved require region.is_sound() and region.occupant(occupant).exists()
+  claim region.is_sound() and every index: u32 { is_at_most_reopened(old region, region, index) }
+  claim every other: Address {
+    result == other or region.occupant(other) == (old region).occupant(other)
+  }
+
+  claim if result is some(room) {
+    (old region).occupant(room) == Chunk {}
+      and is_room_for(region, room, occupant)
+      and region.state(room.index()) is :open
+  }
+
+  (size, label) = region.size_and_label(occupant)
   if region.place(size, :reserved, label) is some(room) { return room }
 
-  region.reopen(try waiting.take_last_fit(span_for(size)))
+  index = try waiting.take_last_fit(span_for(size))
+  if region.segments[index].state is not :closed { panic("a waiting segment is always closed") }
+  region.reopen(index)
   region.place(size, :reserved, label)
 }
 
-fn book(edit region: Region, guest: Address, room: Address, serial: u64) {
+fn release_all(edit region: Region, rooms: [Address]) {
+  proved require region.is_sound() and rooms.all_distinct(room => room)
+  proved require every room in rooms { region.occupant(room).kind == :reserved }
+  claim has_lost(old region, region, rooms)
+
+  for i, room in reverse rooms {
+    invariant has_lost(old region, region, rooms[i..])
+
+    region.release(room)
+  }
+}
+
+fn book_all(edit region: Region, occupants: [Address], rooms: [Address]) {
+  proved require rooms.size == occupants.size and is_ready_to_book(region, occupants, rooms)
+  claim are_sound_or_closed(region) and have_same_states(old region, region)
+  claim every block: Address {
+    block_at(region, block) == block_during(old region, block, occupants)
+  }
+
+  for i, occupant in occupants {
+    invariant is_ready_to_book(region, occupants[i..], rooms[i..])
+    invariant have_same_states(old region, region)
+    invariant every block: Address {
+      block_during(region, block, occupants[i..]) == block_during(old region, block, occupants)
+    }
+
+    spec before = region
+    proof first_can_be_booked(region, occupants[i..], rooms[i..])
+    book(edit region, occupant, rooms[i])
+    proof booking_the_first(before, region, occupants[i..], rooms[i..])
+    prove occupants[i..][1..] == occupants[i + 1..] and rooms[i..][1..] == rooms[i + 1..]
+  }
+}
+
+// Gives the room to a block, or to the guest of another room, which is then released.
+fn book(edit region: Region, occupant: Address, room: Address) {
+  proved require can_book(region, occupant, room)
+  claim has_booked(old region, region, occupant, room)
+
+  serial = region.stamp(occupant)
+  guest = region.guest_of(occupant) else occupant
   region.set_stamp(guest, u64(room))
   region.set_stamp(room, serial)
   region.set_guest(room, guest)
+  if guest != occupant { region.release(occupant) }
 }
 
 pub fn cancel_drain(edit region: Region, index: u32) {
-  for guest in occupants_of(region, index) {
-    room = room_for(region, guest)
-    serial = serial_of(region, guest)
-    region.set_stamp(guest, serial)
-    region.release(room)
+  proved require are_sound(region) and region.state(index) is :draining
+  claim are_sound(region) and have_same_blocks(old region, region)
+  claim every other: u32 {
+    region.state(other) == if other == index { :open } else { (old region).state(other) }
   }
 
+  guests = region.occupants_of(index)
+  for i, guest in guests {
+    invariant are_paired(region, guests[..i], []) and rooms_avoid_drains(region, [])
+    invariant have_same_states(old region, region)
+    invariant every block: Address {
+      block_during(region, block, guests[..i]) == block_at(old region, block)
+    }
+
+    spec before = region
+    prove guests.has(guest) and not guests[..i].has(guest)
+    prove block_during(region, guest, guests[..i]).kind == :block
+    room = room_for(region, guest)
+    serial = region.stamp(room)
+    region.set_stamp(guest, serial)
+    region.release(room)
+    proof unbooking_one(before, region, guest, guests[..i], guests[..i + 1])
+  }
+
+  spec unbooked = region
   region.reopen(index)
+  proof reopening_when_unbooked(unbooked, region, index, guests)
 }
 
-// Copies a guest's bytes to its room, turns the room into a block and returns it.
-pub fn move_in(edit region: Region, guest: Address) -> Address {
+// Makes a live block in an open segment. If there's no gap for it, it changes nothing.
+pub inline fn add_block(
+  edit region: Region,
+  size: Offset,
+  label: LabelIndex,
+  serial: u64,
+) -> Address? {
+  proved require are_sound(region)
+  claim are_sound(region) and have_same_states(old region, region)
+  claim if result is none { identical(region, old region) }
+  claim if result is some(block) {
+    made = block_at(region, block)
+    region.state(block.index()) is :open
+      and not block_at(old region, block).exists()
+      and made.exists()
+      and made.size == size
+      and made.label == label
+      and made.stamp == serial
+  }
+
+  claim every other: Address {
+    result == other or block_at(region, other) == block_at(old region, other)
+  }
+
+  block = try region.place(size, :block, label)
+  region.set_stamp(block, serial)
+  region.set_live(block, true)
+  block
+}
+
+// Frees a block, and its room if it has one.
+pub inline fn remove_block(edit region: Region, block: Address) {
+  proved require are_sound(region) and block_at(region, block).exists()
+  claim are_sound(region) and have_same_states(old region, region)
+  claim every other: Address {
+    block_at(region, other) == if other == block { Chunk {} } else { block_at(old region, other) }
+  }
+
+  if region.home(block).state is :draining { region.release(room_for(region, block)) }
+  region.set_live(block, false)
+  region.release(block)
+}
+
+// Moves a guest into its room, under a new serial number, and returns that address.
+pub fn move_in(edit region: Region, guest: Address, serial: u64) -> Address {
+  proved require are_sound(region) and block_at(region, guest).exists()
+  proved require region.state(guest.index()) is :draining
+  claim are_sound(region) and have_same_states(old region, region)
+  claim region.state(result.index()) is :open and not block_at(old region, result).exists()
+  claim block_at(region, result).is_copy_of(block_at(old region, guest))
+  claim block_at(region, result).stamp == serial
+  claim every other: Address {
+    other == result
+      or block_at(region, other)
+        == if other == guest { Chunk {} } else { block_at(old region, other) }
+  }
+
   room = room_for(region, guest)
   if region.home(room).state is not :open { panic("a room is always in an open segment") }
 
+  prove is_pair(region, guest, room) and region.occupant(guest).is_live
   region.copy_block(guest, room)
+  region.set_live(guest, false)
+  region.release(guest)
+  region.set_stamp(room, serial)
+  region.set_live(room, true)
+  proof moving_one(old region, region, guest, room)
   room
 }
 
 pub inline fn room_for(region: Region, guest: Address) -> Address { Address(region.stamp(guest)) }
 
-fn guest_of(region: Region, room: Address) -> Address {
-  Address(region.home(room).guest(room.offset()))
-}
-
 // The serial number of a live block, whether or not it has a room.
 pub inline fn serial_of(region: Region, block: Address) -> u64 {
-  keeper = if region.home(block).state is :draining { room_for(region, block) } else { block }
-  region.stamp(keeper)
+  claim if are_sound(region) and block_at(region, block).exists() {
+    result == block_at(region, block).stamp
+  }
+
+  region.stamp(if region.home(block).state is :draining { room_for(region, block) } else { block })
 }

@@ -47,6 +47,12 @@ pub spec fn Region.differs_only_in_state(self, before: Region, index: u32, state
     and every address: Address { @occupant(address) == before.occupant(address) }
 }
 
+pub spec fn Region.are_occupants_of(self, chunks: [Address], index: u32) -> Bool {
+  chunks.all_distinct(chunk => chunk) and every at: Address {
+    chunks.has(at) == (at.index() == index and @occupant(at).exists())
+  }
+}
+
 spec fn is_usable(segments: [Segment], gap: Address) -> Bool {
   chunk_at(segments, gap).kind == :gap and chunk_at(segments, gap).size >= min_span
 }

@@ -29,6 +29,13 @@ pub spec fn Chunk.is_new(self, kind: Kind, size: Int, label: Int) -> Bool {
   @kind == kind and @size == size and @label == label and not @is_live
 }
 
+pub spec fn Chunk.is_copy_of(self, other: Chunk) -> Bool {
+  @kind == other.kind
+    and @size == other.size
+    and @label == other.label
+    and @contents == other.contents
+}
+
 // A link has to end before the span that's repeated in the gap's last four bytes.
 pub spec fn Chunk.has_link(self, which: Link) -> Bool { @kind == :gap and which.at + 12 <= @size }
 
