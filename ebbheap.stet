@@ -4,10 +4,12 @@
 
 pub module
 
+part meaning
+
 import ./core/address { Address }
 import ./core/region { Region }
 import ./core/reservations
-import ./core/segment { LabelIndex, granule, header_size, min_span }
+import ./core/segment { Chunk, LabelIndex, State, granule, header_size, min_span }
 
 // A block's header has 32 bits for a size, which sets the upper limit.
 pub type SegmentSize = Int where min_span <= it < 1 << 32 and it % granule == 0
@@ -16,6 +18,7 @@ pub type SegmentSize = Int where min_span <= it < 1 << 32 and it % granule == 0
 
 // A handle to a block. It's stale, for good, once the block has been freed or replaced.
 pub type Block { address: Address, serial: u64 }
+  claim @address.offset() % granule == 0
 
 // Stands for a name that says, in a report, whose a block is.
 pub type Label { index: LabelIndex }
@@ -83,9 +86,30 @@ pub unique type EbbHeap {
   labels: Map<Text, Label> = Map(),
   next_serial: u64 = 0,
 }
+  // The segments, the index of gaps and the reservations agree, whatever owners write in their
+  // blocks.
+  claim is_sound(@region, @next_serial, @segment_numbers.size)
+  // No block moves or changes unless its owner asks. The exceptions claim that of all the others.
+  claim every pub method except [allocate, free, relocate, bytes] {
+    every block: Block { @keeps(old self, block) }
+  }
+  // A freed or replaced handle stays stale. For `bytes`, see proved.stet.
+  claim every pub method except [bytes] {
+    every handle: Block {
+      if (old self).has_expired(handle) { @has_expired(handle) }
+    }
+  }
+  // Advice to move stands, and so does the space for it, until the drain is canceled.
+  claim every pub method except [cancel_drain, bytes] {
+    every handle: Block {
+      if (old self).is_holding_open(handle) { @is_holding_open(handle) or @has_expired(handle) }
+    }
+  }
 
 // Makes a heap that has no segments yet.
 pub fn EbbHeap.new(segment_size: SegmentSize) -> EbbHeap {
+  claim every block: Block { not result.has(block) }
+
   EbbHeap { segment_size, region: Region.new() }
 }
 
@@ -94,6 +118,7 @@ pub fn EbbHeap.add_segment(edit self, take memory: List<u8>) -> ignorable Segmen
   require memory.size == @segment_size
 
   index = @region.add(take memory)
+  proof reservations.empty_segment_doesnt_matter(old @region, @region, index)
   @segment_numbers.grow_to(@region.segments.size, 0)
   @segment_numbers[index] = @segments_added
   @segments_added += 1
@@ -120,21 +145,37 @@ pub fn EbbHeap.max_block_size(self) -> Size { @segment_size - header_size }
 // Makes a block in the shortest gap that fits. Its bytes are whatever was there before.
 pub fn EbbHeap.allocate(edit self, size: Size, label: Label) -> Block fails AllocateError {
   require label.index < @label_names.size
+  claim if succeeds { @has(result) and not (old self).has(result) }
+  claim if succeeds {
+    @bytes(result).size == size and @record(result).label == label.index
+  }
+
+  claim if succeeds { not @is_draining(@segment_of(result)) }
+  claim if succeeds {
+    every other: Block { other == result or @keeps(old self, other) }
+  }
+
+  claim (fails :too_large) == (size + 16 > @segment_size)
   claim if fails { identical(self, old self) }
   claim never allocates
 
   if size > @max_block_size() { fail :too_large }
   address = reservations.add_block(edit @region, size, label.index, @next_serial) else fail :no_room
+  proof region.occupant_is_aligned(@region, address)
   hand_out(edit @next_serial, address)
 }
 
 // Makes the handle for a block that has just been given the next serial number.
 inline fn hand_out(edit next_serial: u64, address: Address) -> Block {
+  proved require address.offset() % granule == 0
+
   next_serial += 1
   Block { address, serial: next_serial - 1 }
 }
 
 pub fn EbbHeap.free(edit self, block: Block) fails StaleBlock {
+  claim if succeeds { @has_expired(block) }
+  claim every other: Block { other == block or @keeps(old self, other) }
   claim fails == not (old self).has(block)
   claim if fails { identical(self, old self) }
   claim never allocates
@@ -145,9 +186,11 @@ pub fn EbbHeap.free(edit self, block: Block) fails StaleBlock {
 
 // Whether the handle is still good.
 pub inline fn EbbHeap.has(self, block: Block) -> Bool {
-  home = @region.segments.get(block.address.index()) else return false
-  home.is_live(block.address.offset())
-    and reservations.serial_of(@region, block.address) == block.serial
+  claim result == @record(block).exists()
+  claim if @has_expired(block) { not result }
+  claim if result { is_lent(@region, block.address) }
+
+  @region.is_live(block.address) and reservations.serial_of(@region, block.address) == block.serial
 }
 
 // Returns the block's own bytes, as many as were asked for. Whoever can edit the heap can edit
@@ -169,6 +212,10 @@ pub fn Block.offset(self) -> Size { @address.offset() + header_size }
 // bytes. It passes over a segment whose blocks it can't find space for. No block moves, and drains
 // that have already started go on, and count toward the target.
 pub fn EbbHeap.shrink_to(edit self, target: Size) -> Outlook {
+  claim every id: SegmentId {
+    if (old self).is_draining(id) { @is_draining(id) }
+  }
+
   var candidates = @segments().filter(id => not @is_draining(id))
   candidates.sort_by_int(id => @region.segments[id.index].occupied)
 
@@ -176,6 +223,12 @@ pub fn EbbHeap.shrink_to(edit self, target: Size) -> Outlook {
   staying = max(target / @segment_size, @used_bytes().ceil_div(@segment_size))
   var open_count = candidates.size, tried = 0
   while open_count > staying and tried < candidates.size {
+    invariant reservations.are_sound(@region)
+      and reservations.have_same_blocks(old @region, @region)
+    invariant every index: u32 {
+      (old @region).state(index) is :open or @region.state(index) == (old @region).state(index)
+    }
+
     indexes = candidates[tried..].first_items(open_count - staying).map(id => id.index)
     open_count -= reservations.start_drains(edit @region, indexes)
     tried += indexes.size
@@ -189,6 +242,11 @@ pub fn EbbHeap.shrink_to(edit self, target: Size) -> Outlook {
 // space in an open segment, which nothing else can take. If that can't be found for them all, the
 // segment stays open and nothing is reserved.
 pub fn EbbHeap.drain(edit self, id: SegmentId) fails DrainError {
+  claim succeeds == @is_draining(id)
+  claim every other: SegmentId {
+    other == id or @is_draining(other) == (old self).is_draining(other)
+  }
+
   if not @has_segment(id) { fail :unknown_segment }
   if @is_draining(id) { return }
   if reservations.start_drains(edit @region, [id.index]) == 0 { fail :no_room }
@@ -197,24 +255,33 @@ pub fn EbbHeap.drain(edit self, id: SegmentId) fails DrainError {
 // Opens a draining segment again, and lets go of the space that was reserved for its blocks.
 // Returns false if the segment wasn't draining.
 pub fn EbbHeap.cancel_drain(edit self, id: SegmentId) -> ignorable Bool {
+  claim result == (old self).is_draining(id) and not @is_draining(id)
+  claim every other: SegmentId {
+    other == id or @is_draining(other) == (old self).is_draining(other)
+  }
+
   if not @is_draining(id) { return false }
   reservations.cancel_drain(edit @region, id.index)
   true
 }
 
-pub fn EbbHeap.is_draining(self, id: SegmentId) -> Bool {
-  @has_segment(id) and @region.segments[id.index].state is :draining
-}
+pub fn EbbHeap.is_draining(self, id: SegmentId) -> Bool { @state_of(id) is :draining }
 
-fn EbbHeap.has_segment(self, id: SegmentId) -> Bool {
-  @segment_numbers.get(id.index) == id.number and @region.segments[id.index].state is not :returned
+fn EbbHeap.has_segment(self, id: SegmentId) -> Bool { @state_of(id) is not :returned }
+
+// A returned segment's index may have gone to another since, which has another number.
+fn EbbHeap.state_of(self, id: SegmentId) -> State {
+  home = @region.segments.get(id.index) else return :returned
+  if @segment_numbers.get(id.index) == id.number { home.state } else { :returned }
 }
 
 // Whether the block is holding a draining segment open. A stale handle holds nothing open. It takes
 // constant time, so nothing that it calls may loop or search. It doesn't touch the memory of a
 // block in an open segment.
 pub fn EbbHeap.should_move(self, block: Block) -> Bool {
-  claim if result { @has(block) }
+  claim result == (@has(block) and @is_draining(@segment_of(block)))
+  claim result == @is_holding_open(block)
+  claim if result { @has_reserved_for(block) }
   claim terminates
   claim never allocates
 
@@ -230,11 +297,23 @@ inline fn EbbHeap.is_in_draining_segment(self, block: Block) -> Bool {
 pub fn EbbHeap.relocate(edit self, block: Block) -> Block fails StaleBlock {
   claim fails == not (old self).has(block)
   claim if not (old self).should_move(block) { identical(self, old self) }
+  claim if succeeds { (result == block) == not (old self).should_move(block) }
+  claim if succeeds { @bytes(result) == (old self).bytes(block) }
+  claim if succeeds { @record(result).label == (old self).record(block).label }
+  claim if succeeds { not @is_draining(@segment_of(result)) }
+  claim if succeeds and result != block { @has_expired(block) and not (old self).has(result) }
+  claim if succeeds {
+    every other: Block { other == block or other == result or @keeps(old self, other) }
+  }
+
   claim never allocates
 
   if not @has(block) { fail StaleBlock {} }
   if not @is_in_draining_segment(block) { return block }
   room = reservations.move_in(edit @region, block.address, @next_serial)
+  proof region.occupant_is_aligned(@region, room)
+  proof region.payload_is_contents(old @region, block.address)
+  proof region.payload_is_contents(@region, room)
   hand_out(edit @next_serial, room)
 }
 
@@ -298,5 +377,20 @@ fn EbbHeap.holders_of(self, id: SegmentId) -> List<Holder> {
 // drop it to free it.
 pub fn EbbHeap.take_emptied(edit self) -> List<Returned> {
   emptied = @segments().filter(id => @region.segments[id.index].is_emptied())
-  emptied.map(id => Returned { segment: id, memory: @region.remove(id.index) })
+  var returned = List<Returned>()
+  for id in emptied {
+    invariant is_sound(@region, @next_serial, @segment_numbers.size)
+    invariant reservations.have_same_blocks(old @region, @region)
+    invariant every at: Address {
+      if @region.occupant(at).exists() {
+        @region.state(at.index()) == (old @region).state(at.index())
+      }
+    }
+
+    spec before = @region
+    returned.push(Returned { segment: id, memory: @region.remove(id.index) })
+    proof reservations.empty_segment_doesnt_matter(before, @region, id.index)
+  }
+
+  returned
 }

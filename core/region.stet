@@ -4,7 +4,7 @@ part proofs/region
 
 import ./address { Address, chunk_at }
 import ./gaps { Gaps }
-import ./segment { Chunk, Kind, LabelIndex, Offset, Segment, State, min_span, span_for }
+import ./segment { Chunk, Kind, LabelIndex, Offset, Segment, State, granule, min_span, span_for }
 
 pub type Region {
   pub readonly segments: List<Segment>,
@@ -23,6 +23,7 @@ pub fn Region.new() -> Region {
 pub fn Region.add(edit self, take memory: List<u8>) -> u32 {
   proved require @is_sound()
   claim (old self).state(result) is :returned and @differs_only_in_state(old self, result, :open)
+  claim @has_no_occupant_in(result)
 
   span = memory.size
   added = Segment.new(take memory)
@@ -42,7 +43,7 @@ pub fn Region.add(edit self, take memory: List<u8>) -> u32 {
 pub fn Region.remove(edit self, index: u32) -> List<u8> {
   require @segments[index].is_emptied()
   proved require @is_sound()
-  claim @differs_only_in_state(old self, index, :returned)
+  claim @differs_only_in_state(old self, index, :returned) and @has_no_occupant_in(index)
 
   @vacant.push(index)
 
@@ -254,6 +255,12 @@ pub inline fn Region.home(self, chunk: Address) -> read Segment { @segments[chun
 
 pub inline fn Region.payload(self, block: Address) -> edit [u8] {
   @segments[block.index()].payload(block.offset())
+}
+
+pub inline fn Region.is_live(self, chunk: Address) -> Bool {
+  claim if @is_sound() and chunk.offset() % granule == 0 { result == @occupant(chunk).is_live }
+
+  @segments.get(chunk.index()) is some(home) and home.is_live(chunk.offset())
 }
 
 pub inline fn Region.stamp(self, chunk: Address) -> u64 {

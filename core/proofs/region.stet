@@ -53,6 +53,12 @@ pub spec fn Region.are_occupants_of(self, chunks: [Address], index: u32) -> Bool
   }
 }
 
+pub spec fn Region.has_no_occupant_in(self, index: u32) -> Bool {
+  every at: Address {
+    if at.index() == index { @occupant(at) == Chunk {} }
+  }
+}
+
 spec fn is_usable(segments: [Segment], gap: Address) -> Bool {
   chunk_at(segments, gap).kind == :gap and chunk_at(segments, gap).size >= min_span
 }
@@ -61,7 +67,7 @@ spec fn is_among(chunk: Address, index: u32, starts: [Offset]) -> Bool {
   chunk.index() == index and starts.has(chunk.offset())
 }
 
-pub proof fn returned_segment_has_no_chunk(region: Region, index: u32) {
+proof fn returned_segment_has_no_chunk(region: Region, index: u32) {
   require region.is_sound() and region.state(index) is :returned
   claim every chunk: Address {
     if chunk.index() == index { chunk_at(region.segments, chunk) == Chunk {} }
@@ -69,6 +75,15 @@ pub proof fn returned_segment_has_no_chunk(region: Region, index: u32) {
     if chunk_at(region.segments, chunk).exists() {
       segment.chunk_is_whole(region.segments[index], chunk.offset())
     }
+  }
+}
+
+pub proof fn occupant_is_aligned(region: Region, chunk: Address) {
+  require region.is_sound()
+  claim if region.occupant(chunk).exists() { chunk.offset() % granule == 0 }
+
+  if region.occupant(chunk).exists() {
+    segment.chunk_is_whole(region.segments[chunk.index()], chunk.offset())
   }
 }
 
@@ -141,4 +156,35 @@ proof fn edit_stays_in_occupant(before: Region, after: Region, chunk: Address) {
 
   only_one_segment_differs(before.segments, after.segments, index)
   gaps.other_chunks_dont_matter(before.gaps, before.segments, after.segments)
+}
+
+pub spec fn Region.is_written_at(self, before: Region, block: Address) -> Bool {
+  @differs_only_in_segment(before, block.index())
+    and @segments[block.index()].is_written_at(before.segments[block.index()], block.offset())
+}
+
+pub proof fn write_stays_in_block(before: Region, after: Region, block: Address) {
+  require before.is_sound()
+    and before.occupant(block).kind == :block
+    and after.is_written_at(before, block)
+  claim after.differs_only_in_contents(before, block)
+
+  segment.write_stays_in_block(
+    before.segments[block.index()],
+    after.segments[block.index()],
+    block.offset(),
+  )
+  edit_stays_in_occupant(before, after, block)
+}
+
+pub spec fn Region.differs_only_in_contents(self, before: Region, block: Address) -> Bool {
+  @differs_only_at(before, block)
+    and @occupant(block) == Chunk { ..before.occupant(block), contents: @occupant(block).contents }
+}
+
+pub proof fn payload_is_contents(region: Region, block: Address) {
+  require region.is_sound() and region.occupant(block).kind == :block
+  claim region.payload(block) == region.occupant(block).contents
+
+  segment.chunk_is_whole(region.segments[block.index()], block.offset())
 }

@@ -189,6 +189,13 @@ proof fn closing_doesnt_matter(before: Region, after: Region) {
   claim are_sound_or_closed(after) and have_same_blocks(before, after)
 }
 
+pub proof fn empty_segment_doesnt_matter(before: Region, after: Region, index: u32) {
+  require are_sound(before) and after.has_no_occupant_in(index)
+  require after.differs_only_in_state(before, index, after.state(index))
+    and after.state(index) is not :closed
+  claim are_sound(after) and have_same_blocks(before, after)
+}
+
 proof fn nothing_is_booked_at_first(
   before: Region,
   after: Region,
@@ -312,5 +319,15 @@ proof fn moving_one(before: Region, after: Region, guest: Address, room: Address
   claim are_sound(after)
   claim every at: Address {
     at == guest or at == room or block_at(after, at) == block_at(before, at)
+  }
+}
+
+pub proof fn contents_dont_matter(before: Region, after: Region, block: Address) {
+  require are_sound(before) and before.occupant(block).kind == :block
+  require after.differs_only_in_contents(before, block)
+  claim are_sound(after)
+  claim every at: Address {
+    (was, now) = (block_at(before, at), block_at(after, at))
+    now == if at == block { Chunk { ..was, contents: now.contents } } else { was }
   }
 }

@@ -1,0 +1,80 @@
+// The words in which the heap's claims are written, and what ties them to its bytes.
+part of ebbheap
+
+// The block that a handle refers to, which has no kind if the handle is stale.
+spec fn EbbHeap.record(self, block: Block) -> Chunk {
+  found = reservations.block_at(@region, block.address)
+  if found.stamp == block.serial { found } else { Chunk {} }
+}
+
+// The handle is as good or as stale as it was, and its block has the same bytes, label and segment.
+// Its offset is in the handle.
+pub spec fn EbbHeap.keeps(self, before: EbbHeap, block: Block) -> Bool {
+  index = block.address.index()
+  @record(block) == before.record(block)
+    and if @record(block).exists() {
+      @segment_numbers.get(index) == before.segment_numbers.get(index)
+    }
+}
+
+// The handle is stale, and its serial number has been used up.
+pub spec fn EbbHeap.has_expired(self, block: Block) -> Bool {
+  block.serial < @next_serial and not @record(block).exists()
+}
+
+pub spec fn EbbHeap.is_holding_open(self, block: Block) -> Bool {
+  @record(block).exists() and @region.state(block.address.index()) is :draining
+}
+
+// An open segment has space of the block's size that's reserved for it alone.
+pub spec fn EbbHeap.has_reserved_for(self, block: Block) -> Bool {
+  room = Address(@region.occupant(block.address).stamp)
+  reservations.is_pair(@region, block.address, room) and @region.state(room.index()) is :open
+}
+
+spec fn is_sound(region: Region, next_serial: u64, numbered: Int) -> Bool {
+  opaque
+  reservations.are_sound(region)
+    and (every index: u32 { region.state(index) is :returned or index < numbered })
+    and every at: Address {
+      block = reservations.block_at(region, at)
+      if block.exists() { block.stamp < next_serial }
+    }
+}
+
+// What an owner reads is what the other claims are about.
+pub proof fn bytes_are_the_blocks_own(heap: EbbHeap, block: Block) {
+  claim if heap.has(block) { heap.bytes(block) == heap.record(block).contents }
+
+  if heap.has(block) { region.payload_is_contents(heap.region, block.address) }
+}
+
+// An owner writes through `bytes` in its own code, where no step can be added. So the prover has to
+// find this lemma by itself.
+proof fn owner_may_write(
+  before: Region,
+  after: Region,
+  at: Address,
+  next_serial: u64,
+  numbered: Int,
+) {
+  about is_lent(before, at), is_sound(after, next_serial, numbered)
+
+  require is_sound(before, next_serial, numbered)
+    and is_lent(before, at)
+    and after.is_written_at(before, at)
+
+  claim is_sound(after, next_serial, numbered) and reservations.have_same_states(before, after)
+  claim every other: Address {
+    (was, now) = (reservations.block_at(before, other), reservations.block_at(after, other))
+    now == if other == at { Chunk { ..was, contents: now.contents } } else { was }
+  }
+
+  region.write_stays_in_block(before, after, at)
+  reservations.contents_dont_matter(before, after, at)
+}
+
+spec fn is_lent(region: Region, at: Address) -> Bool {
+  opaque
+  region.occupant(at).kind == :block
+}
