@@ -319,8 +319,12 @@ pub fn EbbHeap.relocate(edit self, block: Block) -> Block fails StaleBlock {
 
 // Lists the segments that the heap holds, open or draining, in order of number.
 pub fn EbbHeap.segments(self) -> List<SegmentId> {
+  claim every id: SegmentId { result.has(id) == @has_segment(id) }
+
   var ids = List<SegmentId>()
   for index, home in @region.segments {
+    invariant every id: SegmentId { ids.has(id) == (id.index < index and @has_segment(id)) }
+
     if home.state is not :returned { ids.push(@id_of(u32(index))) }
   }
 
@@ -342,9 +346,28 @@ pub fn EbbHeap.used_bytes_in(self, id: SegmentId) -> Size? {
 // Reports on the draining segments. It visits each of their blocks, so call it after a walk, and
 // not after each move.
 pub fn EbbHeap.progress(self) -> Progress {
+  claim every id: SegmentId { result.emptied.has(id) == @is_emptied(id) }
+  claim every id: SegmentId {
+    result.held_open.any(held => held.segment == id) == (@is_draining(id) and not @is_emptied(id))
+  }
+
+  claim every held in result.held_open { @names_every_block_in(held.holders, held.segment) }
+
   var report = Progress { emptied: [], held_open: [] }
-  for id in @segments() {
-    if @region.segments[id.index].is_emptied() {
+  ids = @segments()
+  for done, id in ids {
+    invariant every other: SegmentId {
+      report.emptied.has(other) == (ids[..done].has(other) and @is_emptied(other))
+    }
+
+    invariant every other: SegmentId {
+      report.held_open.any(held => held.segment == other)
+        == (ids[..done].has(other) and @is_draining(other) and not @is_emptied(other))
+    }
+
+    invariant every held in report.held_open { @names_every_block_in(held.holders, held.segment) }
+
+    if @region.is_emptied(id.index) {
       report.emptied.push(id)
     } else if @is_draining(id) {
       report.held_open.push(HeldOpen { segment: id, holders: @holders_of(id) })
@@ -355,9 +378,17 @@ pub fn EbbHeap.progress(self) -> Progress {
 }
 
 fn EbbHeap.holders_of(self, id: SegmentId) -> List<Holder> {
+  claim @names_every_block_in(result, id)
+
   home = @region.segments[id.index]
   var holders = Map<LabelIndex, Holder>()
-  for at in home.chunks() {
+  starts = home.chunks()
+  for done, at in starts {
+    invariant every label, holder in holders { @label_names.get(label) == holder.label }
+    invariant every start in starts[..done] {
+      if home.chunk(start).is_live { holders.has(home.chunk(start).label) }
+    }
+
     if home.kind(at) is not :block { continue }
     label = home.label(at)
     edit holder = holders.get_or_insert_by(label, () => Holder {
@@ -370,15 +401,27 @@ fn EbbHeap.holders_of(self, id: SegmentId) -> List<Holder> {
     holder.bytes += home.size(at)
   }
 
-  holders.values().sorted_by(holder => holder.label[..])
+  var listed = holders.values()
+  prove @names_every_block_in(listed, id)
+  listed.sort_by(holder => holder.label[..])
+  listed
 }
 
 // Takes the emptied segments out of the heap, in order of number. Hand their memory to the host, or
 // drop it to free it.
 pub fn EbbHeap.take_emptied(edit self) -> List<Returned> {
-  emptied = @segments().filter(id => @region.segments[id.index].is_emptied())
+  claim every id: SegmentId {
+    result.any(back => back.segment == id) == (old self).is_emptied(id)
+  }
+
+  emptied = @segments().filter(id => @region.is_emptied(id.index))
+  prove every id: SegmentId { emptied.has(id) == @is_emptied(id) }
   var returned = List<Returned>()
-  for id in emptied {
+  for done, id in emptied {
+    invariant every other: SegmentId {
+      returned.any(back => back.segment == other) == emptied[..done].has(other)
+    }
+
     invariant is_sound(@region, @next_serial, @segment_numbers.size)
     invariant reservations.have_same_blocks(old @region, @region)
     invariant every at: Address {

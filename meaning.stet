@@ -26,6 +26,20 @@ pub spec fn EbbHeap.is_holding_open(self, block: Block) -> Bool {
   @record(block).exists() and @region.state(block.address.index()) is :draining
 }
 
+pub spec fn EbbHeap.is_emptied(self, id: SegmentId) -> Bool {
+  @is_draining(id) and not @region.has_live_block_in(id.index)
+}
+
+pub spec fn EbbHeap.names_every_block_in(self, holders: [Holder], id: SegmentId) -> Bool {
+  opaque
+  every at: Address {
+    block = @region.occupant(at)
+    if at.index() == id.index and block.is_live {
+      any holder in holders { @label_names.get(block.label) == holder.label }
+    }
+  }
+}
+
 // An open segment has space of the block's size that's reserved for it alone.
 pub spec fn EbbHeap.has_reserved_for(self, block: Block) -> Bool {
   room = Address(@region.occupant(block.address).stamp)

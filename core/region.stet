@@ -250,6 +250,19 @@ pub fn Region.occupants_of(self, index: u32) -> List<Address> {
   starts.map(at => Address.at(index, at))
 }
 
+pub fn Region.is_emptied(self, index: u32) -> Bool {
+  claim if @is_sound() {
+    result == (@state(index) is :draining and not @has_live_block_in(index))
+  }
+
+  home = @segments.get(index) else return false
+  prove every at: Offset {
+    home.chunk(at).is_live == @occupant(Address.at(index, at)).is_live
+  }
+
+  home.is_emptied()
+}
+
 // The segment that a chunk is in.
 pub inline fn Region.home(self, chunk: Address) -> read Segment { @segments[chunk.index()] }
 
@@ -305,6 +318,7 @@ pub inline fn Region.set_guest(edit self, room: Address, guest: Address) {
 }
 
 pub inline fn Region.set_live(edit self, block: Address, is_live: Bool) {
+  proved require @occupant(block).is_live != is_live
   proved require @is_sound() and @occupant(block).kind == :block
   claim @differs_only_at(old self, block)
   claim @occupant(block) == Chunk { ..(old self).occupant(block), is_live }

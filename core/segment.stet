@@ -75,6 +75,7 @@ pub fn Segment.new(take bytes: List<u8>) -> Segment {
   var segment = Segment { bytes, live_starts, starts: proof_only(SpecSet<Int>().with_key(0)) }
   segment.write_gap(0, segment.bytes.size)
   proof zeros_mark_nothing(segment.live_starts)
+  proof only_live_blocks_count(segment, 0, segment.bytes.size)
   segment
 }
 
@@ -104,9 +105,17 @@ pub inline fn Segment.set_state(edit self, state: State) {
   claim every at: Int { @chunk(at) == (old self).chunk(at) }
 
   @state = state
+  proof recounting(old self, self, 0, 0)
 }
 
-pub fn Segment.is_emptied(self) -> Bool { @state is :draining and @occupied == 0 }
+pub fn Segment.is_emptied(self) -> Bool {
+  claim if @is_sound() {
+    result == (@state is :draining and every at: Offset { not @chunk(at).is_live })
+  }
+
+  proof only_live_blocks_count(self, 0, @bytes.size)
+  @state is :draining and @occupied == 0
+}
 
 inline fn Segment.tag(self, at: Offset) -> u32 { get32(@bytes, at + 4) }
 inline fn Segment.set_tag(edit self, at: Offset, tag: u32) { put32(edit @bytes, at + 4, tag) }
@@ -339,7 +348,7 @@ pub inline fn Segment.is_live(self, at: Offset) -> Bool {
 }
 
 pub inline fn Segment.mark_live(edit self, at: Offset) {
-  proved require @is_sound() and @chunk(at).kind == :block
+  proved require @is_sound() and @chunk(at).kind == :block and not @chunk(at).is_live
   claim @differs_only_at(old self, at)
     and @chunk(at) == Chunk { ..(old self).chunk(at), is_live: true }
 
@@ -350,7 +359,7 @@ pub inline fn Segment.mark_live(edit self, at: Offset) {
 }
 
 pub inline fn Segment.mark_dead(edit self, at: Offset) {
-  proved require @is_sound() and @chunk(at).kind == :block
+  proved require @is_sound() and @chunk(at).is_live
   claim @differs_only_at(old self, at)
     and @chunk(at) == Chunk { ..(old self).chunk(at), is_live: false }
 

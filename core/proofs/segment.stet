@@ -148,6 +148,23 @@ spec fn Segment.can_look_back_from(self, at: Int) -> Bool {
 
 pub spec fn Segment.is_sound(self) -> Bool {
   opaque
+  @is_laid_out() and @occupied == @live_bytes_from(0)
+}
+
+spec fn Chunk.live_bytes(self) -> Int {
+  if @is_live { @span() } else { 0 }
+}
+
+spec fn Segment.live_bytes_from(self, at: Int) -> Int {
+  opaque
+
+  decreases @bytes.size - at
+  claim result >= 0
+
+  if at >= @bytes.size { 0 } else { @chunk(at).live_bytes() + @live_bytes_from(at + 1) }
+}
+
+spec fn Segment.is_laid_out(self) -> Bool {
   @is_tiled()
     and (every at: Int { @can_look_back_from(at) })
     and (@state is :returned) == (@bytes.size == 0)
@@ -183,6 +200,37 @@ pub proof fn chunk_is_whole(segment: Segment, at: Int) {
   claim every inside: Int {
     if at < inside < end { segment.chunk(inside) == Chunk {} }
   }
+}
+
+spec fn has_counted(before: Segment, after: Segment, at: Int) -> Bool {
+  after.occupied - before.occupied == after.chunk(at).live_bytes() - before.chunk(at).live_bytes()
+}
+
+proof fn recounting(before: Segment, after: Segment, changed: Int, at: Int) {
+  spec gained = after.chunk(changed).live_bytes() - before.chunk(changed).live_bytes()
+
+  require after.bytes.size == before.bytes.size and changed < before.bytes.size
+  require every other: Int {
+    other == changed or after.chunk(other).live_bytes() == before.chunk(other).live_bytes()
+  }
+
+  require at >= 0
+  decreases before.bytes.size - at
+
+  claim after.live_bytes_from(at)
+    == before.live_bytes_from(at) + if at <= changed { gained } else { 0 }
+
+  if at < before.bytes.size { recounting(before, after, changed, at + 1) }
+}
+
+proof fn only_live_blocks_count(segment: Segment, from: Int, to: Int) {
+  require 0 <= from <= to <= segment.bytes.size
+  decreases to - from
+  claim segment.live_bytes_from(from) >= segment.live_bytes_from(to)
+  claim (segment.live_bytes_from(from) == segment.live_bytes_from(to))
+    == every at in from..to { not segment.chunk(at).is_live }
+
+  if from < to { only_live_blocks_count(segment, from + 1, to) }
 }
 
 // The two differ only within a run of whole chunks.
@@ -250,6 +298,11 @@ proof fn recut_run_is_sound(before: Segment, after: Segment, from: Int, last: In
     if from <= at < to and is_marked(after.live_starts, at) { after.chunk(at).kind == :block }
   }
 
+  require has_counted(before, after, from)
+  require every at: Int {
+    if from < at < to { not before.chunk(at).is_live and not after.chunk(at).is_live }
+  }
+
   claim after.is_sound()
   claim every at: Int { from <= at < to or after.chunk(at) == before.chunk(at) }
   claim every at: Int {
@@ -269,6 +322,7 @@ proof fn recut_run_is_sound(before: Segment, after: Segment, from: Int, last: In
   }
 
   prove after.chunk(from).exists() and after.chunk(last).exists()
+  recounting(before, after, from, 0)
   prove after.is_tiled() by { recut_run_is_tiled(before, after, from, last, to) }
   prove every at: Int { after.can_look_back_from(at) } by {
     if after.chunk(at).exists() and after.tag_at(at).follows_gap {
@@ -320,6 +374,8 @@ proof fn edit_stays_in_chunk(before: Segment, after: Segment, at: Int) {
       if other == at { now.kind == :block } else { is_marked(before.live_starts, other) }
     }
   }
+
+  require has_counted(before, after, at)
 
   claim after.differs_only_at(before, at)
 
