@@ -165,7 +165,8 @@ pub fn EbbHeap.allocate(edit self, size: Size, label: Label) -> Block fails Allo
   hand_out(edit @next_serial, address)
 }
 
-// Makes the handle for a block that has just been given the next serial number.
+// Makes the handle for a block that has just been given the next serial number. It panics when
+// those run out, after 2^64 blocks.
 inline fn hand_out(edit next_serial: u64, address: Address) -> Block {
   proved require address.offset() % granule == 0
 
@@ -188,7 +189,7 @@ pub fn EbbHeap.free(edit self, block: Block) fails StaleBlock {
 pub inline fn EbbHeap.has(self, block: Block) -> Bool {
   claim result == @record(block).exists()
   claim if @has_expired(block) { not result }
-  claim if result { is_lent(@region, block.address) }
+  claim never panics
 
   @region.is_live(block.address) and reservations.serial_of(@region, block.address) == block.serial
 }
@@ -196,8 +197,16 @@ pub inline fn EbbHeap.has(self, block: Block) -> Bool {
 // Returns the block's own bytes, as many as were asked for. Whoever can edit the heap can edit
 // them.
 pub inline fn EbbHeap.bytes(self, block: Block) -> edit [u8] fails StaleBlock {
-  if not @has(block) { fail StaleBlock {} }
+  if not @can_lend(block) { fail StaleBlock {} }
   @region.payload(block.address)
+}
+
+// Its second claim leads the prover to `owner_may_write`.
+inline fn EbbHeap.can_lend(self, block: Block) -> Bool {
+  claim result == @record(block).exists()
+  claim if result { is_lent(@region, block.address) }
+
+  @has(block)
 }
 
 pub fn EbbHeap.segment_of(self, block: Block) -> SegmentId fails StaleBlock {
@@ -283,6 +292,7 @@ pub fn EbbHeap.should_move(self, block: Block) -> Bool {
   claim result == @is_holding_open(block)
   claim if result { @has_reserved_for(block) }
   claim terminates
+  claim never panics
   claim never allocates
 
   @is_in_draining_segment(block) and @has(block)
@@ -296,6 +306,8 @@ inline fn EbbHeap.is_in_draining_segment(self, block: Block) -> Bool {
 // old handle is then stale. Any other live block is returned as it is.
 pub fn EbbHeap.relocate(edit self, block: Block) -> Block fails StaleBlock {
   claim fails == not (old self).has(block)
+  claim terminates
+  claim never panics except [hand_out]
   claim if not (old self).should_move(block) { identical(self, old self) }
   claim if succeeds { (result == block) == not (old self).should_move(block) }
   claim if succeeds { @bytes(result) == (old self).bytes(block) }
@@ -312,9 +324,11 @@ pub fn EbbHeap.relocate(edit self, block: Block) -> Block fails StaleBlock {
   if not @is_in_draining_segment(block) { return block }
   room = reservations.move_in(edit @region, block.address, @next_serial)
   proof region.occupant_is_aligned(@region, room)
-  proof region.payload_is_contents(old @region, block.address)
-  proof region.payload_is_contents(@region, room)
-  hand_out(edit @next_serial, room)
+  replacement = hand_out(edit @next_serial, room)
+  prove @record(replacement).is_copy_of((old self).record(block))
+  proof bytes_are_the_blocks_own(old self, block)
+  proof bytes_are_the_blocks_own(self, replacement)
+  replacement
 }
 
 // Lists the segments that the heap holds, open or draining, in order of number.

@@ -90,29 +90,54 @@ pub fn Region.release(edit self, chunk: Address) {
   proved require @is_sound() and @occupant(chunk).exists() and not @occupant(chunk).is_live
   claim @differs_only_at(old self, chunk) and @occupant(chunk) == Chunk {}
 
-  (index, at) = (chunk.index(), chunk.offset())
-  proof segment.chunk_is_whole(@segments[index], at)
-  end = at + span_for(@segments[index].size(at))
-  before = @segments[index].gap_before(at)
-  after = @segments[index].gap_after(end)
-  merged = Address.at(index, at - before)
-  prove before == 0 or chunk_at(@segments, merged).is_gap_of(before)
-  prove after == 0 or chunk_at(@segments, Address.at(index, end)).is_gap_of(after)
-
-  is_open = @segments[index].state is :open
-  if is_open {
-    @gaps.remove(edit @segments, merged, before)
-    @gaps.remove(edit @segments, Address.at(index, end), after)
+  if @home(chunk).state is not :open {
+    @release_unlisted(chunk)
+    return
   }
 
+  (end, before, after) = @surroundings(chunk)
+  merged = Address.at(chunk.index(), chunk.offset() - before)
+  @gaps.remove(edit @segments, merged, before)
+  @gaps.remove(edit @segments, Address.at(chunk.index(), end), after)
   proof links_dont_touch_occupants(old @segments, @segments)
   @merge(chunk, end, before, after)
   spec cleared = @segments
-  if is_open {
-    @gaps.add(edit @segments, merged, end + after - merged.offset())
+  @gaps.add(edit @segments, merged, end + after - merged.offset())
+  proof links_dont_touch_occupants(cleared, @segments)
+}
+
+// The same in a segment that isn't open, whose gaps aren't in the index.
+pub fn Region.release_unlisted(edit self, chunk: Address) {
+  proved require @is_sound() and @occupant(chunk).exists() and not @occupant(chunk).is_live
+  proved require @state(chunk.index()) is not :open
+  claim never panics
+  claim @differs_only_at(old self, chunk) and @occupant(chunk) == Chunk {}
+
+  (end, before, after) = @surroundings(chunk)
+  @merge(chunk, end, before, after)
+}
+
+// Returns where a chunk ends, and the spans of the gaps before and after it, which may be 0.
+inline fn Region.surroundings(self, chunk: Address) -> (Offset, Offset, Offset) {
+  spec index = chunk.index()
+  spec at = chunk.offset()
+
+  proved require @is_sound() and @occupant(chunk).exists()
+  claim never panics
+  claim result.0 == at + @occupant(chunk).span() and result.1 <= at
+  claim if 0 < result.1 <= at {
+    chunk_at(@segments, Address.at(index, at - result.1)).is_gap_of(result.1)
   }
 
-  proof links_dont_touch_occupants(cleared, @segments)
+  claim result.2 == 0 or chunk_at(@segments, Address.at(index, result.0)).is_gap_of(result.2)
+
+  home = @home(chunk)
+  proof segment.chunk_is_whole(home, at)
+  prove home.chunk(at) == @occupant(chunk)
+  end = chunk.offset() + span_for(home.size(chunk.offset()))
+  before = home.gap_before(chunk.offset())
+  proof if before > 0 { segment.chunk_is_whole(home, at - before) }
+  (end, before, home.gap_after(end))
 }
 
 // Makes one gap of a chunk and the unlisted gaps on either side of it, whose spans may be 0.
@@ -126,6 +151,7 @@ inline fn Region.merge(edit self, chunk: Address, end: Offset, before: Offset, a
   proved require before == 0
     or (chunk_at(@segments, merged).is_gap_of(before) and not @gaps.has(merged))
   proved require after == 0 or (chunk_at(@segments, next).is_gap_of(after) and not @gaps.has(next))
+  claim never panics
   claim identical(self, Region { ..old self, segments: @segments }) and @gaps.is_sound(@segments)
   claim address.have_same_states(old @segments, @segments)
   claim chunk_at(@segments, merged).is_gap_of(end + after - merged.offset())
@@ -277,8 +303,11 @@ pub inline fn Region.is_live(self, chunk: Address) -> Bool {
 }
 
 pub inline fn Region.stamp(self, chunk: Address) -> u64 {
-  claim if @occupant(chunk).exists() { result == @occupant(chunk).stamp }
+  proved require @is_sound() and @occupant(chunk).exists()
+  claim never panics
+  claim result == @occupant(chunk).stamp
 
+  proof segment.chunk_is_whole(@segments[chunk.index()], chunk.offset())
   @home(chunk).stamp(chunk.offset())
 }
 
@@ -301,6 +330,7 @@ pub inline fn Region.guest_of(self, chunk: Address) -> Address? {
 
 pub inline fn Region.set_stamp(edit self, chunk: Address, stamp: u64) {
   proved require @is_sound() and @occupant(chunk).exists()
+  claim never panics
   claim @differs_only_at(old self, chunk)
   claim @occupant(chunk) == Chunk { ..(old self).occupant(chunk), stamp }
 
@@ -320,6 +350,7 @@ pub inline fn Region.set_guest(edit self, room: Address, guest: Address) {
 pub inline fn Region.set_live(edit self, block: Address, is_live: Bool) {
   proved require @occupant(block).is_live != is_live
   proved require @is_sound() and @occupant(block).kind == :block
+  claim never panics
   claim @differs_only_at(old self, block)
   claim @occupant(block) == Chunk { ..(old self).occupant(block), is_live }
 
@@ -335,10 +366,14 @@ pub inline fn Region.copy_block(edit self, block: Address, room: Address) {
   proved require @is_sound()
     and @occupant(block).kind == :block
     and @occupant(room).kind == :reserved
+  proved require @occupant(room).size == @occupant(block).size and room.index() != block.index()
+  claim never panics
   claim @differs_only_at(old self, room)
   claim @occupant(room) == Chunk { ..(old self).occupant(room), kind: :block, guest: 0, contents }
 
   proof segment.chunk_is_whole(@segments[block.index()], block.offset())
+  prove @segments[block.index()].chunk(block.offset()) == @occupant(block)
+  prove @segments[room.index()].chunk(room.offset()) == @occupant(room)
   @segments.edit_two(block.index(), room.index(), (from, to) => {
     to.fill(room.offset(), from.payload(block.offset()))
   })

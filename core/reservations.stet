@@ -263,6 +263,7 @@ pub inline fn remove_block(edit region: Region, block: Address) {
 pub fn move_in(edit region: Region, guest: Address, serial: u64) -> Address {
   proved require are_sound(region) and block_at(region, guest).exists()
   proved require region.state(guest.index()) is :draining
+  claim never panics
   claim are_sound(region) and have_same_states(old region, region)
   claim region.state(result.index()) is :open and not block_at(old region, result).exists()
   claim block_at(region, result).is_copy_of(block_at(old region, guest))
@@ -279,20 +280,24 @@ pub fn move_in(edit region: Region, guest: Address, serial: u64) -> Address {
   prove is_pair(region, guest, room) and region.occupant(guest).is_live
   region.copy_block(guest, room)
   region.set_live(guest, false)
-  region.release(guest)
+  region.release_unlisted(guest)
   region.set_stamp(room, serial)
   region.set_live(room, true)
   proof moving_one(old region, region, guest, room)
   room
 }
 
-pub inline fn room_for(region: Region, guest: Address) -> Address { Address(region.stamp(guest)) }
+inline fn room_for(region: Region, guest: Address) -> Address {
+  proved require region.is_sound() and region.occupant(guest).exists()
+
+  Address(region.stamp(guest))
+}
 
 // The serial number of a live block, whether or not it has a room.
 pub inline fn serial_of(region: Region, block: Address) -> u64 {
-  claim if are_sound(region) and block_at(region, block).exists() {
-    result == block_at(region, block).stamp
-  }
+  proved require are_sound(region) and block_at(region, block).exists()
+  claim never panics
+  claim result == block_at(region, block).stamp
 
   region.stamp(if region.home(block).state is :draining { room_for(region, block) } else { block })
 }

@@ -164,6 +164,7 @@ pub inline fn Segment.stamp(self, at: Offset) -> u64 {
 
 pub inline fn Segment.set_stamp(edit self, at: Offset, stamp: u64) {
   proved require @is_sound() and @chunk(at).is_occupant()
+  claim never panics
   claim @differs_only_at(old self, at) and @chunk(at) == Chunk { ..(old self).chunk(at), stamp }
 
   proof chunk_is_whole(self, at)
@@ -208,7 +209,9 @@ pub inline fn Segment.payload(self, at: Offset) -> edit [u8] {
 
 // Turns a reserved chunk into a block that has these bytes.
 pub inline fn Segment.fill(edit self, at: Offset, contents: [u8]) {
+  proved require contents.size == @chunk(at).size
   proved require @is_sound() and @chunk(at).kind == :reserved
+  claim never panics
   claim @differs_only_at(old self, at)
   claim @chunk(at) == Chunk { ..(old self).chunk(at), kind: :block, guest: 0, contents }
 
@@ -289,23 +292,29 @@ pub inline fn Segment.carve(
 // The span of the gap that ends where this chunk starts, or 0 if there's none.
 pub inline fn Segment.gap_before(self, at: Offset) -> Offset {
   proved require @is_sound() and @chunk(at).exists()
+  claim never panics
   claim result == 0 or @chunk(at - result).is_gap_of(result)
 
+  proof chunk_is_whole(self, at)
+  prove @can_look_back_from(at)
   if (@tag(at) & follows_gap_bit) != 0 { get32(@bytes, at - 4) } else { 0 }
 }
 
 // The span of the gap that starts where a chunk ends, or 0 if there's none.
 pub inline fn Segment.gap_after(self, end: Offset) -> Offset {
-  proved require @is_boundary(end)
+  proved require @is_sound() and @is_boundary(end)
+  claim never panics
   claim result == 0 or @chunk(end).is_gap_of(result)
 
-  if end < @bytes.size and @kind(end) is :gap { @size(end) } else { 0 }
+  proof if end < @bytes.size { chunk_is_whole(self, end) }
+  if end < @bytes.size and (@tag(end) & kind_mask) == Int(Kind.gap) { @size(end) } else { 0 }
 }
 
 // Turns a run of chunks into one gap. The run has to include any gap on either side.
 pub inline fn Segment.clear(edit self, at: Offset, span: Offset) {
   proved require @is_sound() and @chunk(at).exists() and span > 0 and @is_boundary(at + span)
   proved require every inside in at..at + span { not @chunk(inside).is_live }
+  claim never panics
   claim @is_sound() and @state == old @state and @chunk(at).is_gap_of(span)
   claim every other: Int {
     other == at
@@ -327,6 +336,7 @@ pub inline fn Segment.clear(edit self, at: Offset, span: Offset) {
 inline fn Segment.set_follows_gap(edit self, at: Offset, follows_gap: Bool) {
   proved require @is_sound() and @chunk(at).exists()
   proved require if follows_gap { @has_gap_ending_at(at) }
+  claim never panics
   claim @differs_only_at(old self, at) and @chunk(at) == (old self).chunk(at)
   claim @tag_at(at).follows_gap == follows_gap and @bytes.size == old @bytes.size
 
@@ -349,10 +359,12 @@ pub inline fn Segment.is_live(self, at: Offset) -> Bool {
 
 pub inline fn Segment.mark_live(edit self, at: Offset) {
   proved require @is_sound() and @chunk(at).kind == :block and not @chunk(at).is_live
+  claim never panics
   claim @differs_only_at(old self, at)
     and @chunk(at) == Chunk { ..(old self).chunk(at), is_live: true }
 
   proof chunk_is_whole(self, at)
+  proof live_blocks_fit(self, 0, at)
   set_mark(edit @live_starts, at, true)
   @occupied += span_for(@size(at))
   proof edit_stays_in_chunk(old self, self, at)
@@ -360,10 +372,12 @@ pub inline fn Segment.mark_live(edit self, at: Offset) {
 
 pub inline fn Segment.mark_dead(edit self, at: Offset) {
   proved require @is_sound() and @chunk(at).is_live
+  claim never panics
   claim @differs_only_at(old self, at)
     and @chunk(at) == Chunk { ..(old self).chunk(at), is_live: false }
 
   proof chunk_is_whole(self, at)
+  proof only_live_blocks_count(self, 0, at)
   set_mark(edit @live_starts, at, false)
   @occupied -= span_for(@size(at))
   proof edit_stays_in_chunk(old self, self, at)

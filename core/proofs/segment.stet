@@ -166,6 +166,7 @@ spec fn Segment.live_bytes_from(self, at: Int) -> Int {
 
 spec fn Segment.is_laid_out(self) -> Bool {
   @is_tiled()
+    and @bytes.size <= 1024 * @live_starts.size
     and (every at: Int { @can_look_back_from(at) })
     and (@state is :returned) == (@bytes.size == 0)
     and every at: Int {
@@ -233,12 +234,31 @@ proof fn only_live_blocks_count(segment: Segment, from: Int, to: Int) {
   if from < to { only_live_blocks_count(segment, from + 1, to) }
 }
 
+// The live blocks from a boundary on, and one dead one, fit in the rest of the segment.
+proof fn live_blocks_fit(segment: Segment, from: Int, dead: Int) {
+  spec spare = if from <= dead { segment.chunk(dead).span() } else { 0 }
+
+  require segment.is_sound() and segment.is_boundary(from) and from <= segment.bytes.size
+  require segment.chunk(dead).exists() and not segment.chunk(dead).is_live
+  decreases segment.bytes.size - from
+
+  claim segment.live_bytes_from(from) + spare <= segment.bytes.size - from
+
+  chunk_is_whole(segment, dead)
+  if from < segment.bytes.size {
+    chunk_is_whole(segment, from)
+    only_live_blocks_count(segment, from + 1, segment.end_of(from))
+    live_blocks_fit(segment, segment.end_of(from), dead)
+  }
+}
+
 // The two differ only within a run of whole chunks.
 spec fn differ_only_in_run(before: Segment, after: Segment, from: Int, to: Int) -> Bool {
   before.chunk(from).exists()
     and from < to
     and before.is_boundary(to)
     and after.state == before.state
+    and after.live_starts.size == before.live_starts.size
     and is_same_outside(before.bytes, after.bytes, from, to)
     and (every at: Int {
       from <= at < to or after.starts.has(at) == before.starts.has(at)
