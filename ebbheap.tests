@@ -63,20 +63,28 @@ fn Trial.kept_in(self, id: SegmentId) -> List<Kept> { @kept.filter(kept => kept.
 
 fn Trial.lend(edit self) {
   memory = @spare.pop() else @rng.bytes(@heap.segment_size)
+  records = @heap.region.segments.size
   @lent.push(Lent { id: @heap.add_segment(memory) })
+
+  // A returned segment's record is used again, or the heap would grow with each loan.
+  expect @heap.region.segments.size == max(records, @lent.size)
 }
 
 fn Trial.allocate(edit self, size: Size) {
   name = names[@rng.below(names.size)]
   label = @heap.label(name)
+  layout = @layout()
+  shortest_fit = @spans_of(:gap).filter(span => span >= footprint(size)).min()
   block = @heap.allocate(size, label) catch e {
     expect (e is :too_large) == (size + 16 > @heap.segment_size)
-    expect @spans_of(:gap).all(span => span < footprint(size))
+    expect shortest_fit is none
     return
   }
 
   segment = @heap.segment_of(block)
   expect not @is_draining(segment)
+  expect shortest_fit is some(span)
+    and chunk_at(layout[segment.index], block.offset() - 16) == (:gap, span)
   contents = @rng.bytes(size)
   @heap.bytes(block).copy_from(contents)
   @kept.push(Kept { block, label: name, contents, segment, offset: block.offset() })
@@ -214,7 +222,8 @@ fn Trial.check_report(self) {
   expect @heap.used_bytes() == @kept.sum(kept => footprint(kept.contents.size))
 }
 
-// Open segments have one reservation of the right size for each block that should move.
+// Open segments have one reservation of the right size for each block that should move, and free
+// space is never left in two pieces side by side.
 fn Trial.check_space(self) {
   needed = @kept.filter_map(kept => if @is_draining(kept.segment) {
     footprint(kept.contents.size)
@@ -223,11 +232,24 @@ fn Trial.check_space(self) {
   })
 
   expect @spans_of(:reserved).sorted() == needed.sorted()
+  for chunks in @layout() {
+    expect every i in 1..chunks.size { chunks[i - 1].0 is not :gap or chunks[i].0 is not :gap }
+  }
 }
 
 // Reads each segment's chunks from its memory, without the index of gaps.
 fn Trial.layout(self) -> List<List<(Kind, Int)>> {
   @heap.region.segments.map(home => home.chunks().map(at => (home.kind(at), Int(home.span(at)))))
+}
+
+fn chunk_at(chunks: [(Kind, Int)], offset: Int) -> (Kind, Int) {
+  var at = 0
+  for chunk in chunks {
+    if at == offset { return chunk }
+    at += chunk.1
+  }
+
+  panic("no chunk starts at {offset}")
 }
 
 fn spans_in(chunks: [(Kind, Int)], wanted: Kind) -> List<Int> {

@@ -1,3 +1,4 @@
+import ebbheap { Block }
 import random
 import ./helpers { Scene, dirty_memory, heap_of, scene }
 
@@ -41,6 +42,20 @@ test "a block that fits only in segments that were to drain goes to the least sp
   var s = scene(["aa......", "bbb.....", "ccc.....", "d.e.f.g.", "h.i.j.k.", "l.m.n.o."])
   expect s.heap.shrink_to(768) == :on_target and draining(s) == [0, 1, 3]
   expect s.move_all()[..3] == [2, 2, 2]
+}
+
+test "a segment whose gap is just too short doesn't hide one that has space" {
+  var heap = heap_of(0, 160)
+  label = heap.label("tight")
+  var blocks = List<Block>(), fillers = List<Block>()
+  for span in [80, 80, 96, 96, 96, 96, 96, 96] {
+    heap.add_segment(dirty_memory(160))
+    blocks.push(heap.allocate(span - 16, label))
+    fillers.push(heap.allocate(160 - span - 16, label))
+  }
+
+  for filler in fillers { heap.free(filler) }
+  expect heap.shrink_to(0) == :over_by(7 * 160) and heap.should_move(blocks[0])
 }
 
 test "an empty heap gives back everything" {
