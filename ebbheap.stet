@@ -379,8 +379,6 @@ pub fn EbbHeap.progress(self) -> Progress {
         == (ids[..done].has(other) and @is_draining(other) and not @is_emptied(other))
     }
 
-    invariant every held in report.held_open { @names_every_block_in(held.holders, held.segment) }
-
     if @region.is_emptied(id.index) {
       report.emptied.push(id)
     } else if @is_draining(id) {

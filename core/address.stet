@@ -39,8 +39,4 @@ pub spec fn have_same_states(before: [Segment], after: [Segment]) -> Bool {
 pub proof fn nowhere_has_no_chunk(segments: [Segment]) {
   require are_sound(segments)
   claim not chunk_at(segments, nowhere).exists()
-
-  if chunk_at(segments, nowhere).exists() {
-    segment.chunk_is_whole(segments[nowhere.index()], nowhere.offset())
-  }
 }

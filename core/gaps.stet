@@ -50,12 +50,8 @@ pub inline fn Gaps.add(edit self, edit segments: [Segment], gap: Address, span: 
   head = @head(segments, slot)
   proof {
     address.nowhere_has_no_chunk(segments)
-    slot_has_a_head(self, segments, slot)
     listed_gap_is_chained(self, segments, head)
-    listed_gap_is_chained(self, segments, nowhere)
-    prove every other: Slot { @target(segments, other) != gap } by {
-      slot_has_a_head(self, segments, other)
-    }
+    prove every other: Slot { @target(segments, other) != gap }
   }
 
   @chain(edit segments, gap, head)
@@ -134,16 +130,12 @@ inline fn Gaps.chain(edit self, edit segments: [Segment], gap: Address, head: Ad
       == (other == gap or (other != head and (old self).is_head(old segments, other)))
   }
 
-  proof listed_gap_is_chained(self, segments, head)
-  proof listed_gap_is_chained(self, segments, nowhere)
   set_link(edit segments, gap, :next, head)
   set_link(edit segments, gap, :previous, nowhere)
   if head != nowhere { set_link(edit segments, head, :previous, gap) }
   @listed = proof_only(@listed.with_key(gap))
   prove every other: Address {
     if @has(other) { @is_chained(segments, other) }
-  } by {
-    listed_gap_is_chained(old self, old segments, other)
   }
 }
 
@@ -164,7 +156,6 @@ inline fn Gaps.unchain(edit self, edit segments: [Segment], gap: Address) {
   proof {
     listed_gap_is_chained(self, segments, gap)
     listed_gap_is_chained(self, segments, next)
-    listed_gap_is_chained(self, segments, previous)
   }
 
   if next != nowhere { set_link(edit segments, next, :previous, previous) }
@@ -302,7 +293,6 @@ fn Gaps.best_in_tree(self, segments: [Segment], root: Address, span: Offset) -> 
   var best = nowhere, longer = nowhere, node = root, level = tree_depth(span)
   while node != nowhere {
     invariant node == nowhere or @is_node(segments, node)
-    invariant longer == nowhere or @is_node(segments, longer)
     invariant best == nowhere or @has(best)
 
     found = span_of(segments, node)
@@ -365,7 +355,6 @@ inline fn Gaps.detach_leaf(self, edit segments: [Segment], node: Address) -> Add
   var leaf = link(segments, parent, side)
   while lowest_side(segments, leaf) is some(lower) {
     invariant @is_slot(segments, :child(parent, side)) and @is_node(segments, leaf)
-    invariant leaf == link_of(segments, parent, side)
 
     (parent, side) = (leaf, lower)
     leaf = link(segments, parent, side)

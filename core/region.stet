@@ -214,7 +214,6 @@ pub fn Region.reopen(edit self, index: u32) {
           or (is_among(gap, index, starts[..done]) and is_usable(opened, gap)))
     }
 
-    prove starts.has(at) and not starts[..done].has(at)
     prove chunk_at(opened, Address.at(index, at)).kind == :gap
     span = @segments[index].size(at)
     @gaps.add(edit @segments, Address.at(index, at), span)
@@ -241,7 +240,6 @@ fn Region.set_state(edit self, index: u32, state: State) {
   claim every chunk: Address { chunk_at(@segments, chunk) == chunk_at(old @segments, chunk) }
 
   @segments[index].set_state(state)
-  proof only_one_segment_differs(old @segments, @segments, index)
   proof gaps.other_chunks_dont_matter(@gaps, old @segments, @segments)
 }
 

@@ -23,14 +23,12 @@ pub fn start_drains(edit region: Region, indexes: [u32]) -> Size {
 
   var waiting = close_all(edit region, indexes), started: Size = 0
   for place, index in indexes {
-    invariant are_sound_or_closed(region) and have_same_blocks(old region, region)
     invariant every other: u32 {
       region.state(other) == (old region).state(other)
         or (started > 0 and indexes.has(other) and has_started(old region, region, other))
         or (region.state(other) is :closed and indexes[place..].has(other))
     }
 
-    invariant started <= place
     invariant started < place or every done in indexes[..place] { region.state(done) is :draining }
 
     waiting.remove(place)
@@ -50,9 +48,6 @@ fn close_all(edit region: Region, indexes: [u32]) -> Shortlist {
 
   var waiting = Shortlist.new(indexes)
   for place, index in indexes {
-    invariant are_sound_or_closed(region) and have_same_blocks(old region, region)
-    invariant has_closed(old region, region, indexes[..place])
-
     spec before = region
     waiting.set_longest_gap(place, region.close(index))
     proof closing_doesnt_matter(before, region)
@@ -159,8 +154,6 @@ fn book_all(edit region: Region, occupants: [Address], rooms: [Address]) {
   }
 
   for i, occupant in occupants {
-    invariant is_ready_to_book(region, occupants[i..], rooms[i..])
-    invariant have_same_states(old region, region)
     invariant every block: Address {
       block_during(region, block, occupants[i..]) == block_during(old region, block, occupants)
     }
@@ -169,7 +162,6 @@ fn book_all(edit region: Region, occupants: [Address], rooms: [Address]) {
     proof first_can_be_booked(region, occupants[i..], rooms[i..])
     book(edit region, occupant, rooms[i])
     proof booking_the_first(before, region, occupants[i..], rooms[i..])
-    prove occupants[i..][1..] == occupants[i + 1..] and rooms[i..][1..] == rooms[i + 1..]
   }
 }
 

@@ -95,7 +95,6 @@ pub fn Segment.surrender(edit self) -> List<u8> {
   @state = :returned
   @live_starts = []
   @starts = proof_only(SpecSet<Int>())
-  proof zeros_mark_nothing(@live_starts)
   @bytes.take()
 }
 
@@ -105,7 +104,6 @@ pub inline fn Segment.set_state(edit self, state: State) {
   claim every at: Int { @chunk(at) == (old self).chunk(at) }
 
   @state = state
-  proof recounting(old self, self, 0, 0)
 }
 
 pub fn Segment.is_emptied(self) -> Bool {
@@ -183,7 +181,6 @@ pub inline fn Segment.set_guest(edit self, at: Offset, guest: u64) {
   proved require @is_sound() and @chunk(at).kind == :reserved
   claim @differs_only_at(old self, at) and @chunk(at) == Chunk { ..(old self).chunk(at), guest }
 
-  proof chunk_is_whole(self, at)
   put64(edit @bytes, at + header_size, guest)
   proof edit_stays_in_chunk(old self, self, at)
 }
@@ -198,7 +195,6 @@ pub inline fn Segment.set_link(edit self, at: Offset, which: Link, to: u64) {
   proved require @is_sound() and @chunk(at).has_link(which)
   claim @differs_only_at(old self, at) and @chunk(at) == (old self).chunk(at).with_link(which, to)
 
-  proof chunk_is_whole(self, at)
   put64(edit @bytes, at + which.at, to)
   proof edit_stays_in_chunk(old self, self, at)
 }
@@ -295,7 +291,6 @@ pub inline fn Segment.gap_before(self, at: Offset) -> Offset {
   claim never panics
   claim result == 0 or @chunk(at - result).is_gap_of(result)
 
-  proof chunk_is_whole(self, at)
   prove @can_look_back_from(at)
   if (@tag(at) & follows_gap_bit) != 0 { get32(@bytes, at - 4) } else { 0 }
 }

@@ -63,5 +63,4 @@ pub inline fn put64(edit bytes: List<u8>, at: Int, value: u64) {
   claim is_same_outside(old bytes, bytes, at, at + 8)
 
   bytes.store_le64(at, value)
-  proof same_bytes_read_the_same(old bytes, bytes, at, at + 8)
 }

@@ -138,12 +138,6 @@ proof fn children_dont_matter(was: Gaps, before: [Segment], now: Gaps, after: [S
   require was.has_sound_chains(before) and identical(now.listed, was.listed)
   require differ_only_in_children(before, after)
   claim now.has_sound_chains(after)
-
-  prove every gap: Address {
-    if now.has(gap) { now.is_chained(after, gap) }
-  } by {
-    listed_gap_is_chained(was, before, gap)
-  }
 }
 
 proof fn listed_gap_is_chained(gaps: Gaps, segments: [Segment], gap: Address) {
@@ -185,7 +179,6 @@ proof fn trees_have_only_nodes(gaps: Gaps, segments: [Segment]) {
         and (high == nowhere or gaps.is_node(segments, high))
     }
   } by {
-    listed_gap_is_chained(gaps, segments, node)
     slot_has_a_head(gaps, segments, :child(node, :low))
     slot_has_a_head(gaps, segments, :child(node, :high))
   }
@@ -237,16 +230,12 @@ proof fn replacing_a_head(
 
   claim now.has_sound_slots(after)
 
-  prove head == nowhere or was.suits(before, slot, head)
-  prove now.target(after, slot) == heir
   prove every other: Slot {
     if other != slot and now.target(after, other) != nowhere {
       now.target(after, other) == was.target(before, other.inherited(head, heir))
         and other.inherited(head, heir) != slot
         and not (other is :child(parent, _) and parent == head)
     }
-  } by {
-    cases other
   }
 }
 
@@ -269,6 +258,4 @@ pub proof fn other_chunks_dont_matter(gaps: Gaps, before: [Segment], after: [Seg
       if gaps.has(gap) { link_of(after, gap, which) == link_of(before, gap, which) }
     }
   }
-
-  prove every slot: Slot { gaps.target(after, slot) == gaps.target(before, slot) }
 }

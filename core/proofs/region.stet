@@ -76,20 +76,12 @@ proof fn returned_segment_has_no_chunk(region: Region, index: u32) {
   require region.is_sound() and region.state(index) is :returned
   claim every chunk: Address {
     if chunk.index() == index { chunk_at(region.segments, chunk) == Chunk {} }
-  } by {
-    if chunk_at(region.segments, chunk).exists() {
-      segment.chunk_is_whole(region.segments[index], chunk.offset())
-    }
   }
 }
 
 pub proof fn occupant_is_aligned(region: Region, chunk: Address) {
   require region.is_sound()
   claim if region.occupant(chunk).exists() { chunk.offset() % granule == 0 }
-
-  if region.occupant(chunk).exists() {
-    segment.chunk_is_whole(region.segments[chunk.index()], chunk.offset())
-  }
 }
 
 proof fn only_one_segment_differs(before: [Segment], after: [Segment], index: u32) {

@@ -212,8 +212,6 @@ proof fn nothing_is_booked_at_first(
   claim every block: Address {
     block_during(after, block, occupants) == block_at(before, block)
   }
-
-  prove every at: Address { is_guest(after, at, occupants) == is_guest(before, at, []) }
 }
 
 proof fn first_can_be_booked(region: Region, occupants: [Address], rooms: [Address]) {
@@ -229,15 +227,9 @@ proof fn booking_the_first(before: Region, after: Region, occupants: [Address], 
     block_during(after, block, occupants[1..]) == block_during(before, block, occupants)
   }
 
-  first_isnt_in_the_rest(occupants)
   first_isnt_in_the_rest(rooms)
   prove not rooms.has(occupants[0]) and not occupants.has(rooms[0])
   booking_one(before, after, occupants[0], rooms[0], occupants, rooms, occupants[1..], rooms[1..])
-  prove is_paired_at(before, occupants[0], occupants, rooms)
-  prove every i in 1..rooms.size {
-    after.occupant(rooms[i]) == before.occupant(rooms[i])
-      and after.occupant(occupants[i]) == before.occupant(occupants[i])
-  }
 }
 
 proof fn first_isnt_in_the_rest(chunks: [Address]) {

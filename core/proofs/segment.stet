@@ -244,7 +244,6 @@ proof fn live_blocks_fit(segment: Segment, from: Int, dead: Int) {
 
   claim segment.live_bytes_from(from) + spare <= segment.bytes.size - from
 
-  chunk_is_whole(segment, dead)
   if from < segment.bytes.size {
     chunk_is_whole(segment, from)
     only_live_blocks_count(segment, from + 1, segment.end_of(from))
@@ -272,13 +271,7 @@ proof fn other_chunk_is_kept(before: Segment, after: Segment, from: Int, to: Int
   require before.is_sound() and differ_only_in_run(before, after, from, to) and not from <= at < to
   claim after.chunk(at) == before.chunk(at)
 
-  if before.starts.has(at) {
-    prove before.chunk(at).exists()
-    chunk_is_whole(before, at)
-    prove before.end_of(at) <= from or to <= at
-    prove after.tag_at(at) == before.tag_at(at)
-      and u32_at(after.bytes, at) == u32_at(before.bytes, at)
-  }
+  if before.starts.has(at) { chunk_is_whole(before, at) }
 }
 
 proof fn other_chunk_looks_back(before: Segment, after: Segment, from: Int, to: Int, at: Int) {
@@ -287,11 +280,8 @@ proof fn other_chunk_looks_back(before: Segment, after: Segment, from: Int, to: 
     and (before.tag_at(at).follows_gap or before.has_gap_ending_at(at))
   claim after.has_gap_ending_at(at)
 
-  chunk_is_whole(before, at)
-  prove before.can_look_back_from(at)
   gap = at - u32_at(before.bytes, at - 4)
   chunk_is_whole(before, gap)
-  prove at <= from or to <= gap
   other_chunk_is_kept(before, after, from, to, gap)
 }
 
@@ -330,18 +320,12 @@ proof fn recut_run_is_sound(before: Segment, after: Segment, from: Int, last: In
   }
 
   boundary_is_aligned(before, from)
-  boundary_is_aligned(before, to)
   prove every at: Int {
     if not from <= at < to { after.chunk(at) == before.chunk(at) }
   } by {
     other_chunk_is_kept(before, after, from, to, at)
   }
 
-  prove every at: Int {
-    if from < at < to and at != last { after.chunk(at) == Chunk {} }
-  }
-
-  prove after.chunk(from).exists() and after.chunk(last).exists()
   recounting(before, after, from, 0)
   prove after.is_tiled() by { recut_run_is_tiled(before, after, from, last, to) }
   prove every at: Int { after.can_look_back_from(at) } by {
@@ -404,7 +388,6 @@ proof fn edit_stays_in_chunk(before: Segment, after: Segment, at: Int) {
     prove before.can_look_back_from(end)
     gap = end - u32_at(before.bytes, end - 4)
     chunk_is_whole(before, gap)
-    prove gap == at
   }
 
   recut_run_is_sound(before, after, at, at, end)
