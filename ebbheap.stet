@@ -6,10 +6,10 @@ pub module
 
 part meaning
 
-import ./core/address { Address }
-import ./core/region { Region }
-import ./core/reservations
-import ./core/segment { Chunk, LabelIndex, State, granule, header_size, min_span }
+import ./address { Address }
+import ./region { Region }
+import ./reservations
+import ./segment { Chunk, LabelIndex, State, granule, header_size, min_span }
 
 // A block's header has 32 bits for a size, which sets the upper limit.
 pub type SegmentSize = Int where min_span <= it < 1 << 32 and it % granule == 0

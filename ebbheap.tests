@@ -1,7 +1,7 @@
 // Runs the heap beside a model of what its owners and its host have been promised. The model
 // doesn't choose where blocks go. It remembers where the heap put them, and holds it to that.
 import random
-import ./core/segment { Kind }
+import ./segment { Kind }
 
 const names: List<Text> = ["meshes", "sounds", "text"]
 

@@ -11,7 +11,7 @@ import ./shortlist { Shortlist }
 // Tries to start draining each of these open segments in turn, and returns how many it started.
 // They're all closed first. Otherwise each could be given the rooms of those before it, and have to
 // find them all again.
-pub fn start_drains(edit region: Region, indexes: [u32]) -> Size {
+internal fn start_drains(edit region: Region, indexes: [u32]) -> Size {
   proved require are_sound(region)
   claim are_sound(region) and have_same_blocks(old region, region)
   claim every index: u32 {
@@ -154,6 +154,8 @@ fn book_all(edit region: Region, occupants: [Address], rooms: [Address]) {
   }
 
   for i, occupant in occupants {
+    // Everything is paired, apart from the occupants and rooms that are still to come.
+    invariant is_ready_to_book(region, occupants[i..], rooms[i..])
     invariant every block: Address {
       block_during(region, block, occupants[i..]) == block_during(old region, block, occupants)
     }
@@ -178,7 +180,7 @@ fn book(edit region: Region, occupant: Address, room: Address) {
   if guest != occupant { region.release(occupant) }
 }
 
-pub fn cancel_drain(edit region: Region, index: u32) {
+internal fn cancel_drain(edit region: Region, index: u32) {
   proved require are_sound(region) and region.state(index) is :draining
   claim are_sound(region) and have_same_blocks(old region, region)
   claim every other: u32 {
@@ -209,7 +211,7 @@ pub fn cancel_drain(edit region: Region, index: u32) {
 }
 
 // Makes a live block in an open segment. If there's no gap for it, it changes nothing.
-pub inline fn add_block(
+internal inline fn add_block(
   edit region: Region,
   size: Offset,
   label: LabelIndex,
@@ -239,7 +241,7 @@ pub inline fn add_block(
 }
 
 // Frees a block, and its room if it has one.
-pub inline fn remove_block(edit region: Region, block: Address) {
+internal inline fn remove_block(edit region: Region, block: Address) {
   proved require are_sound(region) and block_at(region, block).exists()
   claim are_sound(region) and have_same_states(old region, region)
   claim every other: Address {
@@ -252,7 +254,7 @@ pub inline fn remove_block(edit region: Region, block: Address) {
 }
 
 // Moves a guest into its room, under a new serial number, and returns that address.
-pub fn move_in(edit region: Region, guest: Address, serial: u64) -> Address {
+internal fn move_in(edit region: Region, guest: Address, serial: u64) -> Address {
   proved require are_sound(region) and block_at(region, guest).exists()
   proved require region.state(guest.index()) is :draining
   claim never panics
@@ -286,7 +288,7 @@ inline fn room_for(region: Region, guest: Address) -> Address {
 }
 
 // The serial number of a live block, whether or not it has a room.
-pub inline fn serial_of(region: Region, block: Address) -> u64 {
+internal inline fn serial_of(region: Region, block: Address) -> u64 {
   proved require are_sound(region) and block_at(region, block).exists()
   claim never panics
   claim result == block_at(region, block).stamp

@@ -8,7 +8,9 @@
 // A gap repeats its span in its last four bytes, so that the next chunk can find its start. Two
 // gaps are never neighbors.
 //
-// The claims are in terms of `chunk` and `is_sound`, from the part.
+// The claims are in terms of `chunk` and `is_sound`, from proofs/segment.stet. In this module
+// and those above it, a function with a `proved require` is `internal`. If it were `pub`, every
+// program that imports the package would have to repeat all the proofs.
 part proofs/segment
 
 import ./words { get32, get64, is_same_outside, put32, put64, run_at, u32_at, u64_at }
@@ -58,7 +60,7 @@ pub type Segment {
 }
 
 // The span of a chunk that holds a block of this size.
-pub inline fn span_for(size: Offset) -> Int {
+internal inline fn span_for(size: Offset) -> Int {
   claim result >= size + header_size and result >= min_span and result % granule == 0
   claim result == padded(size)
 
@@ -66,7 +68,7 @@ pub inline fn span_for(size: Offset) -> Int {
 }
 
 // Makes a segment that's one gap.
-pub fn Segment.new(take bytes: List<u8>) -> Segment {
+internal fn Segment.new(take bytes: List<u8>) -> Segment {
   require min_span <= bytes.size < 1 << 32, bytes.size % granule == 0
   claim result.is_sound() and result.state is :open and result.chunk(0).is_gap_of(bytes.size)
   claim every at: Int { at == 0 or result.chunk(at) == Chunk {} }
@@ -80,7 +82,7 @@ pub fn Segment.new(take bytes: List<u8>) -> Segment {
 }
 
 // Gives up the memory of a segment that has been emptied.
-pub fn Segment.surrender(edit self) -> List<u8> {
+internal fn Segment.surrender(edit self) -> List<u8> {
   // Returning live bytes is the worst that the heap could do, so all three records of them have to
   // agree that there are none.
   require @occupied == 0
@@ -98,7 +100,7 @@ pub fn Segment.surrender(edit self) -> List<u8> {
   @bytes.take()
 }
 
-pub inline fn Segment.set_state(edit self, state: State) {
+internal inline fn Segment.set_state(edit self, state: State) {
   proved require @is_sound() and @state is not :returned and state is not :returned
   claim @is_sound() and @state == state
   claim every at: Int { @chunk(at) == (old self).chunk(at) }
@@ -106,7 +108,7 @@ pub inline fn Segment.set_state(edit self, state: State) {
   @state = state
 }
 
-pub fn Segment.is_emptied(self) -> Bool {
+internal fn Segment.is_emptied(self) -> Bool {
   claim if @is_sound() {
     result == (@state is :draining and every at: Offset { not @chunk(at).is_live })
   }
@@ -136,31 +138,31 @@ inline fn with_follows_gap(tag: u32, follows_gap: Bool) -> u32 {
   if follows_gap { tag | follows_gap_bit } else { tag & ~follows_gap_bit }
 }
 
-pub inline fn Segment.size(self, at: Offset) -> Offset {
+internal inline fn Segment.size(self, at: Offset) -> Offset {
   claim if @chunk(at).exists() { result == @chunk(at).size }
 
   get32(@bytes, at)
 }
 
-pub inline fn Segment.label(self, at: Offset) -> LabelIndex {
+internal inline fn Segment.label(self, at: Offset) -> LabelIndex {
   claim if @chunk(at).is_occupant() { result == @chunk(at).label }
 
   @tag(at) >> label_shift
 }
 
-pub inline fn Segment.kind(self, at: Offset) -> Kind {
+internal inline fn Segment.kind(self, at: Offset) -> Kind {
   claim if @chunk(at).exists() { @chunk(at).kind == result }
 
   Kind.all[@tag(at) & kind_mask]
 }
 
-pub inline fn Segment.stamp(self, at: Offset) -> u64 {
+internal inline fn Segment.stamp(self, at: Offset) -> u64 {
   claim if @chunk(at).is_occupant() { result == @chunk(at).stamp }
 
   get64(@bytes, at + 8)
 }
 
-pub inline fn Segment.set_stamp(edit self, at: Offset, stamp: u64) {
+internal inline fn Segment.set_stamp(edit self, at: Offset, stamp: u64) {
   proved require @is_sound() and @chunk(at).is_occupant()
   claim never panics
   claim @differs_only_at(old self, at) and @chunk(at) == Chunk { ..(old self).chunk(at), stamp }
@@ -171,13 +173,13 @@ pub inline fn Segment.set_stamp(edit self, at: Offset, stamp: u64) {
 }
 
 // What a reserved chunk keeps after its header, to say whose it is.
-pub inline fn Segment.guest(self, at: Offset) -> u64 {
+internal inline fn Segment.guest(self, at: Offset) -> u64 {
   claim if @chunk(at).kind == :reserved { result == @chunk(at).guest }
 
   get64(@bytes, at + header_size)
 }
 
-pub inline fn Segment.set_guest(edit self, at: Offset, guest: u64) {
+internal inline fn Segment.set_guest(edit self, at: Offset, guest: u64) {
   proved require @is_sound() and @chunk(at).kind == :reserved
   claim @differs_only_at(old self, at) and @chunk(at) == Chunk { ..(old self).chunk(at), guest }
 
@@ -185,13 +187,13 @@ pub inline fn Segment.set_guest(edit self, at: Offset, guest: u64) {
   proof edit_stays_in_chunk(old self, self, at)
 }
 
-pub inline fn Segment.link(self, at: Offset, which: Link) -> u64 {
+internal inline fn Segment.link(self, at: Offset, which: Link) -> u64 {
   claim if @chunk(at).has_link(which) { result == @chunk(at).link(which) }
 
   get64(@bytes, at + which.at)
 }
 
-pub inline fn Segment.set_link(edit self, at: Offset, which: Link, to: u64) {
+internal inline fn Segment.set_link(edit self, at: Offset, which: Link, to: u64) {
   proved require @is_sound() and @chunk(at).has_link(which)
   claim @differs_only_at(old self, at) and @chunk(at) == (old self).chunk(at).with_link(which, to)
 
@@ -199,12 +201,12 @@ pub inline fn Segment.set_link(edit self, at: Offset, which: Link, to: u64) {
   proof edit_stays_in_chunk(old self, self, at)
 }
 
-pub inline fn Segment.payload(self, at: Offset) -> edit [u8] {
+internal inline fn Segment.payload(self, at: Offset) -> edit [u8] {
   @bytes[at + header_size..at + header_size + @size(at)]
 }
 
 // Turns a reserved chunk into a block that has these bytes.
-pub inline fn Segment.fill(edit self, at: Offset, contents: [u8]) {
+internal inline fn Segment.fill(edit self, at: Offset, contents: [u8]) {
   proved require contents.size == @chunk(at).size
   proved require @is_sound() and @chunk(at).kind == :reserved
   claim never panics
@@ -223,14 +225,14 @@ pub inline fn Segment.fill(edit self, at: Offset, contents: [u8]) {
   proof edit_stays_in_chunk(old self, self, at)
 }
 
-pub inline fn Segment.span(self, at: Offset) -> Offset {
+internal inline fn Segment.span(self, at: Offset) -> Offset {
   claim if @chunk(at).exists() { result == @chunk(at).span() }
 
   if @kind(at) is :gap { @size(at) } else { span_for(@size(at)) }
 }
 
 // Returns where each chunk starts, in order.
-pub fn Segment.chunks(self) -> List<Offset> {
+internal fn Segment.chunks(self) -> List<Offset> {
   proved require @is_sound()
   claim every at: Offset { result.has(at) == @chunk(at).exists() }
   claim result.all_distinct(at => at)
@@ -248,7 +250,7 @@ pub fn Segment.chunks(self) -> List<Offset> {
 }
 
 // Turns the front of a gap into a chunk, and returns the span of the gap that's left after it.
-pub inline fn Segment.carve(
+internal inline fn Segment.carve(
   edit self,
   at: Offset,
   size: Offset,
@@ -286,7 +288,7 @@ pub inline fn Segment.carve(
 }
 
 // The span of the gap that ends where this chunk starts, or 0 if there's none.
-pub inline fn Segment.gap_before(self, at: Offset) -> Offset {
+internal inline fn Segment.gap_before(self, at: Offset) -> Offset {
   proved require @is_sound() and @chunk(at).exists()
   claim never panics
   claim result == 0 or @chunk(at - result).is_gap_of(result)
@@ -296,7 +298,7 @@ pub inline fn Segment.gap_before(self, at: Offset) -> Offset {
 }
 
 // The span of the gap that starts where a chunk ends, or 0 if there's none.
-pub inline fn Segment.gap_after(self, end: Offset) -> Offset {
+internal inline fn Segment.gap_after(self, end: Offset) -> Offset {
   proved require @is_sound() and @is_boundary(end)
   claim never panics
   claim result == 0 or @chunk(end).is_gap_of(result)
@@ -306,7 +308,7 @@ pub inline fn Segment.gap_after(self, end: Offset) -> Offset {
 }
 
 // Turns a run of chunks into one gap. The run has to include any gap on either side.
-pub inline fn Segment.clear(edit self, at: Offset, span: Offset) {
+internal inline fn Segment.clear(edit self, at: Offset, span: Offset) {
   proved require @is_sound() and @chunk(at).exists() and span > 0 and @is_boundary(at + span)
   proved require every inside in at..at + span { not @chunk(inside).is_live }
   claim never panics
@@ -346,13 +348,13 @@ inline fn Segment.write_gap(edit self, at: Offset, span: Offset) {
   put32(edit @bytes, at + span - 4, u32(span))
 }
 
-pub inline fn Segment.is_live(self, at: Offset) -> Bool {
+internal inline fn Segment.is_live(self, at: Offset) -> Bool {
   claim if @is_sound() and at % granule == 0 { result == @chunk(at).is_live }
 
   @live_starts.get(start_word(at)) is some(word) and (word & start_bit(at)) != 0
 }
 
-pub inline fn Segment.mark_live(edit self, at: Offset) {
+internal inline fn Segment.mark_live(edit self, at: Offset) {
   proved require @is_sound() and @chunk(at).kind == :block and not @chunk(at).is_live
   claim never panics
   claim @differs_only_at(old self, at)
@@ -365,7 +367,7 @@ pub inline fn Segment.mark_live(edit self, at: Offset) {
   proof edit_stays_in_chunk(old self, self, at)
 }
 
-pub inline fn Segment.mark_dead(edit self, at: Offset) {
+internal inline fn Segment.mark_dead(edit self, at: Offset) {
   proved require @is_sound() and @chunk(at).is_live
   claim never panics
   claim @differs_only_at(old self, at)

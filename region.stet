@@ -12,7 +12,7 @@ pub type Region {
   vacant: List<u32> = [],  // The indexes of returned segments, for new ones to use.
 }
 
-pub fn Region.new() -> Region {
+internal fn Region.new() -> Region {
   claim result.is_sound() and result.segments.is_empty()
   claim every chunk: Address { result.occupant(chunk) == Chunk {} }
 
@@ -20,7 +20,7 @@ pub fn Region.new() -> Region {
 }
 
 // Returns the new segment's index.
-pub fn Region.add(edit self, take memory: List<u8>) -> u32 {
+internal fn Region.add(edit self, take memory: List<u8>) -> u32 {
   proved require @is_sound()
   claim (old self).state(result) is :returned and @differs_only_in_state(old self, result, :open)
   claim @has_no_occupant_in(result)
@@ -40,7 +40,7 @@ pub fn Region.add(edit self, take memory: List<u8>) -> u32 {
 }
 
 // Takes an emptied segment out, and returns its memory.
-pub fn Region.remove(edit self, index: u32) -> List<u8> {
+internal fn Region.remove(edit self, index: u32) -> List<u8> {
   require @segments[index].is_emptied()
   proved require @is_sound()
   claim @differs_only_in_state(old self, index, :returned) and @has_no_occupant_in(index)
@@ -55,7 +55,12 @@ pub fn Region.remove(edit self, index: u32) -> List<u8> {
 }
 
 // Makes a chunk in the shortest gap that fits. If there's none, it changes nothing.
-pub inline fn Region.place(edit self, size: Offset, kind: Kind, label: LabelIndex) -> Address? {
+internal inline fn Region.place(
+  edit self,
+  size: Offset,
+  kind: Kind,
+  label: LabelIndex,
+) -> Address? {
   proved require @is_sound() and kind is not :gap
   claim if result is none { identical(self, old self) }
   claim if result is some(placed) {
@@ -86,7 +91,7 @@ pub inline fn Region.place(edit self, size: Offset, kind: Kind, label: LabelInde
 }
 
 // Turns a chunk into a gap, and merges that with the gaps beside it.
-pub fn Region.release(edit self, chunk: Address) {
+internal fn Region.release(edit self, chunk: Address) {
   proved require @is_sound() and @occupant(chunk).exists() and not @occupant(chunk).is_live
   claim @differs_only_at(old self, chunk) and @occupant(chunk) == Chunk {}
 
@@ -107,7 +112,7 @@ pub fn Region.release(edit self, chunk: Address) {
 }
 
 // The same in a segment that isn't open, whose gaps aren't in the index.
-pub fn Region.release_unlisted(edit self, chunk: Address) {
+internal fn Region.release_unlisted(edit self, chunk: Address) {
   proved require @is_sound() and @occupant(chunk).exists() and not @occupant(chunk).is_live
   proved require @state(chunk.index()) is not :open
   claim never panics
@@ -173,7 +178,7 @@ inline fn Region.merge(edit self, chunk: Address, end: Offset, before: Offset, a
 }
 
 // Stops placing chunks in a segment, and returns the span of its longest gap.
-pub fn Region.close(edit self, index: u32) -> ignorable Offset {
+internal fn Region.close(edit self, index: u32) -> ignorable Offset {
   require @segments[index].state is :open
   proved require @is_sound()
   claim @differs_only_in_state(old self, index, :closed)
@@ -198,7 +203,7 @@ pub fn Region.close(edit self, index: u32) -> ignorable Offset {
   longest
 }
 
-pub fn Region.reopen(edit self, index: u32) {
+internal fn Region.reopen(edit self, index: u32) {
   require @segments[index].state is :closed | :draining
   proved require @is_sound()
   claim @differs_only_in_state(old self, index, :open)
@@ -220,7 +225,7 @@ pub fn Region.reopen(edit self, index: u32) {
   }
 }
 
-pub fn Region.start_draining(edit self, index: u32) {
+internal fn Region.start_draining(edit self, index: u32) {
   require @segments[index].state is :closed
   proved require @is_sound()
   claim @differs_only_in_state(old self, index, :draining)
@@ -256,7 +261,7 @@ fn Region.gaps_in(self, index: u32) -> List<Offset> {
 }
 
 // The largest come first, so that a drain places them before small ones can break up their gaps.
-pub fn Region.occupants_of(self, index: u32) -> List<Address> {
+internal fn Region.occupants_of(self, index: u32) -> List<Address> {
   proved require @is_sound()
   claim @are_occupants_of(result, index)
 
@@ -274,7 +279,7 @@ pub fn Region.occupants_of(self, index: u32) -> List<Address> {
   starts.map(at => Address.at(index, at))
 }
 
-pub fn Region.is_emptied(self, index: u32) -> Bool {
+internal fn Region.is_emptied(self, index: u32) -> Bool {
   claim if @is_sound() {
     result == (@state(index) is :draining and not @has_live_block_in(index))
   }
@@ -288,19 +293,19 @@ pub fn Region.is_emptied(self, index: u32) -> Bool {
 }
 
 // The segment that a chunk is in.
-pub inline fn Region.home(self, chunk: Address) -> read Segment { @segments[chunk.index()] }
+internal inline fn Region.home(self, chunk: Address) -> read Segment { @segments[chunk.index()] }
 
-pub inline fn Region.payload(self, block: Address) -> edit [u8] {
+internal inline fn Region.payload(self, block: Address) -> edit [u8] {
   @segments[block.index()].payload(block.offset())
 }
 
-pub inline fn Region.is_live(self, chunk: Address) -> Bool {
+internal inline fn Region.is_live(self, chunk: Address) -> Bool {
   claim if @is_sound() and chunk.offset() % granule == 0 { result == @occupant(chunk).is_live }
 
   @segments.get(chunk.index()) is some(home) and home.is_live(chunk.offset())
 }
 
-pub inline fn Region.stamp(self, chunk: Address) -> u64 {
+internal inline fn Region.stamp(self, chunk: Address) -> u64 {
   proved require @is_sound() and @occupant(chunk).exists()
   claim never panics
   claim result == @occupant(chunk).stamp
@@ -309,7 +314,7 @@ pub inline fn Region.stamp(self, chunk: Address) -> u64 {
   @home(chunk).stamp(chunk.offset())
 }
 
-pub inline fn Region.size_and_label(self, chunk: Address) -> (Offset, LabelIndex) {
+internal inline fn Region.size_and_label(self, chunk: Address) -> (Offset, LabelIndex) {
   claim if @occupant(chunk).exists() {
     result.0 == @occupant(chunk).size and result.1 == @occupant(chunk).label
   }
@@ -318,7 +323,7 @@ pub inline fn Region.size_and_label(self, chunk: Address) -> (Offset, LabelIndex
 }
 
 // Whose a reserved chunk is. It's none for a block.
-pub inline fn Region.guest_of(self, chunk: Address) -> Address? {
+internal inline fn Region.guest_of(self, chunk: Address) -> Address? {
   claim if @occupant(chunk).kind == :block { result is none }
   claim if @occupant(chunk).kind == :reserved { result == Address(@occupant(chunk).guest) }
 
@@ -326,7 +331,7 @@ pub inline fn Region.guest_of(self, chunk: Address) -> Address? {
   if home.kind(chunk.offset()) is :reserved { Address(home.guest(chunk.offset())) } else { none }
 }
 
-pub inline fn Region.set_stamp(edit self, chunk: Address, stamp: u64) {
+internal inline fn Region.set_stamp(edit self, chunk: Address, stamp: u64) {
   proved require @is_sound() and @occupant(chunk).exists()
   claim never panics
   claim @differs_only_at(old self, chunk)
@@ -336,7 +341,7 @@ pub inline fn Region.set_stamp(edit self, chunk: Address, stamp: u64) {
   proof edit_stays_in_occupant(old self, self, chunk)
 }
 
-pub inline fn Region.set_guest(edit self, room: Address, guest: Address) {
+internal inline fn Region.set_guest(edit self, room: Address, guest: Address) {
   proved require @is_sound() and @occupant(room).kind == :reserved
   claim @differs_only_at(old self, room)
   claim @occupant(room) == Chunk { ..(old self).occupant(room), guest: u64(guest) }
@@ -345,7 +350,7 @@ pub inline fn Region.set_guest(edit self, room: Address, guest: Address) {
   proof edit_stays_in_occupant(old self, self, room)
 }
 
-pub inline fn Region.set_live(edit self, block: Address, is_live: Bool) {
+internal inline fn Region.set_live(edit self, block: Address, is_live: Bool) {
   proved require @occupant(block).is_live != is_live
   proved require @is_sound() and @occupant(block).kind == :block
   claim never panics
@@ -358,7 +363,7 @@ pub inline fn Region.set_live(edit self, block: Address, is_live: Bool) {
 }
 
 // Turns a reserved chunk into a copy of a block from another segment.
-pub inline fn Region.copy_block(edit self, block: Address, room: Address) {
+internal inline fn Region.copy_block(edit self, block: Address, room: Address) {
   spec contents = (old self).occupant(block).contents
 
   proved require @is_sound()

@@ -29,14 +29,14 @@ pub type Gaps {
   listed: ProofOnly<SpecSet<Address>> = proof_only(SpecSet<Address>()),
 }
 
-pub fn Gaps.new() -> Gaps {
+internal fn Gaps.new() -> Gaps {
   claim result.is_sound([]) and every gap: Address { not result.has(gap) }
 
   Gaps { roots: List.filled(bin_count, nowhere) }
 }
 
 // Adds a gap, unless it's too short for any block.
-pub inline fn Gaps.add(edit self, edit segments: [Segment], gap: Address, span: Offset) {
+internal inline fn Gaps.add(edit self, edit segments: [Segment], gap: Address, span: Offset) {
   proved require @is_sound(segments)
   proved require span < min_span or (chunk_at(segments, gap).is_gap_of(span) and not @has(gap))
   claim @is_sound(segments) and differ_only_in_links(old segments, segments)
@@ -64,7 +64,7 @@ pub inline fn Gaps.add(edit self, edit segments: [Segment], gap: Address, span: 
 }
 
 // Undoes `add`, and has to be given the same span.
-pub inline fn Gaps.remove(edit self, edit segments: [Segment], gap: Address, span: Offset) {
+internal inline fn Gaps.remove(edit self, edit segments: [Segment], gap: Address, span: Offset) {
   proved require @is_sound(segments)
   proved require span < min_span or (chunk_at(segments, gap).is_gap_of(span) and @has(gap))
   claim @is_sound(segments) and differ_only_in_links(old segments, segments)
@@ -169,7 +169,7 @@ inline fn Gaps.unchain(edit self, edit segments: [Segment], gap: Address) {
 }
 
 // Returns a shortest gap of at least this span.
-pub inline fn Gaps.best_fit(self, segments: [Segment], span: Offset) -> Address? {
+internal inline fn Gaps.best_fit(self, segments: [Segment], span: Offset) -> Address? {
   proved require @is_sound(segments)
   claim if result is some(gap) { @has(gap) }
 
