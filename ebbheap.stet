@@ -150,7 +150,7 @@ pub fn EbbHeap.allocate(edit self, size: Size, label: Label) -> Block fails Allo
     @bytes(result).size == size and @record(result).label == label.index
   }
 
-  claim if succeeds { not @is_draining(@segment_of(result)) }
+  claim if succeeds { @state_of(@segment_of(result)) is :open }
   claim if succeeds {
     every other: Block { other == result or @keeps(old self, other) }
   }
@@ -210,6 +210,11 @@ inline fn EbbHeap.can_lend(self, block: Block) -> Bool {
 }
 
 pub fn EbbHeap.segment_of(self, block: Block) -> SegmentId fails StaleBlock {
+  claim fails == not @has(block)
+  claim if succeeds {
+    result.index == block.address.index() and @segment_numbers.get(result.index) == result.number
+  }
+
   if not @has(block) { fail StaleBlock {} }
   @id_of(block.address.index())
 }
@@ -312,7 +317,7 @@ pub fn EbbHeap.relocate(edit self, block: Block) -> Block fails StaleBlock {
   claim if succeeds { (result == block) == not (old self).should_move(block) }
   claim if succeeds { @bytes(result) == (old self).bytes(block) }
   claim if succeeds { @record(result).label == (old self).record(block).label }
-  claim if succeeds { not @is_draining(@segment_of(result)) }
+  claim if succeeds { @state_of(@segment_of(result)) is :open }
   claim if succeeds and result != block { @has_expired(block) and not (old self).has(result) }
   claim if succeeds {
     every other: Block { other == block or other == result or @keeps(old self, other) }
