@@ -49,16 +49,37 @@ This prints `4096 bytes returned` and `hello`. In demo/main.stet, a busy owner h
 A segment's size is a multiple of 16, from 32 bytes to just under 4 GiB. A block takes a 16-byte header and its size rounded up to 16, or 32 bytes at least, so `max_block_size()` is a segment less 16. Outside the segments, the heap keeps its labels, a 12 KB index, and for each segment a small record and a bitmap of 1/128 its size. Neither new blocks nor returned segments are wiped. Use a handle, a label or an id only with the heap that made it.
 
 ## What's proved, and what isn't
-Proved:
-- `relocate` changes nothing unless `should_move` is true of the block.
-- `free` and `relocate` fail just when `has` is false. That `has` knows every stale handle is only tested.
-- An `allocate`, `free` or `relocate` that fails changes nothing.
-- Those three and `should_move` take no memory from the system.
+These are proved down to the segments' bytes, for any order of calls, and whatever owners write in their blocks:
+- **A block stays put.** It keeps its place, its label and its bytes until its owner frees it, relocates it or writes to it. A write reaches no other block.
+- **Nothing lands in a draining segment.** A new block has the size and label that were asked for, and is in an open segment. So is a replacement, which has the old block's bytes and label.
+- **An advised move succeeds.** Every block in a draining segment has space of its own reserved in an open one, and the advice stands until the block goes or a drain is canceled. `relocate` fails only on a stale handle, always ends, and can panic only if the heap runs out of its 64-bit serial numbers.
+- **The advice is exact.** `should_move` is true just of the live blocks in draining segments, and never panics. `relocate` replaces just those, and otherwise changes nothing.
+- **Only empty segments go back.** `take_emptied` returns just the draining segments that have no live block.
+- **A report leaves nothing out.** `progress` lists just those as emptied, and every other draining segment as held open, with the label of each block in it.
+- **A freed or replaced handle stays stale.** `has` is false of it for good, and `bytes`, `free`, `relocate` and `segment_of` fail just when `has` is false.
+- An `allocate`, `free` or `relocate` that fails changes nothing. Those three and `should_move` take no memory from the system. `drain` and `cancel_drain` start or stop no other segment's drain, and `shrink_to` stops none.
 
-Checked on every call, with a panic: a segment that's returned has no live block, and a replacement's segment is open.
+The claims are in ebbheap.stet and proved.stet, in words that meaning.stet defines. The lemmas are in proofs/.
 
-Only tested, by examples and against a model (ebbheap.tests): blocks keep their places and bytes until their owners ask, new blocks stay out of draining segments, every block that should move has space reserved, and the advice and the reports are right. The best fit is tested against a plain list, and the choice of segments by examples. `should_move` takes constant time because it has no loop and no search. That isn't proved, but a test asks it of a quarter of a million blocks in one segment.
+**Where the proofs stop.** Except for `has`, `should_move` and `relocate`, they cover the calls that return, and don't rule out a panic or an endless loop. They don't say that free space is ever found, so a heap that refused every block or drain would meet them.
+
+**Checked on every call,** with a panic: lent memory has the right size, and a label is in range. The proofs rely on a few checks too: that a gap that leaves the index is where the index's order says, that a segment is in the right state to be closed, drained or reopened, and that one that's returned is a single gap.
+
+**Only tested:**
+
+| Rule | Test |
+|-|-|
+| The other calls end without a panic. A block gets the shortest gap, and is refused only if none fits. Free neighbors merge. Counts of blocks and bytes, the order of lists, a label's name and `shrink_to`'s result are right. | A model (ebbheap.tests), and a plain list of gaps (gaps.tests) |
+| The sparsest segments drain first, the older of two equals, and no more than the target needs. | An exact answer for blocks of one size (tests/shrinking.tests). With mixed sizes, the model lets a segment be passed over if its blocks might not have fitted. |
+| `should_move` takes constant time. It has no loop and no search. | It's asked among 250,000 blocks in one segment, and among 500,000 segments and 200,000 labels (tests/draining.tests). |
+| `shrink_to` costs about as much as a visit to the blocks. | Three heaps of 4,000 segments, timed against `progress` (test/scaling.sh) |
+
+### If your program has claims
+If one of your own claims is on code that uses the heap, Stet also proves that each of your writes through `bytes` leaves the heap sound. That search can fail in a long function or in nested loops. If it says that a function "couldn't be proved to preserve" the heap's claim, give the write a function of its own, such as `fn paint_block(edit heap: EbbHeap, block: Block) { paint(edit heap.bytes(block)) }`.
+
 ## Speed
-The work in `allocate` and `free` doesn't grow with the number of blocks. `shrink_to`, `drain`, `cancel_drain` and `progress` visit the blocks of the segments concerned, and use scratch lists for one segment's blocks at a time.
+The work in `allocate` and `free` doesn't grow with the number of blocks. `shrink_to`, `drain`, `cancel_drain` and `progress` visit the blocks of the segments concerned, and use scratch lists for one segment's blocks at a time. `shrink_to`, `progress` and `take_emptied` also sort a list of all the segments.
+
+Space that's reserved in a segment has to be found again if that one drains too. `shrink_to` avoids that where it can, by closing all the segments that it needs before it reserves anything. So ask for a target in one call, and not a segment at a time.
 
 `stet build bench/main.stet -o tmp/bench && tmp/bench 1024 1048576 256` fills 1 GiB with 7 million blocks, frees nine in ten at random and shrinks the heap. On a small virtual machine, `shrink_to` took 0.5 s, the moves took 0.2 s, and 916 of the 1,024 segments were returned. A free and an allocation took about 70 ns together in a 1 MiB heap, and 640 ns at random places in the 1 GiB one.
