@@ -58,6 +58,22 @@ test "a segment whose gap is just too short doesn't hide one that has space" {
   expect heap.shrink_to(0) == :over_by(7 * 160) and heap.should_move(blocks[0])
 }
 
+// The first segment's blocks fit just one way: a in the gap of three, and b and c in that of four.
+test "asking for more doesn't lose the one segment that can be spared" {
+  var s = scene([
+    "....aaa....bb....cc....",
+    ".ddddd...x.x.x.x.x.x.x.",
+    ".eeeee....x.x.x.x.x.xx.",
+    ".fffff.x.x.x.x.x.x.x.x.",
+  ])
+
+  over = each(0..4) * s.heap.segment_size
+  outlook = s.heap.shrink_to(3 * s.heap.segment_size - over)
+  expect draining(s) == [0]
+  expect outlook == if over == 0 { :on_target } else { :over_by(over) }
+  expect s.move_all()[..3] == [1, 2, 2]
+}
+
 test "an empty heap gives back everything" {
   count = each(0, 3)
   var heap = heap_of(count, 64)
