@@ -166,6 +166,11 @@ fn Trial.shrink(edit self, target: Size) {
   for edit lent in @lent { lent.is_draining = not open.has(lent.id) }
   excess = open.size * @heap.segment_size - target
   expect outlook == if excess > 0 { :over_by(excess) } else { :on_target }
+
+  // It falls short only if no other segment can be drained.
+  if excess > 0 {
+    for id in open { expect @heap.drain(id) fails :no_room }
+  }
 }
 
 // Whether some choice of gaps leaves a chunk with none, when the largest are placed first and

@@ -118,3 +118,41 @@ test "with blocks of one size, just the sparsest and oldest segments drain" (see
   _ = heap.shrink_to(target)
   expect in_order.filter(id => heap.is_draining(id)) == in_order[..count - staying]
 }
+
+// Draws a sparse segment whose blocks just fill one long gap in each of the others. Those others
+// may have a block that fits nowhere, and the rest of their free space is in crumbs.
+fn tight_scene(edit rng: random.Rng) -> Scene {
+  width = 128
+  var pictures = List<Text>(), sparse = ""
+  for _ in 0..2 + rng.below(4) {
+    var gap = 0
+    for _ in 0..1 + rng.below(2) {
+      block = 4 + rng.below(6)
+      sparse.add("a".repeat(block) + ".")
+      gap += block
+    }
+
+    picture = "b".repeat(16 + rng.below(16)) + ".".repeat(gap) + "x...".repeat(width)
+    pictures.push(picture.first_bytes(width))
+  }
+
+  sparse.add("...........x".repeat(width))
+  pictures.push(sparse.first_bytes(width))
+  rng.shuffle(edit pictures)
+  scene(pictures.map(picture => picture[..]))
+}
+
+test "a shrink falls short only if no other segment can be drained" (seed: Int) {
+  var rng = random.new(seed), s = tight_scene(edit rng)
+  target = each(0, rng.below(s.heap.held_bytes()))
+  outlook = s.heap.shrink_to(target)
+
+  open = s.segments.filter(id => not s.heap.is_draining(id))
+  excess = open.size * s.heap.segment_size - target
+  if excess > 0 {
+    expect outlook == :over_by(excess)
+    for id in open { expect s.heap.drain(id) fails :no_room }
+  } else {
+    expect outlook == :on_target and -excess < s.heap.segment_size
+  }
+}
