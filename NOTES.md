@@ -17,6 +17,7 @@
 ## Other rules
 - Space is looked for one segment at a time, largest block first, each in the shortest gap that fits. So a drain can be refused although some cleverer packing exists.
 - A shrink prefers space in the segments that are to stay. A block that fits in none of them gets space in the least sparse of the others that has it, which may then have to stay too.
+- A shrink falls short of its target only if `drain` would refuse every segment that's still open.
 - A segment's sparseness counts its live blocks, and not the space reserved in it. Of two that are equally sparse, the older drains first.
 - A segment with space reserved in it can drain too, once that space has been found again elsewhere.
 - Segments that are already draining count toward a target. A higher target doesn't cancel their drains.

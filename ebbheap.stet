@@ -223,33 +223,49 @@ pub fn EbbHeap.segment_of(self, block: Block) -> SegmentId fails StaleBlock {
 pub fn Block.offset(self) -> Size { @address.offset() + header_size }
 
 // Starts draining the most sparsely used segments, until the open ones come to at most `target`
-// bytes. It passes over a segment whose blocks it can't find space for. No block moves, and drains
-// that have already started go on, and count toward the target.
+// bytes. It passes over a segment whose blocks it can't find space for, and falls short only if
+// `drain` would refuse every segment that's left. No block moves, and drains that have already
+// started go on, and count toward the target.
 pub fn EbbHeap.shrink_to(edit self, target: Size) -> Outlook {
   claim every id: SegmentId {
     if (old self).is_draining(id) { @is_draining(id) }
   }
 
-  var candidates = @segments().filter(id => not @is_draining(id))
-  candidates.sort_by_int(id => @region.segments[id.index].occupied)
-
   // The segments that stay open have to hold every block, so it's no use trying to go below that.
   staying = max(target / @segment_size, @used_bytes().ceil_div(@segment_size))
-  var open_count = candidates.size, tried = 0
-  while open_count > staying and tried < candidates.size {
-    invariant reservations.are_sound(@region)
-      and reservations.have_same_blocks(old @region, @region)
-    invariant every index: u32 {
-      (old @region).state(index) is :open or @region.state(index) == (old @region).state(index)
-    }
+  var open_count = @drain_sparsest(staying, max_batch: @region.segments.size)
 
-    indexes = candidates[tried..].first_items(open_count - staying).map(id => id.index)
-    open_count -= reservations.start_drains(edit @region, indexes)
-    tried += indexes.size
+  // The segments in a batch hide their gaps from each other, and may be refused for that alone.
+  while open_count > staying {
+    still_open = @drain_sparsest(staying, max_batch: 1)
+    if still_open == open_count { break }
+    open_count = still_open
   }
 
   open_bytes = open_count * @segment_size
   if open_bytes <= target { :on_target } else { :over_by(open_bytes - target) }
+}
+
+// Tries each open segment once, sparsest first, until only `staying` are left. Returns how many are
+// still open.
+fn EbbHeap.drain_sparsest(edit self, staying: Size, max_batch: Size) -> Size {
+  claim identical(self, EbbHeap { ..old self, region: @region })
+  claim reservations.has_only_started_drains(old @region, @region)
+
+  var candidates = @segments().filter(id => not @is_draining(id))
+  candidates.sort_by_int(id => @region.segments[id.index].occupied)
+
+  var open_count = candidates.size, tried = 0
+  while open_count > staying and tried < candidates.size {
+    invariant reservations.are_sound(@region)
+    invariant reservations.has_only_started_drains(old @region, @region)
+
+    batch = candidates[tried..].first_items(min(open_count - staying, max_batch))
+    open_count -= reservations.start_drains(edit @region, batch.map(id => id.index))
+    tried += batch.size
+  }
+
+  open_count
 }
 
 // Starts draining a segment of your choice, unless it's draining already. Each of its blocks gets

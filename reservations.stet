@@ -110,8 +110,7 @@ fn find_rooms(
   rooms
 }
 
-// If no open segment has space, this opens the last waiting one that has, so that a segment is
-// never refused for the sake of one that's behind it in line.
+// If no open segment has space, this opens the last waiting one that has.
 fn find_room(edit region: Region, occupant: Address, edit waiting: Shortlist) -> Address? {
   proved require region.is_sound() and region.occupant(occupant).exists()
   claim region.is_sound() and every index: u32 { is_at_most_reopened(old region, region, index) }
