@@ -18,16 +18,44 @@ stet prove
 test "$(stet run)" = "4096 bytes returned
 hello"
 
-# A program that has to prove its guards can allocate.
+# A program that has to prove its guards can make every call, knowing nothing of its arguments. So
+# no `require` may ask for what a caller can't test.
 cat > src/main.stet <<'END'
 must only panic explicitly
 
-import local/ebbheap { EbbHeap }
+import local/ebbheap { Block, EbbHeap, Label, SegmentId }
+
+fn lend(edit heap: EbbHeap, take memory: List<u8>) -> SegmentId {
+  if memory.size != heap.segment_size { panic("the host lends whole segments") }
+  heap.add_segment(memory)
+}
+
+fn make(edit heap: EbbHeap, label: Label) -> Block { heap.allocate(heap.max_block_size(), label) }
+fn wipe(edit heap: EbbHeap, block: Block) { heap.bytes(block).fill(0) }
+
+fn use_block(edit heap: EbbHeap, block: Block) {
+  _ = (heap.has(block), heap.should_move(block), heap.segment_of(block), block.offset())
+  moved = heap.relocate(block)
+  heap.free(moved)
+}
+
+fn use_segment(edit heap: EbbHeap, id: SegmentId) {
+  _ = (heap.is_draining(id), heap.used_bytes_in(id), heap.held_bytes(), heap.segments())
+  heap.drain(id)
+  heap.cancel_drain(id)
+  _ = heap.shrink_to(heap.used_bytes())
+  _ = heap.progress()
+  _ = heap.take_emptied()
+}
 
 fn main() {
   var heap = EbbHeap.new(4096)
+  id = lend(edit heap, List.filled(4096, u8(0)))
   notes = heap.label("notes")
-  _ = heap.allocate(5, notes)
+  block = make(edit heap, notes)
+  wipe(edit heap, block)
+  use_block(edit heap, block)
+  use_segment(edit heap, id)
 }
 END
 stet prove
