@@ -144,7 +144,6 @@ pub fn EbbHeap.max_block_size(self) -> Size { @segment_size - header_size }
 
 // Makes a block in the shortest gap that fits. Its bytes are whatever was there before.
 pub fn EbbHeap.allocate(edit self, size: Size, label: Label) -> Block fails AllocateError {
-  require label.index < @label_names.size
   claim if succeeds { @has(result) and not (old self).has(result) }
   claim if succeeds {
     @bytes(result).size == size and @record(result).label == label.index
@@ -159,6 +158,8 @@ pub fn EbbHeap.allocate(edit self, size: Size, label: Label) -> Block fails Allo
   claim if fails { identical(self, old self) }
   claim never allocates
 
+  // This isn't a `require`, since a caller may have to prove those, and can't see these fields.
+  if label.index >= @label_names.size { panic("the label was made by another heap") }
   if size > @max_block_size() { fail :too_large }
   address = reservations.add_block(edit @region, size, label.index, @next_serial) else fail :no_room
   proof region.occupant_is_aligned(@region, address)

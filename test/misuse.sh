@@ -24,4 +24,4 @@ for size in 0 32 48 63 65 80 128; do
 done
 
 tmp/misuse label 0
-expect_panic 'label.index < @label_names.size' label 2
+expect_panic 'the label was made by another heap' label 2
