@@ -59,3 +59,31 @@ fn main() {
 }
 END
 stet prove
+
+# A program with a claim has to prove that its writes keep the heap sound, here without help.
+cat > src/main.stet <<'END'
+import local/ebbheap { Block, EbbHeap }
+
+fn paint(edit heap: EbbHeap, tile: Block) -> Int {
+  claim if succeeds { result == 16 }
+
+  for y in 0..4 {
+    for x in 0..4 { heap.bytes(tile)[y * 4 + x] = u8(x) }
+  }
+
+  16
+}
+
+fn main() {
+  var heap = EbbHeap.new(4096)
+  heap.add_segment(List.filled(4096, u8(0)))
+  tiles = heap.label("tiles")
+  first = heap.allocate(16, tiles)
+  second = heap.allocate(16, tiles)
+  Console.print("{paint(edit heap, first)} {paint(edit heap, second)}")
+  heap.bytes(second).copy_from(copy heap.bytes(first))
+  heap.bytes(first).fill(0)
+  Console.print("{heap.bytes(second)[3]}")
+}
+END
+stet prove --thorough
