@@ -76,7 +76,7 @@ The claims are in ebbheap.stet and proved.stet, in words that meaning.stet defin
 | `shrink_to` costs about as much as a visit to the blocks. | Three heaps of 4,000 segments, timed against `progress` (test/scaling.sh) |
 
 ### If your program has claims
-If one of your own claims is on code that uses the heap, Stet also proves that each of your writes through `bytes` leaves the heap sound. That search can fail in a long function or in nested loops. If it says that a function "couldn't be proved to preserve" the heap's claim, give the write a function of its own, such as `fn paint_block(edit heap: EbbHeap, block: Block) { paint(edit heap.bytes(block)) }`.
+If code that uses the heap has a claim of your own, or is under `must only panic explicitly`, Stet may also have to prove that every write through `bytes`, anywhere in your program, leaves the heap sound. That search can fail in a function that makes several writes, or writes in nested loops. If it says that a function "couldn't be proved to preserve" the heap's claim, give the write a function of its own, such as `fn paint_block(edit heap: EbbHeap, block: Block) { paint(edit heap.bytes(block)) }`.
 
 ## Speed
 The work in `allocate` and `free` doesn't grow with the number of blocks. `shrink_to`, `drain`, `cancel_drain` and `progress` visit the blocks of the segments concerned, and use scratch lists for one segment's blocks at a time. `shrink_to`, `progress` and `take_emptied` also sort a list of all the segments.

@@ -393,9 +393,10 @@ proof fn edit_stays_in_chunk(before: Segment, after: Segment, at: Int) {
   recut_run_is_sound(before, after, at, at, end)
 }
 
-// Only the bytes of the block at this offset differ, as when its owner has written to them.
+// Only the bytes of the block at this offset differ, as when its owner has written to them. Owners
+// have to prove this with no steps, so it reads the block's size just as `payload` does.
 pub spec fn Segment.is_written_at(self, before: Segment, at: Int) -> Bool {
-  (from, to) = (at + header_size, at + header_size + before.chunk(at).size)
+  (from, to) = (at + header_size, at + header_size + u32_at(before.bytes, at))
   identical(self, Segment { ..before, bytes: @bytes })
     and @bytes.size == before.bytes.size
     and every i in 0..@bytes.size { from <= i < to or @bytes[i] == before.bytes[i] }
