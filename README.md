@@ -54,7 +54,7 @@ These are proved down to the segments' bytes, for any order of calls, and whatev
 - **Nothing lands in a draining segment.** A new block has the size and label that were asked for, and is in an open segment. So is a replacement, which has the old block's bytes and label.
 - **An advised move succeeds.** Every block in a draining segment has space of its own reserved in an open one, and the advice stands until the block goes or a drain is canceled. `relocate` fails only on a stale handle, always ends, and can panic only if the heap runs out of its 64-bit serial numbers.
 - **The advice is exact.** `should_move` is true just of the live blocks in draining segments, and never panics. `relocate` replaces just those, and otherwise changes nothing.
-- **Only empty segments go back.** `take_emptied` returns just the draining segments that have no live block.
+- **Only empty segments go back.** `take_emptied` returns just the draining segments that have no live block, each with its own bytes, and the heap lets go of just those.
 - **A report leaves nothing out.** `progress` lists just those as emptied, and every other draining segment as held open, with the label of each block in it.
 - **A freed or replaced handle stays stale.** `has` is false of it for good, and `bytes`, `free`, `relocate` and `segment_of` fail just when `has` is false.
 - An `allocate`, `free` or `relocate` that fails changes nothing. Those three and `should_move` take no memory from the system. `drain` and `cancel_drain` start or stop no other segment's drain, and `shrink_to` stops none.

@@ -448,6 +448,15 @@ pub fn EbbHeap.take_emptied(edit self) -> List<Returned> {
     result.any(back => back.segment == id) == (old self).is_emptied(id)
   }
 
+  // The host gets each segment's own bytes, and the heap lets go of just those segments.
+  claim every back in result {
+    back.memory == (old @region).segments[back.segment.index].bytes
+  }
+
+  claim every id: SegmentId {
+    @state_of(id) == if (old self).is_emptied(id) { :returned } else { (old self).state_of(id) }
+  }
+
   emptied = @segments().filter(id => @region.is_emptied(id.index))
   prove every id: SegmentId { emptied.has(id) == @is_emptied(id) }
   var returned = List<Returned>()
@@ -461,6 +470,19 @@ pub fn EbbHeap.take_emptied(edit self) -> List<Returned> {
     invariant every at: Address {
       if @region.occupant(at).exists() {
         @region.state(at.index()) == (old @region).state(at.index())
+      }
+    }
+
+    invariant every back in returned {
+      back.memory == (old @region).segments[back.segment.index].bytes
+    }
+
+    invariant @region.segments.size == (old @region).segments.size
+    invariant every index in 0..@region.segments.size {
+      if emptied[..done].any(gone => gone.index == index) {
+        @region.segments[index].state is :returned
+      } else {
+        identical(@region.segments[index], (old @region).segments[index])
       }
     }
 

@@ -44,6 +44,10 @@ internal fn Region.remove(edit self, index: u32) -> List<u8> {
   require @segments[index].is_emptied()
   proved require @is_sound()
   claim @differs_only_in_state(old self, index, :returned) and @has_no_occupant_in(index)
+  claim result == (old @segments)[index].bytes and @segments.size == old @segments.size
+  claim every other in 0..@segments.size {
+    other == index or identical(@segments[other], (old @segments)[other])
+  }
 
   @vacant.push(index)
 

@@ -35,6 +35,14 @@ test "a segment is returned once, when its last block has gone" {
   expect s.heap.free(s.blocks[1]) fails StaleBlock {}
 }
 
+test "each segment goes back with its own memory, which isn't wiped" {
+  var s = scene(["aaaa", "bbbb"])
+  for block in s.blocks { s.heap.free(block) }
+  expect s.heap.shrink_to(0) == :on_target
+  expect s.heap.take_emptied().map(back => (back.segment, back.memory[64]))
+    == [(s.segments[0], 'a'), (s.segments[1], 'b')]
+}
+
 test "a block of no bytes holds its segment open" {
   var s = scene([".", "."])
   label = s.heap.label("marker")
