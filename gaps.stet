@@ -153,10 +153,7 @@ inline fn Gaps.unchain(edit self, edit segments: [Segment], gap: Address) {
 
   next = link(segments, gap, :next)
   previous = link(segments, gap, :previous)
-  proof {
-    listed_gap_is_chained(self, segments, gap)
-    listed_gap_is_chained(self, segments, next)
-  }
+  proof { listed_gap_is_chained(self, segments, gap) }
 
   if next != nowhere { set_link(edit segments, next, :previous, previous) }
   if previous != nowhere { set_link(edit segments, previous, :next, next) }

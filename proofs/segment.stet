@@ -282,7 +282,6 @@ proof fn other_chunk_looks_back(before: Segment, after: Segment, from: Int, to: 
 
   gap = at - u32_at(before.bytes, at - 4)
   chunk_is_whole(before, gap)
-  other_chunk_is_kept(before, after, from, to, gap)
 }
 
 // A run of chunks has been made into one or two, of which the last starts at `last`.
@@ -408,7 +407,6 @@ pub proof fn write_stays_in_block(before: Segment, after: Segment, at: Int) {
   claim after.chunk(at) == Chunk { ..before.chunk(at), contents: after.chunk(at).contents }
 
   from = at + header_size
-  chunk_is_whole(before, at)
   words.same_bytes_read_the_same(before.bytes, after.bytes, from, from + before.chunk(at).size)
   edit_stays_in_chunk(before, after, at)
 }
