@@ -4,6 +4,11 @@
 - **What is the region?** Taken to be equal-sized buffers that the host lends one at a time, and gets back one at a time. So a block can't be larger than a segment, whose size the caller chooses.
 - **What if a shrink can be met only in part?** The heap drains what it can, and says how far short that leaves it.
 - **Does space that was "found" stay found?** Taken to be so. It's reserved, and a new block is refused sooner than take it.
+- **Should an empty segment be kept, so that two others can go?** Taken not to be: the sparsest always drains first. So of `..aaa..`, `..bbb..` and an empty segment, a shrink returns one, where `drain` could return two. The alternative is a search that moves more blocks.
+- **Should asking for more always get at least as much?** It doesn't quite, since the target affects where space is looked for. With large blocks, `shrink_to(0)` can keep a segment that a milder target would return. The alternative is to try several targets, at several times the cost.
+- **Should a shrink avoid a segment whose drain was canceled?** It doesn't, so it may pick the same stuck segment again. The alternative is a way to pin one.
+- **Should a heap notice another heap's handle?** It doesn't, and may read or free a block of its own in that place. The alternative is an id that the caller gives each heap, and a larger handle.
+- **Should `bytes` lend a block to edit?** It does, so a program with proofs of its own may have to give a write its own function. The alternative is a `bytes` that only reads and a call that writes, which would break today's callers.
 
 ## Rules that must always hold
 1. My block stays where it is, with the bytes that I wrote, until I ask to move it or free it.

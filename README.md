@@ -46,7 +46,7 @@ This prints `4096 bytes returned` and `hello`. In demo/main.stet, a busy owner h
 | `segments()`, `is_draining(id)`, `held_bytes()`, `used_bytes()`, `used_bytes_in(id)` | Say what the heap holds. |
 | `segment_of(block)`, `block.offset()` | Say where a block is. |
 
-A segment's size is a multiple of 16, from 32 bytes to just under 4 GiB. A block takes a 16-byte header and its size rounded up to 16, or 32 bytes at least, so `max_block_size()` is a segment less 16. Outside the segments, the heap keeps its labels, a 12 KB index, and for each segment a small record and a bitmap of 1/128 its size. Neither new blocks nor returned segments are wiped. Use a handle, a label or an id only with the heap that made it.
+A segment's size is a multiple of 16, from 32 bytes to just under 4 GiB. A block takes a 16-byte header and its size rounded up to 16, or 32 bytes at least, so `max_block_size()` is a segment less 16. Outside the segments, the heap keeps its labels, a 12 KB index, and for each segment a small record and a bitmap of 1/128 its size. Neither new blocks nor returned segments are wiped. Use a handle, a label or an id only with the heap that made it, since another heap may take it for one of its own.
 
 ## What's proved, and what isn't
 These are proved down to the segments' bytes, for any order of calls, and whatever owners write in their blocks:
@@ -61,7 +61,7 @@ These are proved down to the segments' bytes, for any order of calls, and whatev
 
 The claims are in ebbheap.stet and proved.stet, in words that meaning.stet defines. The lemmas are in proofs/.
 
-**Where the proofs stop.** Except for `has`, `should_move` and `relocate`, they cover the calls that return, and don't rule out a panic or an endless loop. They don't say that free space is ever found, so a heap that refused every block or drain would meet them.
+**Where the proofs stop.** Except for `has`, `should_move` and `relocate`, they cover the calls that return, and don't rule out a panic or an endless loop. They don't say that free space is ever found, so a heap that refused every block or drain would meet them. That lent memory is never copied on its way in or out is neither proved nor tested.
 
 **Checked on every call,** with a panic: lent memory has the right size, and a label is in range. The proofs rely on a few checks too: that a gap that leaves the index is where the index's order says, that a segment is in the right state to be closed, drained or reopened, and that one that's returned is a single gap.
 
@@ -69,7 +69,7 @@ The claims are in ebbheap.stet and proved.stet, in words that meaning.stet defin
 
 | Rule | Test |
 |-|-|
-| The other calls end without a panic. A block gets the shortest gap, and is refused only if none fits. Free neighbors merge. Counts of blocks and bytes, the order of lists, a label's name and `shrink_to`'s result are right. | A model (ebbheap.tests), and a plain list of gaps (gaps.tests) |
+| The other calls end without a panic. A block gets the shortest gap, and is refused only if none fits. Free neighbors merge. A report names no label that has no block there. Only `take_emptied` lets a segment go. Counts of blocks and bytes, the order of lists, a label's name and `shrink_to`'s result are right. | A model (ebbheap.tests), and a plain list of gaps (gaps.tests) |
 | The sparsest segments drain first, the older of two equals, and no more than the target needs. | An exact answer for blocks of one size (tests/shrinking.tests). With mixed sizes, the model lets a segment be passed over if its blocks might not have fitted. |
 | `shrink_to` falls short only if `drain` would refuse every segment that's left. | The model, and drawn heaps whose blocks fit only tightly (tests/shrinking.tests) |
 | `should_move` takes constant time. It has no loop and no search. | It's asked among 250,000 blocks in one segment, and among 500,000 segments and 200,000 labels (tests/draining.tests). |
