@@ -4,9 +4,6 @@
 - **What is the region?** Taken to be equal-sized buffers that the host lends one at a time, and gets back one at a time. So a block can't be larger than a segment, whose size the caller chooses.
 - **What if a shrink can be met only in part?** The heap drains what it can, and says how far short that leaves it.
 - **Does space that was "found" stay found?** Taken to be so. It's reserved, and a new block is refused sooner than take it.
-- **Should an empty segment be kept, so that two others can go?** Taken not to be: the sparsest always drains first. So of `..aaa..`, `..bbb..` and an empty segment, a shrink returns one, where `drain` could return two. The alternative is a search that moves more blocks.
-- **Should asking for more always get at least as much?** It doesn't quite, since the target affects where space is looked for. With large blocks, `shrink_to(0)` can keep a segment that a milder target would return. The alternative is to try several targets, at several times the cost.
-- **Should a shrink avoid a segment whose drain was canceled?** It doesn't, so it may pick the same stuck segment again. The alternative is a way to pin one.
 - **Should a heap notice another heap's handle?** It doesn't, and may read or free a block of its own in that place. The alternative is an id that the caller gives each heap, and a larger handle.
 - **Should `bytes` lend a block to edit?** It does, so a program with proofs of its own may have to give a write its own function. The alternative is a `bytes` that only reads and a call that writes, which would break today's callers.
 
@@ -24,6 +21,9 @@
 - A shrink prefers space in the segments that are to stay. A block that fits in none of them gets space in the least sparse of the others that has it, which may then have to stay too.
 - A shrink falls short of its target only if `drain` would refuse every segment that's still open.
 - A segment's sparseness counts its live blocks, and not the space reserved in it. Of two that are equally sparse, the older drains first.
+- The sparsest segment drains first, even where keeping an empty one would let two others go. So of `..aaa..`, `..bbb..` and an empty segment, a shrink returns one, where `drain` could return two.
+- Asking for more needn't always get as much, since the target affects where space is looked for.
+- A shrink may choose a segment whose drain was canceled.
 - A segment with space reserved in it can drain too, once that space has been found again elsewhere.
 - Segments that are already draining count toward a target. A higher target doesn't cancel their drains.
 - An empty segment is returned only if it's draining. It stays in the progress report until it's taken.

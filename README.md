@@ -48,6 +48,8 @@ This prints `4096 bytes returned` and `hello`. In demo/main.stet, a busy owner h
 
 A segment's size is a multiple of 16, from 32 bytes to just under 4 GiB. A block takes a 16-byte header and its size rounded up to 16, or 32 bytes at least, so `max_block_size()` is a segment less 16. Outside the segments, the heap keeps its labels, a 12 KB index, and for each segment a small record and a bitmap of 1/128 its size. Neither new blocks nor returned segments are wiped. Use a handle, a label or an id only with the heap that made it, since another heap may take it for one of its own.
 
+Asking for more memory back doesn't always get as much, since the target affects where space is looked for. With large blocks, `shrink_to(0)` can keep a segment that a milder target would return.
+
 ## What's proved, and what isn't
 These are proved down to the segments' bytes, for any order of calls, and whatever owners write in their blocks:
 - **A block stays put.** It keeps its place, its label and its bytes until its owner frees it, relocates it or writes to it. A write reaches no other block.
