@@ -90,17 +90,18 @@ pub unique type EbbHeap {
   // blocks.
   claim is_sound(@region, @next_serial, @segment_numbers.size)
   // No block moves or changes unless its owner asks. The exceptions claim that of all the others.
-  claim every pub method except [allocate, free, relocate, bytes] {
+  claim every pub method except [allocate, free, relocate] {
     every block: Block { @keeps(old self, block) }
   }
-  // A freed or replaced handle stays stale. For `bytes`, see proved.stet.
-  claim every pub method except [bytes] {
+  // A freed or replaced handle stays stale. Having no exceptions, this also refuses any method that
+  // lends part of the heap to edit, whose callers would each have to prove `is_sound` again.
+  claim every pub method {
     every handle: Block {
       if (old self).has_expired(handle) { @has_expired(handle) }
     }
   }
   // Advice to move stands, and so does the space for it, until the drain is canceled.
-  claim every pub method except [cancel_drain, bytes] {
+  claim every pub method except [cancel_drain] {
     every handle: Block {
       if (old self).is_holding_open(handle) { @is_holding_open(handle) or @has_expired(handle) }
     }
