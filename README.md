@@ -16,7 +16,7 @@ fn main() {
   filler = heap.allocate(4040, notes)
   blocks.push(heap.allocate(500, notes))
   heap.free(filler)
-  heap.bytes(blocks[0]).copy_from("hello")
+  heap.write(blocks[0], 0, "hello")
 
   if heap.shrink_to(4096) is :over_by(bytes) { Console.print("{bytes} bytes can't be spared") }
   for edit block in blocks {
@@ -35,7 +35,8 @@ This prints `4096 bytes returned` and `hello`. In demo/main.stet, a busy owner h
 | `label(name)` | Returns the label for an owner or a kind of block. |
 | `allocate(size, label)` | Makes a block in the shortest gap that fits, or fails with `:no_room` or `:too_large`. |
 | `free(block)` | Frees a block. |
-| `bytes(block)` | Returns its bytes, to read or edit. |
+| `bytes(block)` | Returns its bytes, to read. |
+| `write(block, at, contents)` | Overwrites its bytes from offset `at` on. If they don't all lie within the block, it fails with `OutsideBlock`. |
 | `has(block)` | Says whether a handle is still good. Calls that need a good one fail with `StaleBlock`. |
 | `shrink_to(bytes)` | Starts draining sparse segments, and returns `:on_target` or `:over_by(bytes)`. |
 | `should_move(block)` | Says, in constant time, whether a block is holding a draining segment open. |
@@ -52,18 +53,19 @@ Asking for more memory back doesn't always get as much, since the target affects
 
 ## What's proved, and what isn't
 These are proved down to the segments' bytes, for any order of calls, and whatever owners write in their blocks:
-- **A block stays put.** It keeps its place, its label and its bytes until its owner frees it, relocates it or writes to it. A write reaches no other block.
+- **A block stays put.** It keeps its place, its label and its bytes until its owner frees it, relocates it or writes to it.
+- **A write changes just the bytes that it covers.** `bytes` then reads what was written, and the rest of the block and every other block are as they were. `write` fails just when the handle is stale or the bytes don't lie within the block. It always ends, and never panics.
 - **Nothing lands in a draining segment.** A new block has the size and label that were asked for, and is in an open segment. So is a replacement, which has the old block's bytes and label.
 - **An advised move succeeds.** Every block in a draining segment has space of its own reserved in an open one, and the advice stands until the block goes or a drain is canceled. `relocate` fails only on a stale handle, always ends, and can panic only if the heap runs out of its 64-bit serial numbers.
 - **The advice is exact.** `should_move` is true just of the live blocks in draining segments, and never panics. `relocate` replaces just those, and otherwise changes nothing.
 - **Only empty segments go back.** `take_emptied` returns just the draining segments that have no live block, each with its own bytes, and the heap lets go of just those.
 - **A report leaves nothing out.** `progress` lists just those as emptied, and every other draining segment as held open, with the label of each block in it.
-- **A freed or replaced handle stays stale.** `has` is false of it for good, and `bytes`, `free`, `relocate` and `segment_of` fail just when `has` is false.
-- An `allocate`, `free` or `relocate` that fails changes nothing. Those three and `should_move` take no memory from the system. `drain` and `cancel_drain` start or stop no other segment's drain, and `shrink_to` stops none.
+- **A freed or replaced handle stays stale.** `has` is false of it for good, and `bytes`, `write`, `free`, `relocate` and `segment_of` fail with `StaleBlock` just when `has` is false.
+- An `allocate`, `write`, `free` or `relocate` that fails changes nothing. Those four and `should_move` take no memory from the system. `drain` and `cancel_drain` start or stop no other segment's drain, and `shrink_to` stops none.
 
 The claims are in ebbheap.stet and proved.stet, in words that meaning.stet defines. The lemmas are in proofs/.
 
-**Where the proofs stop.** Except for `has`, `should_move` and `relocate`, they cover the calls that return, and don't rule out a panic or an endless loop. They don't say that free space is ever found, so a heap that refused every block or drain would meet them. That lent memory is never copied on its way in or out is neither proved nor tested.
+**Where the proofs stop.** Except for `has`, `write`, `should_move` and `relocate`, they cover the calls that return, and don't rule out a panic or an endless loop. They don't say that free space is ever found, so a heap that refused every block or drain would meet them. That lent memory is never copied on its way in or out is neither proved nor tested.
 
 **Checked on every call,** with a panic: lent memory has the right size, and a label is in range. The proofs rely on a few checks too: that a gap that leaves the index is where the index's order says, that a segment is in the right state to be closed, drained or reopened, and that one that's returned is a single gap.
 
@@ -76,12 +78,13 @@ The claims are in ebbheap.stet and proved.stet, in words that meaning.stet defin
 | `shrink_to` falls short only if `drain` would refuse every segment that's left. | The model, and drawn heaps whose blocks fit only tightly (tests/shrinking.tests) |
 | `should_move` takes constant time. It has no loop and no search. | It's asked among 250,000 blocks in one segment, and among 500,000 segments and 200,000 labels (tests/draining.tests). |
 | `shrink_to` costs about as much as a visit to the blocks. | Three heaps of 4,000 segments, timed against `progress` (test/scaling.sh) |
-
-### If your program has claims
-If code that uses the heap has a claim of your own, or is under `must only panic explicitly`, Stet may also have to prove that every write through `bytes`, anywhere in your program, leaves the heap sound. That search can fail in a function that makes several writes, or writes in nested loops. If it says that a function "couldn't be proved to preserve" the heap's claim, give the write a function of its own, such as `fn paint_block(edit heap: EbbHeap, block: Block) { paint(edit heap.bytes(block)) }`.
+| A write's time doesn't grow with the rest of its block. | A million small writes to a block of 16 MiB (tests/blocks.tests) |
+| A program that has claims, or must only panic explicitly, can write as often as it likes with no proof step for the heap's sake. No call lends part of the heap to edit, which the compiler checks. | Programs that import the package (test/writer.sh and test/importer.sh) |
 
 ## Speed
 The work in `allocate` and `free` doesn't grow with the number of blocks. `shrink_to`, `drain`, `cancel_drain` and `progress` visit the blocks of the segments concerned, and use scratch lists for one segment's blocks at a time. `shrink_to`, `progress` and `take_emptied` also sort a list of all the segments.
+
+Each `write` checks its handle, so write a run of bytes in one call where you can. If `contents` comes from the same heap's `bytes`, Stet copies it before the call. To do that with no memory from the system, pass it through an array.
 
 Space that's reserved in a segment has to be found again if that one drains too. `shrink_to` avoids that where it can, by closing all the segments that it needs before it reserves anything. So ask for a target in one call, and not a segment at a time. If that falls short, it tries the remaining segments one by one, and again for as long as any of them drains.
 

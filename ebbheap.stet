@@ -53,6 +53,7 @@ pub data Returned { segment: SegmentId, memory: List<u8> }
 pub type AllocateError = too_large | no_room
 pub type DrainError = no_room | unknown_segment
 pub data StaleBlock {}
+pub data OutsideBlock {}
 
 AllocateError is Shown {
   fn text(self) -> Text {
@@ -76,6 +77,10 @@ StaleBlock is Shown {
   fn text(self) -> Text { "the block has been freed or replaced" }
 }
 
+OutsideBlock is Shown {
+  fn text(self) -> Text { "the write doesn't lie within the block" }
+}
+
 // It's unique, so that the host's memory can't be copied by accident.
 pub unique type EbbHeap {
   pub readonly segment_size: SegmentSize,
@@ -90,7 +95,7 @@ pub unique type EbbHeap {
   // blocks.
   claim is_sound(@region, @next_serial, @segment_numbers.size)
   // No block moves or changes unless its owner asks. The exceptions claim that of all the others.
-  claim every pub method except [allocate, free, relocate] {
+  claim every pub method except [allocate, free, relocate, write] {
     every block: Block { @keeps(old self, block) }
   }
   // A freed or replaced handle stays stale. Having no exceptions, this also refuses any method that
@@ -196,19 +201,41 @@ pub inline fn EbbHeap.has(self, block: Block) -> Bool {
   @region.is_live(block.address) and reservations.serial_of(@region, block.address) == block.serial
 }
 
-// Returns the block's own bytes, as many as were asked for. Whoever can edit the heap can edit
-// them.
-pub inline fn EbbHeap.bytes(self, block: Block) -> edit [u8] fails StaleBlock {
-  if not @can_lend(block) { fail StaleBlock {} }
+// Returns the block's own bytes to read, as many as were asked for.
+pub inline fn EbbHeap.bytes(self, block: Block) -> [u8] fails StaleBlock {
+  claim fails == not @has(block)
+  claim if succeeds { result == @record(block).contents }
+
+  if not @has(block) { fail StaleBlock {} }
+  proof region.payload_is_contents(@region, block.address)
   @region.payload(block.address)
 }
 
-// Its second claim leads the prover to `owner_may_write`.
-inline fn EbbHeap.can_lend(self, block: Block) -> Bool {
-  claim result == @record(block).exists()
-  claim if result { is_lent(@region, block.address) }
+// Overwrites the block's bytes from offset `at` on, and leaves the rest as they were. If `contents`
+// doesn't fit there, none of it is written.
+pub inline fn EbbHeap.write(edit self, block: Block, at: Int, contents: [u8])
+    fails StaleBlock | OutsideBlock {
+  spec was = (old self).record(block)
 
-  @has(block)
+  claim (fails StaleBlock) == not (old self).has(block)
+  claim succeeds == ((old self).has(block) and 0 <= at <= was.contents.size - contents.size)
+  claim if succeeds { @record(block) == was.with_written(at, contents) }
+  claim every other: Block { other == block or @keeps(old self, other) }
+  claim every handle: Block { @has_expired(handle) == (old self).has_expired(handle) }
+  claim every handle: Block {
+    @is_holding_open(handle) == (old self).is_holding_open(handle)
+  }
+
+  claim identical(self, EbbHeap { ..old self, region: @region })
+  claim if fails { identical(self, old self) }
+  claim terminates
+  claim never panics
+  claim never allocates
+
+  size = @bytes(block).size
+  if not 0 <= at <= size - contents.size { fail OutsideBlock {} }
+  @region.write(block.address, at, contents)
+  proof reservations.contents_dont_matter(old @region, @region, block.address)
 }
 
 pub fn EbbHeap.segment_of(self, block: Block) -> SegmentId fails StaleBlock {
@@ -349,8 +376,6 @@ pub fn EbbHeap.relocate(edit self, block: Block) -> Block fails StaleBlock {
   proof region.occupant_is_aligned(@region, room)
   replacement = hand_out(edit @next_serial, room)
   prove @record(replacement).is_copy_of((old self).record(block))
-  proof bytes_are_the_blocks_own(old self, block)
-  proof bytes_are_the_blocks_own(self, replacement)
   replacement
 }
 

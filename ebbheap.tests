@@ -86,7 +86,7 @@ fn Trial.allocate(edit self, size: Size) {
   expect shortest_fit is some(span)
     and chunk_at(layout[segment.index], block.offset() - 16) == (:gap, span)
   contents = @rng.bytes(size)
-  @heap.bytes(block).copy_from(contents)
+  @heap.write(block, 0, contents)
   @kept.push(Kept { block, label: name, contents, segment, offset: block.offset() })
 }
 
@@ -96,9 +96,18 @@ fn Trial.free(edit self, i: Int) {
   @stale.push(block)
 }
 
+// Writes to some part of a block, after trying the same bytes just over each of its ends.
 fn Trial.write(edit self, i: Int) {
-  @kept[i].contents = @rng.bytes(@kept[i].contents.size)
-  @heap.bytes(@kept[i].block).copy_from(@kept[i].contents)
+  edit kept = @kept[i]
+  size = kept.contents.size
+  at = @rng.below(size + 1)
+  written = @rng.bytes(@rng.below(size - at + 1))
+  expect @heap.write(kept.block, -1, written) fails OutsideBlock {}
+  expect @heap.write(kept.block, size - written.size + 1, written) fails OutsideBlock {}
+  for block in @stale { expect @heap.write(block, at, written) fails StaleBlock {} }
+
+  @heap.write(kept.block, at, written)
+  for n, byte in written { kept.contents[at + n] = byte }
 }
 
 fn Trial.relocate(edit self, i: Int) {

@@ -1,4 +1,4 @@
-// The words in which the heap's claims are written, and what ties them to its bytes.
+// The words in which the heap's claims are written.
 part of ebbheap
 
 // The block that a handle refers to, which has no kind if the handle is stale.
@@ -54,41 +54,4 @@ spec fn is_sound(region: Region, next_serial: u64, numbered: Int) -> Bool {
       block = reservations.block_at(region, at)
       if block.exists() { block.stamp < next_serial }
     }
-}
-
-// What an owner reads is what the other claims are about.
-pub proof fn bytes_are_the_blocks_own(heap: EbbHeap, block: Block) {
-  claim if heap.has(block) { heap.bytes(block) == heap.record(block).contents }
-
-  if heap.has(block) { region.payload_is_contents(heap.region, block.address) }
-}
-
-// An owner writes through `bytes` in its own code, where no step can be added. So the prover has to
-// find this lemma by itself.
-proof fn owner_may_write(
-  before: Region,
-  after: Region,
-  at: Address,
-  next_serial: u64,
-  numbered: Int,
-) {
-  about is_lent(before, at), is_sound(after, next_serial, numbered)
-
-  require is_sound(before, next_serial, numbered)
-    and is_lent(before, at)
-    and after.is_written_at(before, at)
-
-  claim is_sound(after, next_serial, numbered) and reservations.have_same_states(before, after)
-  claim every other: Address {
-    (was, now) = (reservations.block_at(before, other), reservations.block_at(after, other))
-    now == if other == at { Chunk { ..was, contents: now.contents } } else { was }
-  }
-
-  region.write_stays_in_block(before, after, at)
-  reservations.contents_dont_matter(before, after, at)
-}
-
-spec fn is_lent(region: Region, at: Address) -> Bool {
-  opaque
-  region.occupant(at).kind == :block
 }

@@ -299,8 +299,20 @@ internal fn Region.is_emptied(self, index: u32) -> Bool {
 // The segment that a chunk is in.
 internal inline fn Region.home(self, chunk: Address) -> read Segment { @segments[chunk.index()] }
 
-internal inline fn Region.payload(self, block: Address) -> edit [u8] {
+internal inline fn Region.payload(self, block: Address) -> [u8] {
   @segments[block.index()].payload(block.offset())
+}
+
+internal inline fn Region.write(edit self, block: Address, from: Int, contents: [u8]) {
+  proved require @is_sound() and @occupant(block).kind == :block
+  proved require 0 <= from <= @occupant(block).contents.size - contents.size
+  claim never panics
+  claim @differs_only_at(old self, block)
+  claim @occupant(block) == (old self).occupant(block).with_written(from, contents)
+
+  prove @segments[block.index()].chunk(block.offset()) == @occupant(block)
+  @segments[block.index()].write(block.offset(), from, contents)
+  proof edit_stays_in_occupant(old self, self, block)
 }
 
 internal inline fn Region.is_live(self, chunk: Address) -> Bool {

@@ -205,6 +205,21 @@ internal inline fn Segment.payload(self, at: Offset) -> edit [u8] {
   @bytes[at + header_size..at + header_size + @size(at)]
 }
 
+// Overwrites part of a block. `from` counts from the start of its contents.
+internal inline fn Segment.write(edit self, at: Offset, from: Int, contents: [u8]) {
+  proved require @is_sound() and @chunk(at).kind == :block
+  proved require 0 <= from <= @chunk(at).contents.size - contents.size
+  claim never panics
+  claim @differs_only_at(old self, at)
+  claim @chunk(at) == (old self).chunk(at).with_written(from, contents)
+
+  proof chunk_is_whole(self, at)
+  start = at + header_size + from
+  @bytes[start..start + contents.size].copy_from(contents)
+  proof words.same_bytes_read_the_same(old @bytes, @bytes, start, start + contents.size)
+  proof edit_stays_in_chunk(old self, self, at)
+}
+
 // Turns a reserved chunk into a block that has these bytes.
 internal inline fn Segment.fill(edit self, at: Offset, contents: [u8]) {
   proved require contents.size == @chunk(at).size

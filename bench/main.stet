@@ -9,11 +9,11 @@ data Owner { block: Block, mark: u8 }
 type Load { heap: EbbHeap, label: Label, max_size: Size, rng: random.Rng, owners: List<Owner> = [] }
 
 fn Load.add_block(edit self) -> Bool {
-  block = @heap.allocate(1 + @rng.below(@max_size), @label) catch :no_room { return false }
+  size = 1 + @rng.below(@max_size)
+  block = @heap.allocate(size, @label) catch :no_room { return false }
   mark = u8.wrap(@rng.next())
-  edit bytes = @heap.bytes(block)
-  bytes[0] = mark
-  bytes[bytes.size - 1] = mark
+  @heap.write(block, 0, [mark])
+  @heap.write(block, size - 1, [mark])
   @owners.push(Owner { block, mark })
   true
 }

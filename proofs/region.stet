@@ -155,25 +155,6 @@ proof fn edit_stays_in_occupant(before: Region, after: Region, chunk: Address) {
   gaps.other_chunks_dont_matter(before.gaps, before.segments, after.segments)
 }
 
-pub spec fn Region.is_written_at(self, before: Region, block: Address) -> Bool {
-  @differs_only_in_segment(before, block.index())
-    and @segments[block.index()].is_written_at(before.segments[block.index()], block.offset())
-}
-
-pub proof fn write_stays_in_block(before: Region, after: Region, block: Address) {
-  require before.is_sound()
-    and before.occupant(block).kind == :block
-    and after.is_written_at(before, block)
-  claim after.differs_only_in_contents(before, block)
-
-  segment.write_stays_in_block(
-    before.segments[block.index()],
-    after.segments[block.index()],
-    block.offset(),
-  )
-  edit_stays_in_occupant(before, after, block)
-}
-
 pub spec fn Region.differs_only_in_contents(self, before: Region, block: Address) -> Bool {
   @differs_only_at(before, block)
     and @occupant(block) == Chunk { ..before.occupant(block), contents: @occupant(block).contents }

@@ -36,6 +36,13 @@ pub spec fn Chunk.is_copy_of(self, other: Chunk) -> Bool {
     and @contents == other.contents
 }
 
+// The same block, with some of its bytes replaced.
+pub spec fn Chunk.with_written(self, from: Int, written: [u8]) -> Chunk {
+  to = from + written.size
+  if from < 0 or to > @contents.size { return self }
+  Chunk { ..self, contents: @contents[..from] + written + @contents[to..] }
+}
+
 // A link has to end before the span that's repeated in the gap's last four bytes.
 pub spec fn Chunk.has_link(self, which: Link) -> Bool { @kind == :gap and which.at + 12 <= @size }
 
@@ -390,23 +397,4 @@ proof fn edit_stays_in_chunk(before: Segment, after: Segment, at: Int) {
   }
 
   recut_run_is_sound(before, after, at, at, end)
-}
-
-// Only the bytes of the block at this offset differ, as when its owner has written to them. Owners
-// have to prove this with no steps, so it reads the block's size just as `payload` does.
-pub spec fn Segment.is_written_at(self, before: Segment, at: Int) -> Bool {
-  (from, to) = (at + header_size, at + header_size + u32_at(before.bytes, at))
-  identical(self, Segment { ..before, bytes: @bytes })
-    and @bytes.size == before.bytes.size
-    and every i in 0..@bytes.size { from <= i < to or @bytes[i] == before.bytes[i] }
-}
-
-pub proof fn write_stays_in_block(before: Segment, after: Segment, at: Int) {
-  require before.is_sound() and before.chunk(at).kind == :block and after.is_written_at(before, at)
-  claim after.differs_only_at(before, at)
-  claim after.chunk(at) == Chunk { ..before.chunk(at), contents: after.chunk(at).contents }
-
-  from = at + header_size
-  words.same_bytes_read_the_same(before.bytes, after.bytes, from, from + before.chunk(at).size)
-  edit_stays_in_chunk(before, after, at)
 }

@@ -31,7 +31,15 @@ fn lend(edit heap: EbbHeap, take memory: List<u8>) -> SegmentId {
 }
 
 fn make(edit heap: EbbHeap, label: Label) -> Block { heap.allocate(heap.max_block_size(), label) }
-fn wipe(edit heap: EbbHeap, block: Block) { heap.bytes(block).fill(0) }
+
+fn scribble(edit heap: EbbHeap, blocks: [Block], at: Int, contents: [u8]) {
+  for block in blocks {
+    heap.write(block, at, contents)
+    for i in 0..heap.bytes(block).size {
+      for byte in contents { heap.write(block, i, [byte]) }
+    }
+  }
+}
 
 fn use_block(edit heap: EbbHeap, block: Block) {
   _ = (heap.has(block), heap.should_move(block), heap.segment_of(block), block.offset())
@@ -53,14 +61,14 @@ fn main() {
   id = lend(edit heap, List.filled(4096, u8(0)))
   notes = heap.label("notes")
   block = make(edit heap, notes)
-  wipe(edit heap, block)
+  scribble(edit heap, [block], 1, "ink")
   use_block(edit heap, block)
   use_segment(edit heap, id)
 }
 END
 stet prove
 
-# A program with a claim has to prove that its writes keep the heap sound, here without help.
+# A program with a claim can make several writes in a row. test/writer.sh has harder ones.
 cat > src/main.stet <<'END'
 import local/ebbheap { Block, EbbHeap }
 
@@ -68,7 +76,7 @@ fn paint(edit heap: EbbHeap, tile: Block) -> Int {
   claim if succeeds { result == 16 }
 
   for y in 0..4 {
-    for x in 0..4 { heap.bytes(tile)[y * 4 + x] = u8(x) }
+    for x in 0..4 { heap.write(tile, y * 4 + x, [u8(x)]) }
   }
 
   16
@@ -81,8 +89,8 @@ fn main() {
   first = heap.allocate(16, tiles)
   second = heap.allocate(16, tiles)
   Console.print("{paint(edit heap, first)} {paint(edit heap, second)}")
-  heap.bytes(second).copy_from(copy heap.bytes(first))
-  heap.bytes(first).fill(0)
+  heap.write(second, 0, copy heap.bytes(first))
+  heap.write(first, 0, [u8(0); 16])
   Console.print("{heap.bytes(second)[3]}")
 }
 END

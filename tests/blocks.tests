@@ -1,4 +1,4 @@
-import ebbheap { StaleBlock }
+import ebbheap { OutsideBlock, StaleBlock }
 import ./helpers { dirty_memory, heap_of }
 
 test "a block has the size that was asked for, and keeps its bytes" {
@@ -7,12 +7,51 @@ test "a block has the size that was asked for, and keeps its bytes" {
   first = heap.allocate(5, label)
   empty = heap.allocate(0, label)
   second = heap.allocate(16, label)
-  heap.bytes(first).copy_from("hello")
-  heap.bytes(second).fill(7)
+  heap.write(first, 0, "hello")
+  heap.write(second, 0, [u8(7); 16])
   expect heap.bytes(empty).size == 0
 
   heap.free(empty)
   expect heap.bytes(first) == "hello" and heap.bytes(second) == [u8(7); 16]
+}
+
+test "a write changes part of one block, and nothing through a freed handle" {
+  var heap = heap_of(1, 256)
+  label = heap.label("words")
+  first = heap.allocate(5, label)
+  second = heap.allocate(5, label)
+  heap.write(first, 0, "hello")
+  heap.write(second, 0, "world")
+  heap.write(first, 1, "EL")
+  expect heap.bytes(first) == "hELlo" and heap.bytes(second) == "world"
+
+  heap.free(first)
+  heir = heap.allocate(5, label)
+  expect heir.offset() == first.offset()
+  heap.write(heir, 0, "again")
+  expect heap.write(first, each(0, 9), "stale") fails StaleBlock {}
+  expect heap.bytes(heir) == "again"
+}
+
+test "a write that doesn't lie within its block writes nothing" {
+  var heap = heap_of(1, 256)
+  label = heap.label("words")
+  block = heap.allocate(5, label)
+  heap.write(block, 0, "hello")
+  heap.write(block, 5, "")
+  at = each(Int.min_value(), -1, 4, 5, 1 << 32, Int.max_value())
+  expect heap.write(block, at, "xy") fails OutsideBlock {}
+  expect heap.write(block, 6, "") fails OutsideBlock {}
+  expect heap.bytes(block) == "hello"
+}
+
+// If each write visited the whole block, this would be far over a test's time limit.
+test "a small write stays quick in a very large block" {
+  var heap = heap_of(1, 16 << 20)
+  label = heap.label("large")
+  block = heap.allocate(heap.max_block_size(), label)
+  for at in 0..heap.max_block_size() by 16 { heap.write(block, at, "x") }
+  expect heap.bytes(block).count(byte => byte == 'x') == heap.max_block_size() / 16
 }
 
 test "a name always has the same label" {
@@ -69,6 +108,6 @@ test "data that looks like a header doesn't revive a freed handle" {
 
   // This covers the second block's header, and writes its serial number back there.
   whole = heap.allocate(112, label)
-  heap.bytes(whole).store_le64(second.offset() - 8 - whole.offset(), 1)
+  heap.write(whole, second.offset() - 8 - whole.offset(), u64(1).le_bytes())
   expect not heap.has(second)
 }

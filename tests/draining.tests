@@ -8,7 +8,7 @@ test "a block stays until its owner asks, and then moves with its bytes" {
   expect s.advice() == [true, false] and s.heap.segment_of(a) == s.segments[0]
 
   // What's written after the drain has started is moved too.
-  s.heap.bytes(a)[0] = 'A'
+  s.heap.write(a, 0, "A")
   moved = s.heap.relocate(a)
   expect s.heap.bytes(moved) == "Aaaaaaaaaaaaaaaa" and s.heap.segment_of(moved) == s.segments[1]
   expect not s.heap.should_move(moved) and not s.heap.should_move(a)

@@ -22,7 +22,7 @@ pub fn scene(pictures: [Str]) -> Scene {
     for run in picture.bytes.chunks_by(letter => letter) {
       label = heap.label("{Char(run[0])}")
       block = heap.allocate(32 * run.size - 16, label)
-      heap.bytes(block).fill(run[0])
+      heap.write(block, 0, List.filled(heap.bytes(block).size, run[0]))
       if run[0] == '.' { fillers.push(block) } else { blocks.push(block) }
     }
   }
