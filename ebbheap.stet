@@ -14,6 +14,8 @@ import ./segment { Chunk, LabelIndex, State, granule, header_size, min_span }
 // A block's header has 32 bits for a size, which sets the upper limit.
 pub type SegmentSize = Int where min_span <= it < 1 << 32 and it % granule == 0
 
+pub type HeapId = u16
+
 // Blocks, labels and segment ids mean something only to the heap that made them.
 
 // A handle to a block. It's stale, for good, once the block has been freed or replaced.
@@ -84,6 +86,7 @@ OutsideBlock is Shown {
 // It's unique, so that the host's memory can't be copied by accident.
 pub unique type EbbHeap {
   pub readonly segment_size: SegmentSize,
+  pub readonly id: HeapId,
   region: Region,
   segment_numbers: List<Int> = [],  // By the segment's index in the region.
   segments_added: Int = 0,
@@ -113,10 +116,10 @@ pub unique type EbbHeap {
   }
 
 // Makes a heap that has no segments yet.
-pub fn EbbHeap.new(segment_size: SegmentSize) -> EbbHeap {
+pub fn EbbHeap.new(segment_size: SegmentSize, id: HeapId = 0) -> EbbHeap {
   claim every block: Block { not result.has(block) }
 
-  EbbHeap { segment_size, region: Region.new() }
+  EbbHeap { segment_size, id, region: Region.new() }
 }
 
 // Lends the heap a segment. The memory may hold anything, and isn't copied.

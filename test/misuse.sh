@@ -25,3 +25,8 @@ done
 
 tmp/misuse label 0
 expect_panic 'the label was made by another heap' label 2
+
+# A label from heap 0 goes to the heap with this id, which has one of the same name.
+for id in 1 256 65535; do
+  expect_panic 'the label was made by another heap' heap $id
+done

@@ -2,7 +2,7 @@
 import ebbheap { EbbHeap }
 
 fn main() {
-  [call, argument] = Env.args() else panic("usage: misuse lend|label NUMBER")
+  [call, argument] = Env.args() else panic("usage: misuse lend|label|heap NUMBER")
   number = argument.to_int() else panic("that isn't a number")
   var heap = EbbHeap.new(64)
   heap.add_segment(List.filled(if call == "lend" { number } else { 64 }, u8(0)))
@@ -11,5 +11,12 @@ fn main() {
     var other = EbbHeap.new(64)
     labels = [heap.label("ours"), other.label("first"), other.label("second")]
     _ = heap.allocate(1, labels[number])
+  }
+
+  if call == "heap" {
+    var other = EbbHeap.new(64, id: u16(number))
+    other.add_segment(List.filled(64, u8(0)))
+    _ = other.label("notes")
+    _ = other.allocate(1, heap.label("notes"))
   }
 }
