@@ -114,9 +114,11 @@ pub unique type EbbHeap {
       if (old self).is_holding_open(handle) { @is_holding_open(handle) or @has_expired(handle) }
     }
   }
+  claim every pub method { @id == old @id }
 
 // Makes a heap that has no segments yet.
 pub fn EbbHeap.new(segment_size: SegmentSize, id: HeapId = 0) -> EbbHeap {
+  claim result.id == id
   claim every block: Block { not result.has(block) }
 
   EbbHeap { segment_size, id, region: Region.new() }
@@ -125,6 +127,7 @@ pub fn EbbHeap.new(segment_size: SegmentSize, id: HeapId = 0) -> EbbHeap {
 // Lends the heap a segment. The memory may hold anything, and isn't copied.
 pub fn EbbHeap.add_segment(edit self, take memory: List<u8>) -> ignorable SegmentId {
   require memory.size == @segment_size
+  claim @has_segment(result)
 
   index = @region.add(take memory)
   proof reservations.empty_segment_doesnt_matter(old @region, @region, index)
@@ -305,6 +308,8 @@ fn EbbHeap.drain_sparsest(edit self, staying: Size, max_batch: Size) -> Size {
 // segment stays open and nothing is reserved.
 pub fn EbbHeap.drain(edit self, id: SegmentId) fails DrainError {
   claim succeeds == @is_draining(id)
+  claim (fails :unknown_segment) == not (old self).has_segment(id)
+  claim if fails :unknown_segment { identical(self, old self) }
   claim every other: SegmentId {
     other == id or @is_draining(other) == (old self).is_draining(other)
   }
@@ -318,6 +323,7 @@ pub fn EbbHeap.drain(edit self, id: SegmentId) fails DrainError {
 // Returns false if the segment wasn't draining.
 pub fn EbbHeap.cancel_drain(edit self, id: SegmentId) -> ignorable Bool {
   claim result == (old self).is_draining(id) and not @is_draining(id)
+  claim result or identical(self, old self)
   claim every other: SegmentId {
     other == id or @is_draining(other) == (old self).is_draining(other)
   }

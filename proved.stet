@@ -1,6 +1,6 @@
 // Claims about several calls. They're on functions that nothing runs, and that make those calls as
 // any owner would.
-import ./ebbheap { Block, EbbHeap }
+import ./ebbheap { Block, EbbHeap, SegmentId }
 
 // I read back what I wrote, and the rest of my block is as it was.
 pub fn write_is_kept(edit heap: EbbHeap, mine: Block, at: Int, contents: [u8]) {
@@ -13,4 +13,34 @@ pub fn write_is_kept(edit heap: EbbHeap, mine: Block, at: Int, contents: [u8]) {
   }
 
   heap.write(mine, at, contents)
+}
+
+// In the rest, `maker` may be the heap as it was at any time, and a heap's id never changes. So
+// they also cover a handle that has since been freed, and a segment that has since been returned.
+
+// A handle is stale in every heap with another id.
+pub proof fn handle_is_stale_elsewhere(maker: EbbHeap, other: EbbHeap, block: Block) {
+  require maker.id != other.id and maker.has(block)
+  claim not other.has(block)
+}
+
+// A segment is unknown to every heap with another id.
+pub proof fn segment_is_unknown_elsewhere(maker: EbbHeap, other: EbbHeap, id: SegmentId) {
+  require maker.id != other.id and maker.segments().has(id)
+  claim not other.segments().has(id)
+  claim not other.is_draining(id) and other.used_bytes_in(id) is none
+}
+
+// Heaps with different ids never make equal labels.
+pub fn labels_differ(edit maker: EbbHeap, name: Str, edit other: EbbHeap, other_name: Str) -> Bool {
+  claim if maker.id != other.id { result }
+
+  maker.label(name) != other.label(other_name)
+}
+
+// Given a label from a heap with another id, `allocate` neither returns nor fails.
+pub fn label_is_refused_elsewhere(edit maker: EbbHeap, name: Str, edit other: EbbHeap, size: Size) {
+  claim maker.id == other.id
+
+  _ = other.allocate(size, maker.label(name))
 }
