@@ -4,7 +4,6 @@
 - **What is the region?** Taken to be equal-sized buffers that the host lends one at a time, and gets back one at a time. So a block can't be larger than a segment, whose size the caller chooses.
 - **What if a shrink can be met only in part?** The heap drains what it can, and says how far short that leaves it.
 - **Does space that was "found" stay found?** Taken to be so. It's reserved, and a new block is refused sooner than take it.
-- **Should a heap notice another heap's handle?** It doesn't, and may read or free a block of its own in that place. The alternative is an id that the caller gives each heap, and a larger handle.
 
 ## Rules that must always hold
 1. My block stays where it is, with the bytes that I wrote, until I ask to move it or free it.
@@ -15,6 +14,7 @@
 6. A progress report lists every emptied segment, and the label of every block that holds another open.
 7. A handle that I've freed or replaced never reaches anybody's bytes.
 8. Writing to my blocks never leaves me to prove anything about the heap's insides, and no write reaches past its block's end.
+9. A handle, label or segment id never reads or changes anything in a heap with another id.
 
 ## Other rules
 - Space is looked for one segment at a time, largest block first, each in the shortest gap that fits. So a drain can be refused although some cleverer packing exists.
@@ -30,4 +30,6 @@
 - A block of no bytes holds its segment open like any other.
 - Relocating a block that needn't move returns the same handle.
 - A write through a stale handle fails with `StaleBlock`, whatever its offset. A write of no bytes may be at any offset from 0 to the block's size.
+- Another heap's label panics in `allocate` even if the block is too large or there's no room for it.
+- A segment id prints as its number alone, without its heap's id.
 - Lending memory of the wrong size is the caller's bug, and panics.

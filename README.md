@@ -31,6 +31,7 @@ This prints `4096 bytes returned` and `hello`. In demo/main.stet, a busy owner h
 
 | Call | What it does |
 |-|-|
+| `EbbHeap.new(segment_size, id)` | Makes a heap with no segments. Its id is a `u16`, from 0 to 65,535, and is 0 if you leave it out. |
 | `add_segment(memory)` | Lends the heap a segment, at any time. |
 | `label(name)` | Returns the label for an owner or a kind of block. |
 | `allocate(size, label)` | Makes a block in the shortest gap that fits, or fails with `:no_room` or `:too_large`. |
@@ -47,7 +48,9 @@ This prints `4096 bytes returned` and `hello`. In demo/main.stet, a busy owner h
 | `segments()`, `is_draining(id)`, `held_bytes()`, `used_bytes()`, `used_bytes_in(id)` | Say what the heap holds. |
 | `segment_of(block)`, `block.offset()` | Say where a block is. |
 
-A segment's size is a multiple of 16, from 32 bytes to just under 4 GiB. A block takes a 16-byte header and its size rounded up to 16, or 32 bytes at least, so `max_block_size()` is a segment less 16. Outside the segments, the heap keeps its labels, a 12 KB index, and for each segment a small record and a bitmap of 1/128 its size. Neither new blocks nor returned segments are wiped. Use a handle, a label or an id only with the heap that made it, since another heap may take it for one of its own.
+A segment's size is a multiple of 16, from 32 bytes to just under 4 GiB. A block takes a 16-byte header and its size rounded up to 16, or 32 bytes at least, so `max_block_size()` is a segment less 16. Outside the segments, the heap keeps its labels, a 12 KB index, and for each segment a small record and a bitmap of 1/128 its size. Neither new blocks nor returned segments are wiped. A handle takes 24 bytes, though an optimized build may pack it into fewer.
+
+If you keep several heaps, give each its own id. A heap treats a handle from one with another id as stale, and its segment id as a returned segment's, and `allocate` panics on its label. **Heaps with the same id aren't told apart,** so one may take the other's handle, label or segment id for its own. That includes any two that were made without an id.
 
 Asking for more memory back doesn't always get as much, since the target affects where space is looked for. With large blocks, `shrink_to(0)` can keep a segment that a milder target would return.
 
@@ -61,13 +64,14 @@ These are proved down to the segments' bytes, for any order of calls, and whatev
 - **Only empty segments go back.** `take_emptied` returns just the draining segments that have no live block, each with its own bytes, and the heap lets go of just those.
 - **A report leaves nothing out.** `progress` lists just those as emptied, and every other draining segment as held open, with the label of each block in it.
 - **A freed or replaced handle stays stale.** `has` is false of it for good, and `bytes`, `write`, `free`, `relocate` and `segment_of` fail with `StaleBlock` just when `has` is false.
+- **Heaps with different ids keep apart.** One's handle is stale in the other, and one's segment is unknown there, so `drain` and `cancel_drain` refuse it and change nothing. Their labels are never equal, and `allocate` never accepts the other's.
 - An `allocate`, `write`, `free` or `relocate` that fails changes nothing. Those four and `should_move` take no memory from the system. `drain` and `cancel_drain` start or stop no other segment's drain, and `shrink_to` stops none.
 
 The claims are in ebbheap.stet and proved.stet, in words that meaning.stet defines. The lemmas are in proofs/.
 
 **Where the proofs stop.** Except for `has`, `write`, `should_move` and `relocate`, they cover the calls that return, and don't rule out a panic or an endless loop. They don't say that free space is ever found, so a heap that refused every block or drain would meet them. That lent memory is never copied on its way in or out is neither proved nor tested.
 
-**Checked on every call,** with a panic: lent memory has the right size, and a label is in range. The proofs rely on a few checks too: that a gap that leaves the index is where the index's order says, that a segment is in the right state to be closed, drained or reopened, and that one that's returned is a single gap.
+**Checked on every call,** with a panic: lent memory has the right size, and a label has this heap's id and is in range. The proofs rely on a few checks too: that a gap that leaves the index is where the index's order says, that a segment is in the right state to be closed, drained or reopened, and that one that's returned is a single gap.
 
 **Only tested:**
 

@@ -14,19 +14,19 @@ import ./segment { Chunk, LabelIndex, State, granule, header_size, min_span }
 // A block's header has 32 bits for a size, which sets the upper limit.
 pub type SegmentSize = Int where min_span <= it < 1 << 32 and it % granule == 0
 
+// Handles, labels and segment ids carry the id of the heap that made them, and a heap with another
+// id refuses them. Heaps that have the same id can't be told apart.
 pub type HeapId = u16
 
-// Blocks, labels and segment ids mean something only to the heap that made them.
-
 // A handle to a block. It's stale, for good, once the block has been freed or replaced.
-pub type Block { address: Address, serial: u64 }
+pub type Block { address: Address, serial: u64, heap: HeapId }
   claim @address.offset() % granule == 0
 
 // Stands for a name that says, in a report, whose a block is.
-pub type Label { index: LabelIndex }
+pub type Label { index: LabelIndex, heap: HeapId }
 
 // Segments are numbered from 0 as they're added, and a number is never used again.
-pub type SegmentId { pub readonly number: Int, index: u32 }
+pub type SegmentId { pub readonly number: Int, index: u32, heap: HeapId }
 
 Block is Equal
 Label is Equal
@@ -91,7 +91,7 @@ pub unique type EbbHeap {
   segment_numbers: List<Int> = [],  // By the segment's index in the region.
   segments_added: Int = 0,
   label_names: List<Text> = [],
-  labels: Map<Text, Label> = Map(),
+  labels: Map<Text, LabelIndex> = Map(),
   next_serial: u64 = 0,
 }
   // The segments, the index of gaps and the reservations agree, whatever owners write in their
@@ -116,7 +116,7 @@ pub unique type EbbHeap {
   }
   claim every pub method { @id == old @id }
 
-// Makes a heap that has no segments yet.
+// Makes a heap that has no segments yet. If you keep several, give each its own id.
 pub fn EbbHeap.new(segment_size: SegmentSize, id: HeapId = 0) -> EbbHeap {
   claim result.id == id
   claim every block: Block { not result.has(block) }
@@ -138,17 +138,19 @@ pub fn EbbHeap.add_segment(edit self, take memory: List<u8>) -> ignorable Segmen
 }
 
 fn EbbHeap.id_of(self, index: u32) -> SegmentId {
-  SegmentId { number: @segment_numbers[index], index }
+  SegmentId { number: @segment_numbers[index], index, heap: @id }
 }
 
 // Returns the label for a name. Names are kept as long as the heap is, so name an owner or a kind
 // of block, and not each block.
 pub fn EbbHeap.label(edit self, name: Str) -> Label {
-  if @labels.get(name) is some(known) { return known }
+  claim result.heap == @id
 
-  label = Label { index: u32(@label_names.size) }
+  if @labels.get(name) is some(known) { return Label { index: known, heap: @id } }
+
+  label = Label { index: u32(@label_names.size), heap: @id }
   @label_names.push(name)
-  @labels[name] = label
+  @labels[name] = label.index
   label
 }
 
@@ -166,25 +168,29 @@ pub fn EbbHeap.allocate(edit self, size: Size, label: Label) -> Block fails Allo
     every other: Block { other == result or @keeps(old self, other) }
   }
 
+  claim label.heap == @id
   claim (fails :too_large) == (size + 16 > @segment_size)
   claim if fails { identical(self, old self) }
   claim never allocates
 
   // This isn't a `require`, since a caller may have to prove those, and can't see these fields.
-  if label.index >= @label_names.size { panic("the label was made by another heap") }
+  if label.heap != @id or label.index >= @label_names.size {
+    panic("the label was made by another heap")
+  }
+
   if size > @max_block_size() { fail :too_large }
   address = reservations.add_block(edit @region, size, label.index, @next_serial) else fail :no_room
   proof region.occupant_is_aligned(@region, address)
-  hand_out(edit @next_serial, address)
+  hand_out(edit @next_serial, address, @id)
 }
 
 // Makes the handle for a block that has just been given the next serial number. It panics when
 // those run out, after 2^64 blocks.
-inline fn hand_out(edit next_serial: u64, address: Address) -> Block {
+inline fn hand_out(edit next_serial: u64, address: Address, heap: HeapId) -> Block {
   proved require address.offset() % granule == 0
 
   next_serial += 1
-  Block { address, serial: next_serial - 1 }
+  Block { address, serial: next_serial - 1, heap }
 }
 
 pub fn EbbHeap.free(edit self, block: Block) fails StaleBlock {
@@ -198,13 +204,15 @@ pub fn EbbHeap.free(edit self, block: Block) fails StaleBlock {
   reservations.remove_block(edit @region, block.address)
 }
 
-// Whether the handle is still good.
+// Whether the handle is this heap's, and is still good.
 pub inline fn EbbHeap.has(self, block: Block) -> Bool {
   claim result == @record(block).exists()
   claim if @has_expired(block) { not result }
   claim never panics
 
-  @region.is_live(block.address) and reservations.serial_of(@region, block.address) == block.serial
+  block.heap == @id
+    and @region.is_live(block.address)
+    and reservations.serial_of(@region, block.address) == block.serial
 }
 
 // Returns the block's own bytes to read, as many as were asked for.
@@ -339,6 +347,7 @@ fn EbbHeap.has_segment(self, id: SegmentId) -> Bool { @state_of(id) is not :retu
 
 // A returned segment's index may have gone to another since, which has another number.
 fn EbbHeap.state_of(self, id: SegmentId) -> State {
+  if id.heap != @id { return :returned }
   home = @region.segments.get(id.index) else return :returned
   if @segment_numbers.get(id.index) == id.number { home.state } else { :returned }
 }
@@ -383,7 +392,7 @@ pub fn EbbHeap.relocate(edit self, block: Block) -> Block fails StaleBlock {
   if not @is_in_draining_segment(block) { return block }
   room = reservations.move_in(edit @region, block.address, @next_serial)
   proof region.occupant_is_aligned(@region, room)
-  replacement = hand_out(edit @next_serial, room)
+  replacement = hand_out(edit @next_serial, room, @id)
   prove @record(replacement).is_copy_of((old self).record(block))
   replacement
 }

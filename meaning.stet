@@ -1,10 +1,10 @@
 // The words in which the heap's claims are written.
 part of ebbheap
 
-// The block that a handle refers to, which has no kind if the handle is stale.
+// The block that a handle refers to, which has no kind if the handle is stale or another heap's.
 spec fn EbbHeap.record(self, block: Block) -> Chunk {
   found = reservations.block_at(@region, block.address)
-  if found.stamp == block.serial { found } else { Chunk {} }
+  if block.heap == @id and found.stamp == block.serial { found } else { Chunk {} }
 }
 
 // The handle is as good or as stale as it was, and its block has the same bytes, label and segment.

@@ -15,8 +15,8 @@ pub fn write_is_kept(edit heap: EbbHeap, mine: Block, at: Int, contents: [u8]) {
   heap.write(mine, at, contents)
 }
 
-// In the rest, `maker` may be the heap as it was at any time, and a heap's id never changes. So
-// they also cover a handle that has since been freed, and a segment that has since been returned.
+// Below, `maker` may be a heap as it was at any time, and a heap's id never changes. So these also
+// cover a handle that has since been freed, and a segment that has since been returned.
 
 // A handle is stale in every heap with another id.
 pub proof fn handle_is_stale_elsewhere(maker: EbbHeap, other: EbbHeap, block: Block) {

@@ -1,4 +1,5 @@
 import ebbheap { Block, EbbHeap, HeapId, Label, SegmentId, StaleBlock }
+import sim
 import ./helpers { dirty_memory }
 
 // Any two of these are laid out alike, so that only their ids can tell them apart.
@@ -14,6 +15,11 @@ fn twin(id: HeapId, word: Str) -> Twin {
 }
 
 expect EbbHeap.new(256).id == 0
+
+test "a handle has the size that README.md gives" {
+  block = twin(0, "hello").block
+  expect sim.bytes_allocated(() => { _ = List.filled(1000, block) }) == 24 * 1000
+}
 
 test "heaps with different ids have no handle, label or segment id in common" {
   first = twin(0, "hello")
