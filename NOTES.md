@@ -15,6 +15,7 @@
 7. A handle that I've freed or replaced never reaches anybody's bytes.
 8. Writing to my blocks never leaves me to prove anything about the heap's insides, and no write reaches past its block's end.
 9. A handle, label or segment id never reads or changes anything in a heap with another id.
+10. The memory that the host lends is never copied on its way in or out.
 
 ## Other rules
 - Space is looked for one segment at a time, largest block first, each in the shortest gap that fits. So a drain can be refused although some cleverer packing exists.

@@ -69,7 +69,7 @@ These are proved down to the segments' bytes, for any order of calls, and whatev
 
 The claims are in ebbheap.stet and proved.stet, in words that meaning.stet defines. The lemmas are in proofs/.
 
-**Where the proofs stop.** Except for `has`, `write`, `should_move` and `relocate`, they cover the calls that return, and don't rule out a panic or an endless loop. They don't say that free space is ever found, so a heap that refused every block or drain would meet them. That lent memory is never copied on its way in or out is neither proved nor tested.
+**Where the proofs stop.** Except for `has`, `write`, `should_move` and `relocate`, they cover the calls that return, and don't rule out a panic or an endless loop. They don't say that free space is ever found, so a heap that refused every block or drain would meet them.
 
 **Checked on every call,** with a panic: lent memory has the right size, and a label has this heap's id and is in range. The proofs rely on a few checks too: that a gap that leaves the index is where the index's order says, that a segment is in the right state to be closed, drained or reopened, and that one that's returned is a single gap.
 
@@ -82,6 +82,7 @@ The claims are in ebbheap.stet and proved.stet, in words that meaning.stet defin
 | `shrink_to` falls short only if `drain` would refuse every segment that's left. | The model, and drawn heaps whose blocks fit only tightly (tests/shrinking.tests) |
 | `should_move` takes constant time. It has no loop and no search. | It's asked among 250,000 blocks in one segment, and among 500,000 segments and 200,000 labels (tests/draining.tests). |
 | `shrink_to` costs about as much as a visit to the blocks. | Three heaps of 4,000 segments, timed against `progress` (test/scaling.sh) |
+| Lent memory is never copied on its way in or out. | What `add_segment` and `take_emptied` ask the system for is counted (tests/lending.tests). |
 | A write's time doesn't grow with the rest of its block. | A million small writes to a block of 16 MiB (tests/blocks.tests) |
 | A program that has claims, or must only panic explicitly, can write as often as it likes with no proof step for the heap's sake. No call lends part of the heap to edit, which the compiler checks. | Programs that import the package (test/writer.sh and test/importer.sh) |
 
