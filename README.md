@@ -89,7 +89,7 @@ The claims are in ebbheap.stet and proved.stet, in words that meaning.stet defin
 ## Speed
 The work in `allocate` and `free` doesn't grow with the number of blocks. `shrink_to`, `drain`, `cancel_drain` and `progress` visit the blocks of the segments concerned, and use scratch lists for one segment's blocks at a time. `shrink_to`, `progress` and `take_emptied` also sort a list of all the segments.
 
-Each `write` checks its handle, so write a run of bytes in one call where you can. If `contents` comes from the same heap's `bytes`, Stet copies it before the call. To do that with no memory from the system, pass it through an array.
+Each `write` checks its handle, so write a run of bytes in one call where you can. `contents` can't borrow from the same heap, so pass `copy heap.bytes(other)`, or go through an array to take no memory from the system.
 
 Space that's reserved in a segment has to be found again if that one drains too. `shrink_to` avoids that where it can, by closing all the segments that it needs before it reserves anything. So ask for a target in one call, and not a segment at a time. If that falls short, it tries the remaining segments one by one, and again for as long as any of them drains.
 
