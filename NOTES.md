@@ -4,6 +4,7 @@
 - **What is the region?** Taken to be equal-sized buffers that the host lends one at a time, and gets back one at a time. So a block can't be larger than a segment, whose size the caller chooses.
 - **What if a shrink can be met only in part?** The heap drains what it can, and says how far short that leaves it.
 - **Does space that was "found" stay found?** Taken to be so. It's reserved, and a new block is refused sooner than take it.
+- **Does reserved space count among "that segment's blocks", which a first pin or a last unpinning may visit?** Taken to be so. The call steps over each reservation in the segment, as it does each block.
 
 ## Rules that must always hold
 1. My block stays where it is, with the bytes that I wrote, until I ask to move it or free it.
@@ -16,19 +17,25 @@
 8. Writing to my blocks never leaves me to prove anything about the heap's insides, and no write reaches past its block's end.
 9. A handle, label or segment id never reads or changes anything in a heap with another id.
 10. The memory that the host lends is never copied on its way in or out.
+11. A pinned block is never in a draining segment, so I'm never advised to move it.
+12. A block is pinned from when I ask until I unpin or free it, and at no other time.
+13. Pinning, unpinning, allocating and freeing take no memory from the system, change nothing when they fail, and leave me nothing to prove about the heap's insides.
 
 ## Other rules
 - Space is looked for one segment at a time, largest block first, each in the shortest gap that fits. So a drain can be refused although some cleverer packing exists.
 - A shrink prefers space in the segments that are to stay. A block that fits in none of them gets space in the least sparse of the others that has it, which may then have to stay too.
 - A shrink falls short of its target only if `drain` would refuse every segment that's still open.
 - A segment's sparseness counts its live blocks, and not the space reserved in it. Of two that are equally sparse, the older drains first.
-- The sparsest segment drains first, even where keeping an empty one would let two others go. So of `..aaa..`, `..bbb..` and an empty segment, a shrink returns one, where `drain` could return two.
+- The sparsest unpinned segment drains first, even where keeping an empty one would let two others go. So of `..aaa..`, `..bbb..` and an empty segment, a shrink returns one, where `drain` could return two.
 - Asking for more needn't always get as much, since the target affects where space is looked for.
 - A shrink may choose a segment whose drain was canceled.
 - A segment with space reserved in it can drain too, once that space has been found again elsewhere.
 - Segments that are already draining count toward a target. A higher target doesn't cancel their drains.
 - An empty segment is returned only if it's draining. It stays in the progress report until it's taken.
 - A block of no bytes holds its segment open like any other.
+- Unpinning a block in a draining segment doesn't fail. It says that nothing changed.
+- A segment with space reserved in it can be pinned, and the replacements still land there.
+- A new block is ordinary, kept apart or pinned, and never two of those. One that's larger than a segment can hold fails with `:too_large`, whichever it is.
 - Relocating a block that needn't move returns the same handle.
 - A write through a stale handle fails with `StaleBlock`, whatever its offset. A write of no bytes may be at any offset from 0 to the block's size.
 - Another heap's label panics in `allocate` even if the block is too large or there's no room for it.
