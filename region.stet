@@ -186,22 +186,25 @@ internal fn Region.close(edit self, index: u32) -> ignorable Offset {
   require @segments[index].state is :open
   proved require @is_sound()
   claim @differs_only_in_state(old self, index, :closed)
+  claim never allocates
 
-  starts = @gaps_in(index)
   @set_state(index, :closed)
   spec closed = @segments
-  var longest: Offset = 0
-  for done, at in starts {
+  var longest: Offset = 0, at: Offset = 0
+  while at < @segments[index].bytes.size {
     invariant @gaps.is_sound(@segments) and gaps.differ_only_in_links(closed, @segments)
+    invariant closed[index].is_boundary(at)
     invariant every gap: Address {
-      @gaps.has(gap) == ((old @gaps).has(gap) and not is_among(gap, index, starts[..done]))
+      @gaps.has(gap) == ((old @gaps).has(gap) and not is_before(gap, index, at))
     }
 
-    prove starts.has(at) and not starts[..done].has(at)
-    prove chunk_at(closed, Address.at(index, at)).kind == :gap
-    span = @segments[index].size(at)
-    @gaps.remove(edit @segments, Address.at(index, at), span)
-    longest = max(longest, span)
+    span = @segments[index].span(at)
+    if @segments[index].kind(at) is :gap {
+      @gaps.remove(edit @segments, Address.at(index, at), span)
+      longest = max(longest, span)
+    }
+
+    at += span
   }
 
   longest
@@ -211,21 +214,22 @@ internal fn Region.reopen(edit self, index: u32) {
   require @segments[index].state is :closed | :draining
   proved require @is_sound()
   claim @differs_only_in_state(old self, index, :open)
+  claim never allocates
 
-  starts = @gaps_in(index)
   @set_state(index, :open)
   spec opened = @segments
-  for done, at in starts {
+  var at: Offset = 0
+  while at < @segments[index].bytes.size {
     invariant @gaps.is_sound(@segments) and gaps.differ_only_in_links(opened, @segments)
+    invariant opened[index].is_boundary(at)
     invariant every gap: Address {
       @gaps.has(gap)
-        == ((old @gaps).has(gap)
-          or (is_among(gap, index, starts[..done]) and is_usable(opened, gap)))
+        == ((old @gaps).has(gap) or (is_before(gap, index, at) and is_usable(opened, gap)))
     }
 
-    prove chunk_at(opened, Address.at(index, at)).kind == :gap
-    span = @segments[index].size(at)
-    @gaps.add(edit @segments, Address.at(index, at), span)
+    span = @segments[index].span(at)
+    if @segments[index].kind(at) is :gap { @gaps.add(edit @segments, Address.at(index, at), span) }
+    at += span
   }
 }
 
@@ -250,18 +254,6 @@ fn Region.set_state(edit self, index: u32, state: State) {
 
   @segments[index].set_state(state)
   proof gaps.other_chunks_dont_matter(@gaps, old @segments, @segments)
-}
-
-fn Region.gaps_in(self, index: u32) -> List<Offset> {
-  proved require @is_sound()
-  claim result.all_distinct(at => at)
-  claim every gap: Address {
-    if gap.index() == index {
-      result.has(gap.offset()) == (chunk_at(@segments, gap).kind == :gap)
-    }
-  }
-
-  @segments[index].chunks().filter(at => @segments[index].kind(at) is :gap)
 }
 
 // The largest come first, so that a drain places them before small ones can break up their gaps.

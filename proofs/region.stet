@@ -72,6 +72,10 @@ spec fn is_among(chunk: Address, index: u32, starts: [Offset]) -> Bool {
   chunk.index() == index and starts.has(chunk.offset())
 }
 
+spec fn is_before(chunk: Address, index: u32, end: Int) -> Bool {
+  chunk.index() == index and chunk.offset() < end
+}
+
 proof fn returned_segment_has_no_chunk(region: Region, index: u32) {
   require region.is_sound() and region.state(index) is :returned
   claim every chunk: Address {
