@@ -1,6 +1,7 @@
 // A heap that can give memory back. Its host lends it segments of one size, and it cuts them into
 // blocks. To empty a segment, the heap reserves space elsewhere for each block in it, and then
-// waits for their owners to move them.
+// waits for their owners to move them. A block that can't move is pinned, and its segment then
+// stays open.
 
 pub module
 
@@ -53,9 +54,10 @@ pub data Holder { label: Text, blocks: Size, bytes: Size }
 pub data Returned { segment: SegmentId, memory: List<u8> }
 
 pub type AllocateError = too_large | no_room
-pub type DrainError = no_room | unknown_segment
+pub type DrainError = no_room | unknown_segment | pinned
 pub data StaleBlock {}
 pub data OutsideBlock {}
+pub data ShouldMove {}
 
 AllocateError is Shown {
   fn text(self) -> Text {
@@ -71,6 +73,7 @@ DrainError is Shown {
     match self {
       :no_room => "no space was found in other segments for the segment's blocks"
       :unknown_segment => "the segment isn't in this heap"
+      :pinned => "the segment holds a pinned block"
     }
   }
 }
@@ -81,6 +84,10 @@ StaleBlock is Shown {
 
 OutsideBlock is Shown {
   fn text(self) -> Text { "the write doesn't lie within the block" }
+}
+
+ShouldMove is Shown {
+  fn text(self) -> Text { "the block is in a draining segment, so it can't be pinned" }
 }
 
 // It's unique, so that the host's memory can't be copied by accident.
@@ -113,6 +120,10 @@ pub unique type EbbHeap {
     every handle: Block {
       if (old self).is_holding_open(handle) { @is_holding_open(handle) or @has_expired(handle) }
     }
+  }
+  // No pin comes or goes unless its owner asks. The exceptions claim that of all the other blocks.
+  claim every pub method except [free, pin, unpin] {
+    every block: Block { @has_pinned(block) == (old self).has_pinned(block) }
   }
   claim every pub method { @id == old @id }
 
@@ -196,6 +207,7 @@ inline fn hand_out(edit next_serial: u64, address: Address, heap: HeapId) -> Blo
 pub fn EbbHeap.free(edit self, block: Block) fails StaleBlock {
   claim if succeeds { @has_expired(block) }
   claim every other: Block { other == block or @keeps(old self, other) }
+  claim @has_same_pins_except(old self, block)
   claim fails == not (old self).has(block)
   claim if fails { identical(self, old self) }
   claim never allocates
@@ -265,10 +277,54 @@ pub fn EbbHeap.segment_of(self, block: Block) -> SegmentId fails StaleBlock {
 // Where the block's bytes start in its segment. It's a multiple of 16.
 pub fn Block.offset(self) -> Size { @address.offset() + header_size }
 
+// Says that a block can't move, so that its segment can't drain. Pins don't nest, and this returns
+// false if the block was pinned already. A segment's first pin visits that segment's blocks.
+pub fn EbbHeap.pin(edit self, block: Block) -> ignorable Bool fails StaleBlock | ShouldMove {
+  claim (fails StaleBlock) == not (old self).has(block)
+  claim (fails ShouldMove) == (old self).should_move(block)
+  claim if succeeds {
+    @is_pinned(block) and result == not (old self).is_pinned(block)
+  }
+
+  claim @has_same_pins_except(old self, block)
+  claim if fails or not result { identical(self, old self) }
+  claim never allocates
+
+  if not @has(block) { fail StaleBlock {} }
+  if @is_in_draining_segment(block) { fail ShouldMove {} }
+  reservations.set_pinned(edit @region, block.address, true)
+}
+
+// Returns false if the block wasn't pinned. Taking a segment's last pin visits that segment's
+// blocks, and doesn't start a drain.
+pub fn EbbHeap.unpin(edit self, block: Block) -> ignorable Bool fails StaleBlock {
+  claim fails == not (old self).has(block)
+  claim if succeeds {
+    not @is_pinned(block) and result == (old self).is_pinned(block)
+  }
+
+  claim @has_same_pins_except(old self, block)
+  claim if fails or not result { identical(self, old self) }
+  claim never allocates
+
+  if not @has(block) { fail StaleBlock {} }
+  reservations.set_pinned(edit @region, block.address, false)
+}
+
+// A stale handle isn't pinned. This takes constant time.
+pub fn EbbHeap.is_pinned(self, block: Block) -> Bool {
+  claim result == @has_pinned(block)
+  claim terminates
+  claim never panics
+  claim never allocates
+
+  @has(block) and @region.is_pinned(block.address)
+}
+
 // Starts draining the most sparsely used segments, until the open ones come to at most `target`
-// bytes. It passes over a segment whose blocks it can't find space for, and falls short only if
-// `drain` would refuse every segment that's left. No block moves, and drains that have already
-// started go on, and count toward the target.
+// bytes. It passes over a segment that's pinned, or whose blocks it can't find space for, and falls
+// short only if `drain` would refuse every segment that's left. No block moves, and drains that
+// have already started go on, and count toward the target.
 pub fn EbbHeap.shrink_to(edit self, target: Size) -> Outlook {
   claim every id: SegmentId {
     if (old self).is_draining(id) { @is_draining(id) }
@@ -289,16 +345,17 @@ pub fn EbbHeap.shrink_to(edit self, target: Size) -> Outlook {
   if open_bytes <= target { :on_target } else { :over_by(open_bytes - target) }
 }
 
-// Tries each open segment once, sparsest first, until only `staying` are left. Returns how many are
-// still open.
+// Tries each open segment that isn't pinned once, sparsest first, until only `staying` are open.
+// Returns how many are still open. Both numbers include the pinned ones.
 fn EbbHeap.drain_sparsest(edit self, staying: Size, max_batch: Size) -> Size {
   claim identical(self, EbbHeap { ..old self, region: @region })
   claim reservations.has_only_started_drains(old @region, @region)
 
-  var candidates = @segments().filter(id => not @is_draining(id))
+  open = @segments().filter(id => not @is_draining(id))
+  var candidates = open.filter(id => not @region.has_pins(id.index))
   candidates.sort_by_int(id => @region.segments[id.index].occupied)
 
-  var open_count = candidates.size, tried = 0
+  var open_count = open.size, tried = 0
   while open_count > staying and tried < candidates.size {
     invariant reservations.are_sound(@region)
     invariant reservations.has_only_started_drains(old @region, @region)
@@ -313,17 +370,19 @@ fn EbbHeap.drain_sparsest(edit self, staying: Size, max_batch: Size) -> Size {
 
 // Starts draining a segment of your choice, unless it's draining already. Each of its blocks gets
 // space in an open segment, which nothing else can take. If that can't be found for them all, the
-// segment stays open and nothing is reserved.
+// segment stays open and nothing is reserved. A pinned segment can't drain.
 pub fn EbbHeap.drain(edit self, id: SegmentId) fails DrainError {
   claim succeeds == @is_draining(id)
   claim (fails :unknown_segment) == not (old self).has_segment(id)
-  claim if fails :unknown_segment { identical(self, old self) }
+  claim (fails :pinned) == (old self).has_pinned_block_in(id)
+  claim if (fails :unknown_segment) or (fails :pinned) { identical(self, old self) }
   claim every other: SegmentId {
     other == id or @is_draining(other) == (old self).is_draining(other)
   }
 
   if not @has_segment(id) { fail :unknown_segment }
   if @is_draining(id) { return }
+  if @region.has_pins(id.index) { fail :pinned }
   if reservations.start_drains(edit @region, [id.index]) == 0 { fail :no_room }
 }
 

@@ -5,7 +5,15 @@ import ./segment { Kind }
 
 const names: List<Text> = ["meshes", "sounds", "text"]
 
-type Kept { block: Block, label: Text, contents: List<u8>, segment: SegmentId, offset: Int }
+type Kept {
+  block: Block,
+  label: Text,
+  contents: List<u8>,
+  segment: SegmentId,
+  offset: Int,
+  is_pinned: Bool = false,
+}
+
 type Lent { id: SegmentId, is_draining: Bool = false }
 
 type Trial {
@@ -24,6 +32,8 @@ type Step =
   | free(u8)
   | write(u8)
   | relocate(u8)
+  | pin(u8)
+  | unpin(u8)
   | drain(u8)
   | cancel(u8)
   | shrink(u8)
@@ -44,6 +54,8 @@ fn Trial.run(edit self, step: Step) {
     :free(n) => if @kept.size > 0 { @free(n % @kept.size) }
     :write(n) => if @kept.size > 0 { @write(n % @kept.size) }
     :relocate(n) => if @kept.size > 0 { @relocate(n % @kept.size) }
+    :pin(n) => if @kept.size > 0 { @pin(n % @kept.size) }
+    :unpin(n) => if @kept.size > 0 { @unpin(@next_pinned(n % @kept.size)) }
     :drain(n) => if @lent.size > 0 { @drain(n % @lent.size) }
     :cancel(n) => if @lent.size > 0 { @cancel(n % @lent.size) }
     :shrink(n) => @shrink(@lent.size * @heap.segment_size * n / 255)
@@ -60,6 +72,15 @@ fn Trial.is_draining(self, id: SegmentId) -> Bool {
 }
 
 fn Trial.kept_in(self, id: SegmentId) -> List<Kept> { @kept.filter(kept => kept.segment == id) }
+
+fn Trial.is_pinned(self, id: SegmentId) -> Bool {
+  @kept.any(kept => kept.is_pinned and kept.segment == id)
+}
+
+// Few blocks are pinned, so this looks for one from `from` on. If there's none, it returns `from`.
+fn Trial.next_pinned(self, from: Int) -> Int {
+  from + (@kept[from..].find_where(kept => kept.is_pinned) else 0)
+}
 
 fn Trial.lend(edit self) {
   memory = @spare.pop() else @rng.bytes(@heap.segment_size)
@@ -122,8 +143,29 @@ fn Trial.relocate(edit self, i: Int) {
   @kept[i] = Kept { ..before, block, segment, offset: block.offset() }
 }
 
+fn Trial.pin(edit self, i: Int) {
+  kept = @kept[i]
+  if @is_draining(kept.segment) {
+    expect @heap.pin(kept.block) fails ShouldMove {}
+    return
+  }
+
+  expect @heap.pin(kept.block) == not kept.is_pinned
+  @kept[i].is_pinned = true
+}
+
+fn Trial.unpin(edit self, i: Int) {
+  expect @heap.unpin(@kept[i].block) == @kept[i].is_pinned
+  @kept[i].is_pinned = false
+}
+
 fn Trial.drain(edit self, i: Int) {
   id = @lent[i].id
+  if @is_pinned(id) {
+    expect @heap.drain(id) fails :pinned
+    return
+  }
+
   layout = @layout()
   @heap.drain(id) catch :no_room {
     expect @layout() == layout
@@ -146,7 +188,8 @@ fn Trial.cancel(edit self, i: Int) {
 }
 
 // Goes through the open segments in the order that they have to be tried. Each has to drain while
-// the target isn't met, unless its blocks may not have fitted, and none may drain after that.
+// the target isn't met, unless it's pinned or its blocks may not have fitted, and none may drain
+// after that.
 fn Trial.shrink(edit self, target: Size) {
   layout = @layout()
   in_order = @lent
@@ -161,10 +204,10 @@ fn Trial.shrink(edit self, target: Size) {
     others = open.filter(other => other != id)
     is_wanted = open.size * @heap.segment_size > target
     if @heap.is_draining(id) {
-      expect is_wanted
+      expect is_wanted and not @is_pinned(id)
       open = others
       promised += occupants_in(layout[id.index]).sum()
-    } else if is_wanted {
+    } else if is_wanted and not @is_pinned(id) {
       gaps = others.flat_map(other => spans_in(layout[other.index], :gap))
 
       // Its occupants include the space that this call reserved in it.
@@ -178,7 +221,13 @@ fn Trial.shrink(edit self, target: Size) {
 
   // It falls short only if no other segment can be drained.
   if excess > 0 {
-    for id in open { expect @heap.drain(id) fails :no_room }
+    for id in open {
+      if @is_pinned(id) {
+        expect @heap.drain(id) fails :pinned
+      } else {
+        expect @heap.drain(id) fails :no_room
+      }
+    }
   }
 }
 
@@ -205,9 +254,13 @@ fn Trial.check_blocks(self) {
     expect @heap.segment_of(kept.block) == kept.segment
     expect @heap.region.segments[kept.segment.index].bytes[kept.offset..].starts_with(kept.contents)
     expect @heap.should_move(kept.block) == @is_draining(kept.segment)
+    expect @heap.is_pinned(kept.block) == kept.is_pinned
+    expect not (kept.is_pinned and @heap.should_move(kept.block))
   }
 
-  expect not @stale.any(block => @heap.has(block) or @heap.should_move(block))
+  expect not @stale.any(
+    block => @heap.has(block) or @heap.should_move(block) or @heap.is_pinned(block)
+  )
 }
 
 fn Trial.expected_report(self) -> Progress {
@@ -316,17 +369,31 @@ fn draw_step(edit rng: random.Rng, is_filling: Bool) -> Step {
   }
 }
 
-test "long runs keep the rules" {
-  set_time_limit(120s)
-  seed = each(0..6)
-  var trial = Trial.new(each(208, 2048, 32_768), seed), rng = random.stream(seed, 1)
+fn draw_pin_step(edit rng: random.Rng) -> Step {
+  n = u8(rng.below(256))
+  if rng.chance(0.5) { :pin(n) } else { :unpin(n) }
+}
+
+fn run_long(segment_size: SegmentSize, seed: Int, has_pins: Bool) {
+  var trial = Trial.new(segment_size, seed), rng = random.stream(seed, 1)
   for turn in 0..1200 {
     if turn % 200 == 0 {
       for _ in 0..6 { trial.lend() }
     }
 
     trial.run(draw_step(edit rng, turn % 200 < 130))
+    if has_pins and rng.chance(0.2) { trial.run(draw_pin_step(edit rng)) }
   }
 
   trial.finish()
+}
+
+test "long runs keep the rules" {
+  set_time_limit(120s)
+  run_long(each(208, 2048, 32_768), seed: each(0..6), has_pins: false)
+}
+
+test "long runs with pins keep the rules" {
+  set_time_limit(120s)
+  run_long(each(208, 2048, 32_768), seed: each(0..6), has_pins: true)
 }

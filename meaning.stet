@@ -8,10 +8,10 @@ spec fn EbbHeap.record(self, block: Block) -> Chunk {
 }
 
 // The handle is as good or as stale as it was, and its block has the same bytes, label and segment.
-// Its offset is in the handle.
+// Its offset is in the handle. It may have been pinned or unpinned.
 pub spec fn EbbHeap.keeps(self, before: EbbHeap, block: Block) -> Bool {
   index = block.address.index()
-  @record(block) == before.record(block)
+  @record(block).with_pin(false) == before.record(block).with_pin(false)
     and if @record(block).exists() {
       @segment_numbers.get(index) == before.segment_numbers.get(index)
     }
@@ -20,6 +20,18 @@ pub spec fn EbbHeap.keeps(self, before: EbbHeap, block: Block) -> Bool {
 // The handle is stale, and its serial number has been used up.
 pub spec fn EbbHeap.has_expired(self, block: Block) -> Bool {
   block.serial < @next_serial and not @record(block).exists()
+}
+
+pub spec fn EbbHeap.has_pinned(self, block: Block) -> Bool { @record(block).is_pinned }
+
+pub spec fn EbbHeap.has_same_pins_except(self, before: EbbHeap, block: Block) -> Bool {
+  every other: Block {
+    other == block or @has_pinned(other) == before.has_pinned(other)
+  }
+}
+
+pub spec fn EbbHeap.has_pinned_block_in(self, id: SegmentId) -> Bool {
+  @has_segment(id) and @region.has_pinned_block_in(id.index)
 }
 
 pub spec fn EbbHeap.is_holding_open(self, block: Block) -> Bool {

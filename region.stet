@@ -288,6 +288,12 @@ internal fn Region.is_emptied(self, index: u32) -> Bool {
   home.is_emptied()
 }
 
+internal fn Region.has_pins(self, index: u32) -> Bool {
+  claim if @is_sound() { result == @has_pinned_block_in(index) }
+
+  @segments.get(index) is some(home) and home.has_pins()
+}
+
 // The segment that a chunk is in.
 internal inline fn Region.home(self, chunk: Address) -> read Segment { @segments[chunk.index()] }
 
@@ -311,6 +317,14 @@ internal inline fn Region.is_live(self, chunk: Address) -> Bool {
   claim if @is_sound() and chunk.offset() % granule == 0 { result == @occupant(chunk).is_live }
 
   @segments.get(chunk.index()) is some(home) and home.is_live(chunk.offset())
+}
+
+internal inline fn Region.is_pinned(self, block: Address) -> Bool {
+  proved require @is_sound() and @occupant(block).exists()
+  claim never panics
+  claim result == @occupant(block).is_pinned
+
+  @home(block).is_pinned(block.offset())
 }
 
 internal inline fn Region.stamp(self, chunk: Address) -> u64 {
@@ -368,6 +382,15 @@ internal inline fn Region.set_live(edit self, block: Address, is_live: Bool) {
   edit home = @segments[block.index()]
   if is_live { home.mark_live(block.offset()) } else { home.mark_dead(block.offset()) }
   proof edit_stays_in_occupant(old self, self, block)
+}
+
+internal fn Region.set_pinned(edit self, block: Address, is_pinned: Bool) {
+  proved require @is_sound() and @occupant(block).kind == :block
+  proved require @occupant(block).is_pinned != is_pinned
+  claim @differs_only_at(old self, block)
+  claim @occupant(block) == (old self).occupant(block).with_pin(is_pinned)
+
+  @segments[block.index()].set_pinned(block.offset(), is_pinned)
 }
 
 // Turns a reserved chunk into a copy of a block from another segment.

@@ -248,8 +248,25 @@ internal inline fn remove_block(edit region: Region, block: Address) {
   }
 
   if region.home(block).state is :draining { region.release(room_for(region, block)) }
+  if region.is_pinned(block) { region.set_pinned(block, false) }
   region.set_live(block, false)
   region.release(block)
+}
+
+// Returns whether that changed anything.
+internal fn set_pinned(edit region: Region, block: Address, is_pinned: Bool) -> Bool {
+  proved require are_sound(region) and block_at(region, block).exists()
+  claim are_sound(region) and have_same_states(old region, region)
+  claim result == (block_at(old region, block).is_pinned != is_pinned)
+  claim result or identical(region, old region)
+  claim every at: Address {
+    was = block_at(old region, at)
+    block_at(region, at) == if at == block { was.with_pin(is_pinned) } else { was }
+  }
+
+  if region.is_pinned(block) == is_pinned { return false }
+  region.set_pinned(block, is_pinned)
+  true
 }
 
 // Moves a guest into its room, under a new serial number, and returns that address.

@@ -5,6 +5,8 @@
 //   4   tag     u32   the kind in bits 0 and 1, "follows a gap" in bit 2, and then the label
 //   8   stamp   u64   a block's serial number, except during a drain (see reservations.stet)
 //
+// The kind's two bits have a fourth value, which stands for a block that's pinned.
+//
 // A gap repeats its span in its last four bytes, so that the next chunk can find its start. Two
 // gaps are never neighbors.
 //
@@ -23,6 +25,7 @@ pub const header_size = 16
 pub const min_span = 32
 
 const kind_mask: u32 = 3
+const pinned_block: u32 = 3
 const follows_gap_bit: u32 = 4
 const label_shift = 3
 
@@ -31,6 +34,8 @@ pub type Offset = Int where 0 <= it < 1 << 32
 pub type LabelIndex = u32 where it < 1 << 29
 
 pub type Kind = gap | block | reserved
+
+const kinds_by_bits: [Kind; 4] = [:gap, :block, :reserved, :block]
 
 // Where a gap keeps each of its links (see gaps.stet). Only a gap in a tree has the last two.
 pub table Link | at: Int {
@@ -54,6 +59,9 @@ pub type Segment {
 
   // The sum of the live blocks' spans.
   pub readonly occupied: Offset = 0,
+
+  // How many of the blocks are pinned.
+  pub readonly pins: Offset = 0,
 
   // Where the chunks start.
   starts: ProofOnly<SpecSet<Int>>,
@@ -117,6 +125,8 @@ internal fn Segment.is_emptied(self) -> Bool {
   @state is :draining and @occupied == 0
 }
 
+internal inline fn Segment.has_pins(self) -> Bool { @pins > 0 }
+
 inline fn Segment.tag(self, at: Offset) -> u32 { get32(@bytes, at + 4) }
 inline fn Segment.set_tag(edit self, at: Offset, tag: u32) { put32(edit @bytes, at + 4, tag) }
 
@@ -127,9 +137,15 @@ inline fn new_tag(kind: Kind, label: LabelIndex) -> u32 {
 }
 
 inline fn with_kind(tag: u32, kind: Kind) -> u32 {
-  claim fields_of(result) == Tag { ..fields_of(tag), kind }
+  claim fields_of(result) == Tag { ..fields_of(tag), kind, is_pinned: false }
 
   (tag & ~kind_mask) | u32(Int(kind))
+}
+
+inline fn with_pin(tag: u32, is_pinned: Bool) -> u32 {
+  claim fields_of(result) == Tag { ..fields_of(tag), kind: :block, is_pinned }
+
+  if is_pinned { tag | pinned_block } else { with_kind(tag, :block) }
 }
 
 inline fn with_follows_gap(tag: u32, follows_gap: Bool) -> u32 {
@@ -153,7 +169,21 @@ internal inline fn Segment.label(self, at: Offset) -> LabelIndex {
 internal inline fn Segment.kind(self, at: Offset) -> Kind {
   claim if @chunk(at).exists() { @chunk(at).kind == result }
 
-  Kind.all[@tag(at) & kind_mask]
+  kinds_by_bits[@tag(at) & kind_mask]
+}
+
+internal inline fn Segment.is_pinned(self, at: Offset) -> Bool {
+  claim if @chunk(at).exists() { result == @chunk(at).is_pinned }
+
+  (@tag(at) & kind_mask) == pinned_block
+}
+
+internal inline fn Segment.set_pinned(edit self, at: Offset, is_pinned: Bool) {
+  proved require @is_sound() and @chunk(at).kind == :block and @chunk(at).is_pinned != is_pinned
+  claim @differs_only_at(old self, at) and @chunk(at) == (old self).chunk(at).with_pin(is_pinned)
+
+  @set_tag(at, with_pin(@tag(at), is_pinned))
+  @pins += if is_pinned { 1 } else { -1 }
 }
 
 internal inline fn Segment.stamp(self, at: Offset) -> u64 {

@@ -64,6 +64,11 @@ pub spec fn Region.has_live_block_in(self, index: u32) -> Bool {
   any at: Address { at.index() == index and @occupant(at).is_live }
 }
 
+pub spec fn Region.has_pinned_block_in(self, index: u32) -> Bool {
+  opaque
+  any at: Address { at.index() == index and @occupant(at).is_pinned }
+}
+
 spec fn is_usable(segments: [Segment], gap: Address) -> Bool {
   chunk_at(segments, gap).kind == :gap and chunk_at(segments, gap).size >= min_span
 }

@@ -9,6 +9,7 @@ pub spec data Chunk {
   label: Int = 0,
   stamp: u64 = 0,
   is_live: Bool = false,
+  is_pinned: Bool = false,
   contents: List<u8> = [],
   guest: u64 = 0,
   next: u64 = 0,
@@ -35,6 +36,8 @@ pub spec fn Chunk.is_copy_of(self, other: Chunk) -> Bool {
     and @label == other.label
     and @contents == other.contents
 }
+
+pub spec fn Chunk.with_pin(self, is_pinned: Bool) -> Chunk { Chunk { ..self, is_pinned } }
 
 // The same block, with some of its bytes replaced.
 pub spec fn Chunk.with_written(self, from: Int, written: [u8]) -> Chunk {
@@ -72,12 +75,12 @@ pub spec fn padded(size: Int) -> Int {
   16 + (max(size, 1) + 15) / 16 * 16
 }
 
-spec data Tag { kind: Kind, follows_gap: Bool, label: Int }
+spec data Tag { kind: Kind, follows_gap: Bool, label: Int, is_pinned: Bool = false }
 
 spec fn fields_of(tag: u32) -> Tag {
   opaque
   kind: Kind = if (tag & 3) == 0 { :gap } else if (tag & 3) == 1 { :block } else { :reserved }
-  Tag { kind, follows_gap: (tag & 4) != 0, label: tag >> 3 }
+  Tag { kind, follows_gap: (tag & 4) != 0, label: tag >> 3, is_pinned: (tag & 3) == 3 }
 }
 
 spec fn is_marked(marks: [u64], at: Int) -> Bool {
@@ -106,6 +109,7 @@ pub spec fn Segment.chunk(self, at: Int) -> Chunk {
       label,
       stamp,
       is_live: is_marked(@live_starts, at),
+      is_pinned: @tag_at(at).is_pinned,
       contents: run_at(@bytes, at + 16, size),
     }
     :reserved => Chunk { kind, size, label, stamp, guest: u64_at(@bytes, at + 16) }

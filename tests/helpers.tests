@@ -31,6 +31,23 @@ pub fn scene(pictures: [Str]) -> Scene {
   Scene { heap, segments, blocks }
 }
 
+// Builds a heap whose segments have 256 bytes, and each begin with one block of the given size.
+pub fn one_block_each(sizes: [Size]) -> Scene {
+  var heap = EbbHeap.new(256), blocks = List<Block>(), fillers = List<Block>()
+  label = heap.label("first")
+  for size in sizes {
+    heap.add_segment(dirty_memory(256))
+    blocks.push(heap.allocate(size, label))
+    fillers.push(heap.allocate(256 - 32 - size, label))
+  }
+
+  for filler in fillers { heap.free(filler) }
+  Scene { segments: heap.segments(), heap, blocks }
+}
+
+// Its gaps are 224, 192 and 128 bytes long.
+pub fn usual_heap() -> Scene { one_block_each([16, 48, 112]) }
+
 // Whether a new block would fit that takes this many characters of a picture.
 pub fn Scene.has_room_for(edit self, width: Int) -> Bool {
   label = @heap.label("probe")
@@ -46,3 +63,7 @@ pub fn Scene.move_all(edit self) -> List<Int> {
 }
 
 pub fn Scene.advice(self) -> List<Bool> { @blocks.map(block => @heap.should_move(block)) }
+
+pub fn draining(s: Scene) -> List<Int> {
+  s.segments.filter(id => s.heap.is_draining(id)).map(id => id.number)
+}

@@ -1,10 +1,6 @@
 import ebbheap { Block }
 import random
-import ./helpers { Scene, dirty_memory, heap_of, scene }
-
-fn draining(s: Scene) -> List<Int> {
-  s.segments.filter(id => s.heap.is_draining(id)).map(id => id.number)
-}
+import ./helpers { Scene, dirty_memory, draining, heap_of, scene }
 
 test "the sparsest segments are drained, and no more than the target needs" {
   var s = scene(["aaaaa...", "b.......", "ccc.....", "d.e....."])

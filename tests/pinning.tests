@@ -1,0 +1,96 @@
+import ebbheap { EbbHeap, ShouldMove, StaleBlock }
+import ./helpers { dirty_memory, draining, heap_of, scene, usual_heap }
+
+test "a pin leaves its block as it was, and pins don't nest" {
+  var heap = heap_of(1, 256)
+  label = heap.label("words")
+  block = heap.allocate(5, label)
+  heap.write(block, 0, "hello")
+  expect heap.pin(block)
+  expect not heap.pin(block)
+  expect heap.is_pinned(block) and heap.bytes(block) == "hello"
+  expect heap.relocate(block) == block
+
+  heap.write(block, 0, "j")
+  expect heap.is_pinned(block)
+  expect heap.unpin(block)
+  expect not heap.is_pinned(block) and heap.bytes(block) == "jello"
+  expect not heap.unpin(block)
+}
+
+test "neither a freed handle nor another heap's reaches a pin" {
+  var heap = heap_of(1, 256), other = EbbHeap.new(256, id: 1)
+  other.add_segment(dirty_memory(256))
+  (label, other_label) = (heap.label("words"), other.label("words"))
+  freed = heap.allocate(5, label)
+  heap.pin(freed)
+  heap.free(freed)
+  heir = heap.allocate(5, label)
+  expect heir.offset() == freed.offset() and not heap.is_pinned(heir)
+  heap.pin(heir)
+
+  // This has the heir's place and serial number.
+  other_freed = other.allocate(5, other_label)
+  other.free(other_freed)
+  foreign = other.allocate(5, other_label)
+
+  stale = each(freed, foreign)
+  expect heap.pin(stale) fails StaleBlock {}
+  expect heap.unpin(stale) fails StaleBlock {}
+  expect not heap.is_pinned(stale) and heap.is_pinned(heir)
+}
+
+test "a shrink passes over a pinned segment, and finds space in it" {
+  var s = usual_heap()
+  s.heap.pin(s.blocks[0])
+  expect s.heap.drain(s.segments[0]) fails :pinned
+  expect s.heap.shrink_to(512) == :on_target and draining(s) == [1]
+  expect s.heap.shrink_to(0) == :over_by(256) and draining(s) == [1, 2]
+  expect s.move_all() == [0, 0, 0]
+  expect s.blocks.map(block => s.heap.is_pinned(block)) == [true, false, false]
+  expect s.heap.take_emptied().map(back => back.segment.number) == [1, 2]
+}
+
+test "a block that should move can be pinned once it has moved, or its drain is canceled" {
+  var s = usual_heap()
+  s.heap.drain(s.segments[0])
+  expect s.heap.pin(s.blocks[0]) fails ShouldMove {}
+  expect not s.heap.unpin(s.blocks[0])
+  expect not s.heap.is_pinned(s.blocks[0]) and s.heap.should_move(s.blocks[0])
+
+  is_canceled = each(false, true)
+  if is_canceled { s.heap.cancel_drain(s.segments[0]) }
+  expect s.move_all()[0] == if is_canceled { 0 } else { 2 }
+  expect s.heap.pin(s.blocks[0])
+}
+
+test "a stale handle into a draining segment is refused as stale" {
+  var s = usual_heap()
+  s.heap.drain(s.segments[0])
+  _ = s.heap.relocate(s.blocks[0])
+  expect s.heap.pin(s.blocks[0]) fails StaleBlock {}
+}
+
+test "a segment can drain once its last pin has gone, but doesn't by itself" {
+  var s = usual_heap()
+  for block in s.blocks { s.heap.pin(block) }
+  expect s.heap.shrink_to(0) == :over_by(768) and draining(s).is_empty()
+
+  s.heap.unpin(s.blocks[2])
+  expect draining(s).is_empty()
+  expect s.heap.shrink_to(0) == :over_by(512)
+  expect s.move_all() == [0, 1, 1]
+
+  s.heap.free(s.blocks[0])
+  expect s.heap.shrink_to(0) == :over_by(256)
+  expect s.heap.take_emptied().map(back => back.segment.number) == [0, 2]
+}
+
+test "a segment is pinned until its last pin goes, whether or not there's room for its blocks" {
+  var s = scene(["ab.."])
+  for block in s.blocks { s.heap.pin(block) }
+  s.heap.free(s.blocks[0])
+  expect s.heap.drain(s.segments[0]) fails :pinned
+  s.heap.unpin(s.blocks[1])
+  expect s.heap.drain(s.segments[0]) fails :no_room
+}
