@@ -47,6 +47,9 @@ pub data Progress { emptied: List<SegmentId>, held_open: List<HeldOpen> }
 // The holders are in order of label.
 pub data HeldOpen { segment: SegmentId, holders: List<Holder> }
 
+// The holders count only the pinned blocks, and are in order of label.
+pub data PinnedSegment { segment: SegmentId, holders: List<Holder> }
+
 // The blocks with one label in one segment. Their bytes don't include headers or padding.
 pub data Holder { label: Text, blocks: Size, bytes: Size }
 
@@ -507,15 +510,29 @@ pub fn EbbHeap.progress(self) -> Progress {
     if @region.is_emptied(id.index) {
       report.emptied.push(id)
     } else if @is_draining(id) {
-      report.held_open.push(HeldOpen { segment: id, holders: @holders_of(id) })
+      report.held_open.push(HeldOpen { segment: id, holders: @holders_of(id, only_pinned: false) })
     }
   }
 
   report
 }
 
-fn EbbHeap.holders_of(self, id: SegmentId) -> List<Holder> {
-  claim @names_every_block_in(result, id)
+// Lists the segments that hold a pinned block, in order of number. It visits each of their blocks.
+pub fn EbbHeap.pinned_segments(self) -> List<PinnedSegment> {
+  claim every id: SegmentId {
+    result.any(pinned => pinned.segment == id) == @has_pinned_block_in(id)
+  }
+
+  claim every pinned in result {
+    @names_blocks_in(pinned.holders, pinned.segment, only_pinned: true)
+  }
+
+  ids = @segments().filter(id => @region.has_pins(id.index))
+  ids.map(id => PinnedSegment { segment: id, holders: @holders_of(id, only_pinned: true) })
+}
+
+fn EbbHeap.holders_of(self, id: SegmentId, only_pinned: Bool) -> List<Holder> {
+  claim @names_blocks_in(result, id, only_pinned)
 
   home = @region.segments[id.index]
   var holders = Map<LabelIndex, Holder>()
@@ -523,10 +540,10 @@ fn EbbHeap.holders_of(self, id: SegmentId) -> List<Holder> {
   for done, at in starts {
     invariant every label, holder in holders { @label_names.get(label) == holder.label }
     invariant every start in starts[..done] {
-      if home.chunk(start).is_live { holders.has(home.chunk(start).label) }
+      if is_reported(home.chunk(start), only_pinned) { holders.has(home.chunk(start).label) }
     }
 
-    if home.kind(at) is not :block { continue }
+    if home.kind(at) is not :block or (only_pinned and not home.is_pinned(at)) { continue }
     label = home.label(at)
     edit holder = holders.get_or_insert_by(label, () => Holder {
       label: @label_names[label],
@@ -539,7 +556,7 @@ fn EbbHeap.holders_of(self, id: SegmentId) -> List<Holder> {
   }
 
   var listed = holders.values()
-  prove @names_every_block_in(listed, id)
+  prove @names_blocks_in(listed, id, only_pinned)
   listed.sort_by(holder => holder.label[..])
   listed
 }

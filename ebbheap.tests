@@ -263,20 +263,29 @@ fn Trial.check_blocks(self) {
   )
 }
 
+fn holders_among(blocks: [Kept]) -> List<Holder> {
+  names.filter_map(label => {
+    sizes = blocks.filter(kept => kept.label == label).map(kept => kept.contents.size)
+    if sizes.is_empty() { none } else { Holder { label, blocks: sizes.size, bytes: sizes.sum() } }
+  })
+}
+
+fn Trial.expected_pinned_segments(self) -> List<PinnedSegment> {
+  @lent.filter_map(lent => {
+    holders = holders_among(@kept.filter(kept => kept.is_pinned and kept.segment == lent.id))
+    if holders.is_empty() { none } else { PinnedSegment { segment: lent.id, holders } }
+  })
+}
+
 fn Trial.expected_report(self) -> Progress {
   var report = Progress { emptied: [], held_open: [] }
   for lent in @lent {
     if not lent.is_draining { continue }
     inside = @kept_in(lent.id)
-    holders = names.filter_map(label => {
-      sizes = inside.filter(kept => kept.label == label).map(kept => kept.contents.size)
-      if sizes.is_empty() { none } else { Holder { label, blocks: sizes.size, bytes: sizes.sum() } }
-    })
-
     if inside.is_empty() {
       report.emptied.push(lent.id)
     } else {
-      report.held_open.push(HeldOpen { segment: lent.id, holders })
+      report.held_open.push(HeldOpen { segment: lent.id, holders: holders_among(inside) })
     }
   }
 
@@ -285,6 +294,7 @@ fn Trial.expected_report(self) -> Progress {
 
 fn Trial.check_report(self) {
   expect @heap.progress() == @expected_report()
+  expect @heap.pinned_segments() == @expected_pinned_segments()
   expect @heap.segments() == @lent.map(lent => lent.id)
   expect @heap.used_bytes() == @kept.sum(kept => footprint(kept.contents.size))
 }

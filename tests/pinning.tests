@@ -1,4 +1,4 @@
-import ebbheap { EbbHeap, ShouldMove, StaleBlock }
+import ebbheap { EbbHeap, Holder, PinnedSegment, Progress, ShouldMove, StaleBlock }
 import ./helpers { dirty_memory, draining, heap_of, scene, usual_heap }
 
 test "a pin leaves its block as it was, and pins don't nest" {
@@ -93,4 +93,30 @@ test "a segment is pinned until its last pin goes, whether or not there's room f
   expect s.heap.drain(s.segments[0]) fails :pinned
   s.heap.unpin(s.blocks[1])
   expect s.heap.drain(s.segments[0]) fails :no_room
+}
+
+test "a report lists each pinned segment, with just its pinned blocks" {
+  var heap = heap_of(1, 256)
+  for (size, name, is_pinned) in [
+    (5, "gpu", true),
+    (9, "gpu", true),
+    (0, "audio", true),
+    (16, "gpu", false),
+    (16, "notes", false),
+  ] {
+    label = heap.label(name)
+    block = heap.allocate(size, label)
+    if is_pinned { heap.pin(block) }
+  }
+
+  second = heap.add_segment(dirty_memory(256))
+  notes = heap.label("notes")
+  unpinned = heap.allocate(200, notes)
+  expect heap.segment_of(unpinned) == second
+
+  audio = Holder { label: "audio", blocks: 1, bytes: 0 }
+  gpu = Holder { label: "gpu", blocks: 2, bytes: 14 }
+  expect heap.pinned_segments()
+    == [PinnedSegment { segment: heap.segments()[0], holders: [audio, gpu] }]
+  expect heap.progress() == Progress { emptied: [], held_open: [] }
 }
