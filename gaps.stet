@@ -1,5 +1,5 @@
-// An index of gaps that finds the shortest one that fits, in a time that doesn't depend on how many
-// there are.
+// An index of gaps that finds the shortest one that fits, or the longest, in a time that doesn't
+// depend on how many there are.
 //
 // Gaps are sorted into bins by span, and two levels of bitmap say which bins are in use. Under
 // 2 KiB, each span has its own bin. From there on, each power of two is cut into 64 bins, and a bin
@@ -183,6 +183,19 @@ internal inline fn Gaps.best_fit(self, segments: [Segment], span: Offset) -> Add
   if bin < bin_of(min_tree_span) { @roots[bin] } else { @shortest_in_tree(segments, @roots[bin]) }
 }
 
+// Returns a longest gap, if that has at least this span.
+internal fn Gaps.longest_fit(self, segments: [Segment], span: Offset) -> Address? {
+  proved require @is_sound(segments)
+  claim if result is some(gap) { @has(gap) }
+
+  bin = try @last_bin_in_use()
+  proof trees_have_only_nodes(self, segments)
+  proof slot_has_a_head(self, segments, :root(bin))
+  root = @roots[bin]
+  longest = if bin < bin_of(min_tree_span) { root } else { @longest_in_tree(segments, root) }
+  if span_of(segments, longest) >= span { longest } else { none }
+}
+
 // The bin that holds this span covers 2^depth spans, so its tree is at most that deep.
 inline fn tree_depth(span: Offset) -> Int { max(u64(span / granule).bit_width() - row_bits - 1, 0) }
 
@@ -207,6 +220,15 @@ inline fn Gaps.bin_in_use_from(self, bin: Int) -> Int? {
   if later_rows == 0 { return none }
   next_row = row + 1 + later_rows.trailing_zeros()
   next_row * row_size + @bins_in_use[next_row].trailing_zeros()
+}
+
+inline fn Gaps.last_bin_in_use(self) -> Int? {
+  proved require @has_true_bitmaps()
+  claim if result is some(found) { 0 <= found < @roots.size and @roots[found] != nowhere }
+
+  if @rows_in_use == 0 { return none }
+  row = @rows_in_use.bit_width() - 1
+  row * row_size + @bins_in_use[row].bit_width() - 1
 }
 
 // Finds the slot that has this span's chain, or the empty one where that would go.
@@ -320,6 +342,22 @@ inline fn Gaps.shortest_in_tree(self, segments: [Segment], root: Address) -> Add
 
     node = link(segments, node, side)
     best = shorter(segments, best, node)
+  }
+
+  best
+}
+
+inline fn Gaps.longest_in_tree(self, segments: [Segment], root: Address) -> Address {
+  proved require @nodes_lead_to_nodes(segments) and @is_node(segments, root)
+  claim @has(result)
+
+  var best = root, node = root
+  while node != nowhere {
+    invariant (node == nowhere or @is_node(segments, node)) and @has(best)
+
+    if span_of(segments, node) > span_of(segments, best) { best = node }
+    high = link(segments, node, :high)
+    node = if high != nowhere { high } else { link(segments, node, :low) }
   }
 
   best

@@ -25,14 +25,18 @@ fn compare_with_list(seed: Int, low: Int, high: Int) {
     }
 
     wanted = max(low + granule * rng.below((high - low) / granule), min_span)
-    shortest = listed.map(entry => entry.1).filter(span => span >= wanted).min()
-    found = gaps.best_fit(segments, wanted)
-    expect (found is none) == (shortest is none)
-    if found is some(best) { expect shortest is some(span) and listed.has((best, span)) }
+    fitting = listed.map(entry => entry.1).filter(span => span >= wanted)
+    expect_gap_of(fitting.min(), gaps.best_fit(segments, wanted), listed)
+    expect_gap_of(fitting.max(), gaps.longest_fit(segments, wanted), listed)
   }
 }
 
-test "the best fit is the one that a search of a plain list finds" {
+fn expect_gap_of(expected: Int?, found: Address?, listed: [(Address, Int)]) {
+  expect (found is none) == (expected is none)
+  if found is some(gap) { expect expected is some(span) and listed.has((gap, span)) }
+}
+
+test "the best fit and the longest are the ones that a search of a plain list finds" {
   (low, high) = each(
     (16, 128),
     (1900, 2300),  // The trees begin in this range.
