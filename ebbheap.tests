@@ -95,20 +95,37 @@ fn Trial.allocate(edit self, size: Size) {
   name = names[@rng.below(names.size)]
   label = @heap.label(name)
   layout = @layout()
-  shortest_fit = @spans_of(:gap).filter(span => span >= footprint(size)).min()
+  due = @gap_due(size)
   block = @heap.allocate(size, label) catch e {
     expect (e is :too_large) == (size + 16 > @heap.segment_size)
-    expect shortest_fit is none
+    expect due is none
     return
   }
 
   segment = @heap.segment_of(block)
   expect not @is_draining(segment)
-  expect shortest_fit is some(span)
+  expect due is some((is_pinned, span))
+    and @is_pinned(segment) == is_pinned
     and chunk_at(layout[segment.index], block.offset() - 16) == (:gap, span)
   contents = @rng.bytes(size)
   @heap.write(block, 0, contents)
   @kept.push(Kept { block, label: name, contents, segment, offset: block.offset() })
+}
+
+// Returns whether a new block has to land in a pinned segment, and the span of its gap.
+fn Trial.gap_due(self, size: Size) -> (Bool, Int)? {
+  layout = @layout()
+  var pinned = List<(Bool, Int)>(), unpinned = List<(Bool, Int)>()
+  for lent in @lent {
+    if lent.is_draining { continue }
+    is_pinned = @is_pinned(lent.id)
+    edit fitting = if is_pinned { pinned } else { unpinned }
+    for span in spans_in(layout[lent.id.index], :gap) {
+      if span >= footprint(size) { fitting.push((is_pinned, span)) }
+    }
+  }
+
+  unpinned.min() else pinned.min()
 }
 
 fn Trial.free(edit self, i: Int) {

@@ -363,7 +363,7 @@ inline fn Gaps.longest_in_tree(self, segments: [Segment], root: Address) -> Addr
   best
 }
 
-inline fn shorter(segments: [Segment], best: Address, gap: Address) -> Address {
+internal inline fn shorter(segments: [Segment], best: Address, gap: Address) -> Address {
   if best == nowhere or span_of(segments, gap) < span_of(segments, best) { gap } else { best }
 }
 

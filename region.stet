@@ -3,12 +3,13 @@
 part proofs/region
 
 import ./address { Address, chunk_at }
-import ./gaps { Gaps }
+import ./gaps
+import ./pools { Pools, Search }
 import ./segment { Chunk, Kind, LabelIndex, Offset, Segment, State, granule, min_span, span_for }
 
 pub type Region {
   pub readonly segments: List<Segment>,
-  gaps: Gaps,
+  gaps: Pools,
   vacant: List<u32> = [],  // The indexes of returned segments, for new ones to use.
 }
 
@@ -16,7 +17,7 @@ internal fn Region.new() -> Region {
   claim result.is_sound() and result.segments.is_empty()
   claim every chunk: Address { result.occupant(chunk) == Chunk {} }
 
-  Region { segments: [], gaps: Gaps.new() }
+  Region { segments: [], gaps: Pools.new() }
 }
 
 // Returns the new segment's index.
@@ -32,7 +33,7 @@ internal fn Region.add(edit self, take memory: List<u8>) -> u32 {
   proof {
     returned_segment_has_no_chunk(old self, index)
     only_one_segment_differs(old @segments, @segments, index)
-    gaps.other_chunks_dont_matter(@gaps, old @segments, @segments)
+    pools.other_chunks_dont_matter(@gaps, old @segments, @segments)
   }
 
   @gaps.add(edit @segments, Address.at(index, 0), span)
@@ -54,16 +55,17 @@ internal fn Region.remove(edit self, index: u32) -> List<u8> {
   // allow(slow-guard): the check reads one word for each KiB, once in a segment's life.
   memory = @segments[index].surrender()
   proof only_one_segment_differs(old @segments, @segments, index)
-  proof gaps.other_chunks_dont_matter(@gaps, old @segments, @segments)
+  proof pools.other_chunks_dont_matter(@gaps, old @segments, @segments)
   memory
 }
 
-// Makes a chunk in the shortest gap that fits. If there's none, it changes nothing.
+// Makes a chunk in the gap that the search finds. If there's none, it changes nothing.
 internal inline fn Region.place(
   edit self,
   size: Offset,
   kind: Kind,
   label: LabelIndex,
+  search: Search,
 ) -> Address? {
   proved require @is_sound() and kind is not :gap
   claim if result is none { identical(self, old self) }
@@ -75,14 +77,14 @@ internal inline fn Region.place(
   }
 
   span = span_for(size)
-  chunk = try @gaps.best_fit(@segments, span)
+  chunk = try @gaps.find(@segments, span, search)
   (index, at) = (chunk.index(), chunk.offset())
   gap_span = @segments[index].size(at)
   @gaps.remove(edit @segments, chunk, gap_span)
   spec uncut = @segments
   rest = @segments[index].carve(at, size, kind, label)
   proof only_one_segment_differs(uncut, @segments, index)
-  proof gaps.other_chunks_dont_matter(@gaps, uncut, @segments)
+  proof pools.other_chunks_dont_matter(@gaps, uncut, @segments)
   proof links_dont_touch_occupants(old @segments, uncut)
   prove every other: Address {
     other == chunk or @occupant(other) == occupant_at(uncut, other)
@@ -253,7 +255,7 @@ fn Region.set_state(edit self, index: u32, state: State) {
   claim every chunk: Address { chunk_at(@segments, chunk) == chunk_at(old @segments, chunk) }
 
   @segments[index].set_state(state)
-  proof gaps.other_chunks_dont_matter(@gaps, old @segments, @segments)
+  proof pools.other_chunks_dont_matter(@gaps, old @segments, @segments)
 }
 
 // The largest come first, so that a drain places them before small ones can break up their gaps.
@@ -386,11 +388,16 @@ internal inline fn Region.set_live(edit self, block: Address, is_live: Bool) {
 
 internal fn Region.set_pinned(edit self, block: Address, is_pinned: Bool) {
   proved require @is_sound() and @occupant(block).kind == :block
-  proved require @occupant(block).is_pinned != is_pinned
+  proved require @occupant(block).is_pinned != is_pinned and @state(block.index()) is :open
   claim @differs_only_at(old self, block)
   claim @occupant(block) == (old self).occupant(block).with_pin(is_pinned)
 
-  @segments[block.index()].set_pinned(block.offset(), is_pinned)
+  // A segment's first pin or its last moves its gaps to the other pool.
+  index = block.index()
+  changes_pool = @segments[index].pins == if is_pinned { 0 } else { 1 }
+  if changes_pool { @close(index) }
+  @segments[index].set_pinned(block.offset(), is_pinned)
+  if changes_pool { @reopen(index) }
 }
 
 // Turns a reserved chunk into a copy of a block from another segment.

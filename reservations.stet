@@ -125,12 +125,12 @@ fn find_room(edit region: Region, occupant: Address, edit waiting: Shortlist) ->
   }
 
   (size, label) = region.size_and_label(occupant)
-  if region.place(size, :reserved, label) is some(room) { return room }
+  if region.place(size, :reserved, label, :anywhere) is some(room) { return room }
 
   index = try waiting.take_last_fit(span_for(size))
   if region.segments[index].state is not :closed { panic("a waiting segment is always closed") }
   region.reopen(index)
-  region.place(size, :reserved, label)
+  region.place(size, :reserved, label, :anywhere)
 }
 
 fn release_all(edit region: Region, rooms: [Address]) {
@@ -233,7 +233,7 @@ internal inline fn add_block(
     result == other or block_at(region, other) == block_at(old region, other)
   }
 
-  block = try region.place(size, :block, label)
+  block = try region.place(size, :block, label, :unpinned_first)
   region.set_stamp(block, serial)
   region.set_live(block, true)
   block

@@ -161,7 +161,7 @@ proof fn edit_stays_in_occupant(before: Region, after: Region, chunk: Address) {
   claim after.occupant(chunk) == after.segments[index].chunk(at)
 
   only_one_segment_differs(before.segments, after.segments, index)
-  gaps.other_chunks_dont_matter(before.gaps, before.segments, after.segments)
+  pools.other_chunks_dont_matter(before.gaps, before.segments, after.segments)
 }
 
 pub spec fn Region.differs_only_in_contents(self, before: Region, block: Address) -> Bool {

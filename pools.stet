@@ -1,0 +1,58 @@
+// Keeps the gaps of pinned segments in one index, and those of unpinned segments in another, so
+// that a search can prefer either. A segment's gaps have to be taken out before it gets its first
+// pin or loses its last.
+part proofs/pools
+
+import ./address { Address, chunk_at }
+import ./gaps { Gaps, differ_only_in_links }
+import ./segment { Offset, Segment, min_span }
+
+// Which segments a search prefers.
+pub type Search = anywhere | unpinned_first
+
+pub type Pools { unpinned: Gaps, pinned: Gaps }
+
+internal fn Pools.new() -> Pools {
+  claim result.is_sound([]) and every gap: Address { not result.has(gap) }
+
+  Pools { unpinned: Gaps.new(), pinned: Gaps.new() }
+}
+
+// Adds a gap, unless it's too short for any block.
+internal inline fn Pools.add(edit self, edit segments: [Segment], gap: Address, span: Offset) {
+  proved require @is_sound(segments)
+  proved require span < min_span or (chunk_at(segments, gap).is_gap_of(span) and not @has(gap))
+  claim @is_sound(segments) and differ_only_in_links(old segments, segments)
+  claim every other: Address {
+    @has(other) == ((old self).has(other) or (other == gap and span >= min_span))
+  }
+
+  edit pool = if segments[gap.index()].has_pins() { @pinned } else { @unpinned }
+  pool.add(edit segments, gap, span)
+}
+
+// Undoes `add`, and has to be given the same span.
+internal inline fn Pools.remove(edit self, edit segments: [Segment], gap: Address, span: Offset) {
+  proved require @is_sound(segments)
+  proved require span < min_span or (chunk_at(segments, gap).is_gap_of(span) and @has(gap))
+  claim @is_sound(segments) and differ_only_in_links(old segments, segments)
+  claim every other: Address {
+    @has(other) == ((old self).has(other) and (other != gap or span < min_span))
+  }
+
+  edit pool = if segments[gap.index()].has_pins() { @pinned } else { @unpinned }
+  pool.remove(edit segments, gap, span)
+}
+
+// Returns a gap of at least this span.
+internal inline fn Pools.find(self, segments: [Segment], span: Offset, search: Search) -> Address? {
+  proved require @is_sound(segments)
+  claim if result is some(gap) { @has(gap) }
+
+  unpinned = @unpinned.best_fit(segments, span)
+  if search is :unpinned_first and unpinned is not none { return unpinned }
+
+  // Of equal gaps it takes the pinned segment's, since space that's reserved there can stay put.
+  pinned = @pinned.best_fit(segments, span) else return unpinned
+  if unpinned is some(other) { gaps.shorter(segments, pinned, other) } else { pinned }
+}
