@@ -8,6 +8,7 @@ pub module
 part meaning
 
 import ./address { Address }
+import ./pools { Search }
 import ./region { Region }
 import ./reservations
 import ./segment { Chunk, LabelIndex, State, granule, header_size, min_span }
@@ -36,6 +37,16 @@ SegmentId is Equal
 SegmentId is Shown {
   fn text(self) -> Text { "segment {@number}" }
 }
+
+// Which gap a new block gets, of those in open segments.
+pub type Placement =
+  // The shortest that fits in an unpinned segment, or else in a pinned one.
+  | ordinary
+  // The shortest that fits in an unpinned segment, and no other. The block is then an ordinary one.
+  | kept_apart
+  // The shortest that fits in a pinned segment, or else the longest in an unpinned one, so that
+  // later pinned blocks can join it. The block is pinned from the start.
+  | pinned
 
 // Whether the heap will reach a target once its draining segments have been returned. If not, it
 // says by how many bytes the heap will still be too large.
@@ -125,7 +136,7 @@ pub unique type EbbHeap {
     }
   }
   // No pin comes or goes unless its owner asks. The exceptions claim that of all the other blocks.
-  claim every pub method except [free, pin, unpin] {
+  claim every pub method except [allocate, free, pin, unpin] {
     every block: Block { @has_pinned(block) == (old self).has_pinned(block) }
   }
   claim every pub method { @id == old @id }
@@ -170,8 +181,13 @@ pub fn EbbHeap.label(edit self, name: Str) -> Label {
 
 pub fn EbbHeap.max_block_size(self) -> Size { @segment_size - header_size }
 
-// Makes a block in the shortest gap that fits. Its bytes are whatever was there before.
-pub fn EbbHeap.allocate(edit self, size: Size, label: Label) -> Block fails AllocateError {
+// Makes a block in the gap that `placement` chooses. Its bytes are whatever was there before.
+pub fn EbbHeap.allocate(
+  edit self,
+  size: Size,
+  label: Label,
+  placement: Placement = :ordinary,
+) -> Block fails AllocateError {
   claim if succeeds { @has(result) and not (old self).has(result) }
   claim if succeeds {
     @bytes(result).size == size and @record(result).label == label.index
@@ -182,6 +198,11 @@ pub fn EbbHeap.allocate(edit self, size: Size, label: Label) -> Block fails Allo
     every other: Block { other == result or @keeps(old self, other) }
   }
 
+  claim if succeeds {
+    @is_pinned(result) == (placement is :pinned) and @has_same_pins_except(old self, result)
+  }
+
+  claim if succeeds and placement is :kept_apart { not @has_pinned_block_in(@segment_of(result)) }
   claim label.heap == @id
   claim (fails :too_large) == (size + 16 > @segment_size)
   claim if fails { identical(self, old self) }
@@ -193,9 +214,22 @@ pub fn EbbHeap.allocate(edit self, size: Size, label: Label) -> Block fails Allo
   }
 
   if size > @max_block_size() { fail :too_large }
-  address = reservations.add_block(edit @region, size, label.index, @next_serial) else fail :no_room
+  address = reservations.add_block(
+    edit @region,
+    size,
+    label.index,
+    @next_serial,
+    search_for(placement),
+  ) else fail :no_room
+  if placement is :pinned { _ = reservations.set_pinned(edit @region, address, true) }
   proof region.occupant_is_aligned(@region, address)
   hand_out(edit @next_serial, address, @id)
+}
+
+table search_for(placement: Placement) -> Search {
+  :ordinary   => :unpinned_first
+  :kept_apart => :unpinned_only
+  :pinned     => :pinned_first
 }
 
 // Makes the handle for a block that has just been given the next serial number. It panics when

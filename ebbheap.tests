@@ -28,7 +28,7 @@ type Trial {
 // A number picks a block or a segment, or stands for a size.
 type Step =
   | lend
-  | allocate(u8)
+  | allocate(u8, Placement)
   | free(u8)
   | write(u8)
   | relocate(u8)
@@ -50,7 +50,8 @@ fn Trial.new(segment_size: SegmentSize, seed: Int) -> Trial {
 fn Trial.run(edit self, step: Step) {
   match step {
     :lend => @lend()
-    :allocate(n) => @allocate(Int(n).pow(4) * @heap.segment_size / Int(255).pow(4))
+    :allocate(n, placement) =>
+      @allocate(Int(n).pow(4) * @heap.segment_size / Int(255).pow(4), placement)
     :free(n) => if @kept.size > 0 { @free(n % @kept.size) }
     :write(n) => if @kept.size > 0 { @write(n % @kept.size) }
     :relocate(n) => if @kept.size > 0 { @relocate(n % @kept.size) }
@@ -91,12 +92,12 @@ fn Trial.lend(edit self) {
   expect @heap.region.segments.size == max(records, @lent.size)
 }
 
-fn Trial.allocate(edit self, size: Size) {
+fn Trial.allocate(edit self, size: Size, placement: Placement) {
   name = names[@rng.below(names.size)]
   label = @heap.label(name)
   layout = @layout()
-  due = @gap_due(size)
-  block = @heap.allocate(size, label) catch e {
+  due = @gap_due(size, placement)
+  block = @heap.allocate(size, label, placement) catch e {
     expect (e is :too_large) == (size + 16 > @heap.segment_size)
     expect due is none
     return
@@ -104,16 +105,17 @@ fn Trial.allocate(edit self, size: Size) {
 
   segment = @heap.segment_of(block)
   expect not @is_draining(segment)
-  expect due is some((is_pinned, span))
-    and @is_pinned(segment) == is_pinned
+  expect due is some((in_pinned, span))
+    and @is_pinned(segment) == in_pinned
     and chunk_at(layout[segment.index], block.offset() - 16) == (:gap, span)
   contents = @rng.bytes(size)
   @heap.write(block, 0, contents)
-  @kept.push(Kept { block, label: name, contents, segment, offset: block.offset() })
+  is_pinned = placement is :pinned
+  @kept.push(Kept { block, label: name, contents, segment, offset: block.offset(), is_pinned })
 }
 
 // Returns whether a new block has to land in a pinned segment, and the span of its gap.
-fn Trial.gap_due(self, size: Size) -> (Bool, Int)? {
+fn Trial.gap_due(self, size: Size, placement: Placement) -> (Bool, Int)? {
   layout = @layout()
   var pinned = List<(Bool, Int)>(), unpinned = List<(Bool, Int)>()
   for lent in @lent {
@@ -125,7 +127,11 @@ fn Trial.gap_due(self, size: Size) -> (Bool, Int)? {
     }
   }
 
-  unpinned.min() else pinned.min()
+  match placement {
+    :ordinary => unpinned.min() else pinned.min()
+    :kept_apart => unpinned.min()
+    :pinned => pinned.min() else unpinned.max()
+  }
 }
 
 fn Trial.free(edit self, i: Int) {
@@ -391,14 +397,19 @@ fn draw_step(edit rng: random.Rng, is_filling: Bool) -> Step {
     13..=14 => :collect
     15..=19 => :write(n)
     20..=34 => :relocate(n)
-    35..=49 => if is_filling { :free(n) } else { :allocate(n) }
-    else => if is_filling { :allocate(n) } else { :free(n) }
+    35..=49 => if is_filling { :free(n) } else { :allocate(n, :ordinary) }
+    else => if is_filling { :allocate(n, :ordinary) } else { :free(n) }
   }
 }
 
 fn draw_pin_step(edit rng: random.Rng) -> Step {
   n = u8(rng.below(256))
-  if rng.chance(0.5) { :pin(n) } else { :unpin(n) }
+  match rng.below(6) {
+    0 => :pin(n)
+    1 => :allocate(n, :pinned)
+    2 => :allocate(n, :kept_apart)
+    else => :unpin(n)
+  }
 }
 
 fn run_long(segment_size: SegmentSize, seed: Int, has_pins: Bool) {
@@ -409,7 +420,7 @@ fn run_long(segment_size: SegmentSize, seed: Int, has_pins: Bool) {
     }
 
     trial.run(draw_step(edit rng, turn % 200 < 130))
-    if has_pins and rng.chance(0.2) { trial.run(draw_pin_step(edit rng)) }
+    if has_pins and rng.chance(0.4) { trial.run(draw_pin_step(edit rng)) }
   }
 
   trial.finish()

@@ -8,7 +8,7 @@ import ./gaps { Gaps, differ_only_in_links }
 import ./segment { Offset, Segment, min_span }
 
 // Which segments a search prefers.
-pub type Search = anywhere | unpinned_first
+pub type Search = anywhere | unpinned_first | unpinned_only | pinned_first
 
 pub type Pools { unpinned: Gaps, pinned: Gaps }
 
@@ -48,11 +48,24 @@ internal inline fn Pools.remove(edit self, edit segments: [Segment], gap: Addres
 internal inline fn Pools.find(self, segments: [Segment], span: Offset, search: Search) -> Address? {
   proved require @is_sound(segments)
   claim if result is some(gap) { @has(gap) }
+  claim if result is some(gap) and search is :unpinned_only {
+    not is_in_pinned_segment(segments, gap)
+  }
+
+  match search {
+    :anywhere => @best_fit(segments, span)
+    :unpinned_first => @unpinned.best_fit(segments, span) else @pinned.best_fit(segments, span)
+    :unpinned_only => @unpinned.best_fit(segments, span)
+    :pinned_first => @pinned.best_fit(segments, span) else @unpinned.longest_fit(segments, span)
+  }
+}
+
+// Of equal gaps it takes a pinned segment's, since space that's reserved there can stay put.
+inline fn Pools.best_fit(self, segments: [Segment], span: Offset) -> Address? {
+  proved require @is_sound(segments)
+  claim if result is some(gap) { @has(gap) }
 
   unpinned = @unpinned.best_fit(segments, span)
-  if search is :unpinned_first and unpinned is not none { return unpinned }
-
-  // Of equal gaps it takes the pinned segment's, since space that's reserved there can stay put.
   pinned = @pinned.best_fit(segments, span) else return unpinned
   if unpinned is some(other) { gaps.shorter(segments, pinned, other) } else { pinned }
 }

@@ -4,6 +4,7 @@
 part proofs/reservations
 
 import ./address { Address }
+import ./pools { Search }
 import ./region { Region }
 import ./segment { Chunk, LabelIndex, Offset, span_for }
 import ./shortlist { Shortlist }
@@ -215,6 +216,7 @@ internal inline fn add_block(
   size: Offset,
   label: LabelIndex,
   serial: u64,
+  search: Search,
 ) -> Address? {
   proved require are_sound(region)
   claim are_sound(region) and have_same_states(old region, region)
@@ -227,13 +229,14 @@ internal inline fn add_block(
       and made.size == size
       and made.label == label
       and made.stamp == serial
+      and not made.is_pinned
   }
 
   claim every other: Address {
     result == other or block_at(region, other) == block_at(old region, other)
   }
 
-  block = try region.place(size, :block, label, :unpinned_first)
+  block = try region.place(size, :block, label, search)
   region.set_stamp(block, serial)
   region.set_live(block, true)
   block
