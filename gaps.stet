@@ -197,7 +197,9 @@ internal fn Gaps.longest_fit(self, segments: [Segment], span: Offset) -> Address
 }
 
 // The bin that holds this span covers 2^depth spans, so its tree is at most that deep.
-inline fn tree_depth(span: Offset) -> Int { max(u64(span / granule).bit_width() - row_bits - 1, 0) }
+inline fn tree_depth(span: Offset) -> Int {
+  if span < min_tree_span { 0 } else { u64(span / granule).bit_width() - row_bits - 1 }
+}
 
 inline fn bin_of(span: Offset) -> Int {
   claim 0 <= result < bin_count and (result >= 2 * row_size) == (span >= min_tree_span)

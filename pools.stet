@@ -27,6 +27,7 @@ internal inline fn Pools.add(edit self, edit segments: [Segment], gap: Address, 
     @has(other) == ((old self).has(other) or (other == gap and span >= min_span))
   }
 
+  if span < min_span { return }
   edit pool = if segments[gap.index()].has_pins() { @pinned } else { @unpinned }
   pool.add(edit segments, gap, span)
 }
@@ -40,6 +41,7 @@ internal inline fn Pools.remove(edit self, edit segments: [Segment], gap: Addres
     @has(other) == ((old self).has(other) and (other != gap or span < min_span))
   }
 
+  if span < min_span { return }
   edit pool = if segments[gap.index()].has_pins() { @pinned } else { @unpinned }
   pool.remove(edit segments, gap, span)
 }
