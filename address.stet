@@ -21,7 +21,7 @@ pub spec fn chunk_at(segments: [Segment], address: Address) -> Chunk {
   opaque
 
   claim result.exists() or result == Chunk {}
-  claim if result.is_live { result.kind == :block }
+  claim if result.is_live or result.is_pinned { result.kind == :block }
 
   index = address.index()
   if index < segments.size { segments[index].chunk(address.offset()) } else { Chunk {} }
@@ -31,9 +31,11 @@ pub spec fn are_sound(segments: [Segment]) -> Bool {
   every index in 0..segments.size { segments[index].is_sound() }
 }
 
+// That includes how many pins each has.
 pub spec fn have_same_states(before: [Segment], after: [Segment]) -> Bool {
-  after.size == before.size
-    and every index in 0..after.size { after[index].state == before[index].state }
+  after.size == before.size and every index in 0..after.size {
+    after[index].state == before[index].state and after[index].pins == before[index].pins
+  }
 }
 
 pub proof fn nowhere_has_no_chunk(segments: [Segment]) {

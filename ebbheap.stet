@@ -351,6 +351,7 @@ pub fn EbbHeap.unpin(edit self, block: Block) -> ignorable Bool fails StaleBlock
 // A stale handle isn't pinned. This takes constant time.
 pub fn EbbHeap.is_pinned(self, block: Block) -> Bool {
   claim result == @has_pinned(block)
+  claim if result { @has(block) and not @is_holding_open(block) }
   claim terminates
   claim never panics
   claim never allocates
@@ -394,7 +395,7 @@ fn EbbHeap.drain_sparsest(edit self, staying: Size, max_batch: Size) -> Size {
 
   var open_count = open.size, tried = 0
   while open_count > staying and tried < candidates.size {
-    invariant reservations.are_sound(@region)
+    invariant reservations.are_sound(@region) and reservations.pins_avoid_drains(@region)
     invariant reservations.has_only_started_drains(old @region, @region)
 
     batch = candidates[tried..].first_items(min(open_count - staying, max_batch))
@@ -587,6 +588,13 @@ fn EbbHeap.holders_of(self, id: SegmentId, only_pinned: Bool) -> List<Holder> {
 
     holder.blocks += 1
     holder.bytes += home.size(at)
+  }
+
+  prove every at: Address {
+    block = @region.occupant(at)
+    if at.index() == id.index and block.is_live {
+      block == home.chunk(at.offset()) and starts.has(at.offset())
+    }
   }
 
   var listed = holders.values()

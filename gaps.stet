@@ -40,6 +40,7 @@ internal inline fn Gaps.add(edit self, edit segments: [Segment], gap: Address, s
   proved require @is_sound(segments)
   proved require span < min_span or (chunk_at(segments, gap).is_gap_of(span) and not @has(gap))
   claim @is_sound(segments) and differ_only_in_links(old segments, segments)
+  claim @leaves_others_alone(segments, old self, old segments)
   claim every other: Address {
     @has(other) == ((old self).has(other) or (other == gap and span >= min_span))
   }
@@ -68,6 +69,7 @@ internal inline fn Gaps.remove(edit self, edit segments: [Segment], gap: Address
   proved require @is_sound(segments)
   proved require span < min_span or (chunk_at(segments, gap).is_gap_of(span) and @has(gap))
   claim @is_sound(segments) and differ_only_in_links(old segments, segments)
+  claim @leaves_others_alone(segments, old self, old segments)
   claim every other: Address {
     @has(other) == ((old self).has(other) and (other != gap or span < min_span))
   }
@@ -89,6 +91,7 @@ inline fn Gaps.remove_head(edit self, edit segments: [Segment], gap: Address, sp
     and @is_head(segments, gap)
     and chunk_at(segments, gap).size == span
   claim @is_sound(segments) and differ_only_in_links(old segments, segments)
+  claim @leaves_others_alone(segments, old self, old segments)
   claim every other: Address { @has(other) == ((old self).has(other) and other != gap) }
 
   proof listed_gap_is_chained(self, segments, gap)
@@ -380,6 +383,7 @@ inline fn lowest_side(segments: [Segment], node: Address) -> Link? {
 inline fn Gaps.detach_leaf(self, edit segments: [Segment], node: Address) -> Address {
   proved require @is_sound(segments) and @is_node(segments, node)
   claim @is_sound(segments) and differ_only_in_children(old segments, segments)
+  claim @leaves_others_alone(segments, self, old segments)
   claim if result != nowhere {
     @is_node(segments, result)
       and link_of(segments, result, :low) == nowhere

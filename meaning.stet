@@ -74,6 +74,7 @@ pub spec fn EbbHeap.has_reserved_for(self, block: Block) -> Bool {
 spec fn is_sound(region: Region, next_serial: u64, numbered: Int) -> Bool {
   opaque
   reservations.are_sound(region)
+    and reservations.pins_avoid_drains(region)
     and (every index: u32 { region.state(index) is :returned or index < numbered })
     and every at: Address {
       block = reservations.block_at(region, at)

@@ -30,6 +30,7 @@ internal inline fn Pools.add(edit self, edit segments: [Segment], gap: Address, 
   if span < min_span { return }
   edit pool = if segments[gap.index()].has_pins() { @pinned } else { @unpinned }
   pool.add(edit segments, gap, span)
+  proof other_pool_stays_sound(old self, old segments, self, segments, gap)
 }
 
 // Undoes `add`, and has to be given the same span.
@@ -44,6 +45,7 @@ internal inline fn Pools.remove(edit self, edit segments: [Segment], gap: Addres
   if span < min_span { return }
   edit pool = if segments[gap.index()].has_pins() { @pinned } else { @unpinned }
   pool.remove(edit segments, gap, span)
+  proof other_pool_stays_sound(old self, old segments, self, segments, gap)
 }
 
 // Returns a gap of at least this span.

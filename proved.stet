@@ -15,6 +15,30 @@ pub fn write_is_kept(edit heap: EbbHeap, mine: Block, at: Int, contents: [u8]) {
   heap.write(mine, at, contents)
 }
 
+// Whatever has been done to the heap, my pinned block isn't in a draining segment, and I'm not
+// advised to move it.
+pub proof fn pinned_block_isnt_asked_to_move(heap: EbbHeap, mine: Block) {
+  require heap.is_pinned(mine)
+  claim not heap.is_draining(heap.segment_of(mine)) and not heap.should_move(mine)
+}
+
+// The host has my block's address. It's still good after a shrink, even if I relocate the block.
+pub fn pinned_block_outlasts_a_shrink(edit heap: EbbHeap, mine: Block, target: Size) {
+  claim succeeds == ((old heap).has(mine) and not (old heap).should_move(mine))
+  claim if succeeds {
+    heap.is_pinned(mine) and heap.bytes(mine) == (old heap).bytes(mine)
+  }
+
+  claim if succeeds {
+    heap.segment_of(mine).number == (old heap).segment_of(mine).number
+  }
+
+  heap.pin(mine)
+  _ = heap.shrink_to(target)
+  _ = heap.relocate(mine)
+  _ = heap.take_emptied()
+}
+
 // Below, `maker` may be a heap as it was at any time, and a heap's id never changes. So these also
 // cover a handle that has since been freed, and a segment that has since been returned.
 

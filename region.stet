@@ -76,9 +76,14 @@ internal inline fn Region.place(
       and @occupant(placed).is_new(kind, size, label)
   }
 
+  claim if result is some(placed) and search is :unpinned_only {
+    not (old self).has_pinned_block_in(placed.index())
+  }
+
   span = span_for(size)
   chunk = try @gaps.find(@segments, span, search)
   (index, at) = (chunk.index(), chunk.offset())
+  proof pinned_segment_has_a_pinned_block(self, index)
   gap_span = @segments[index].size(at)
   @gaps.remove(edit @segments, chunk, gap_span)
   spec uncut = @segments
@@ -98,7 +103,7 @@ internal inline fn Region.place(
 
 // Turns a chunk into a gap, and merges that with the gaps beside it.
 internal fn Region.release(edit self, chunk: Address) {
-  proved require @is_sound() and @occupant(chunk).exists() and not @occupant(chunk).is_live
+  proved require @is_sound() and @occupant(chunk).exists() and not @occupant(chunk).is_counted()
   claim @differs_only_at(old self, chunk) and @occupant(chunk) == Chunk {}
 
   if @home(chunk).state is not :open {
@@ -119,7 +124,7 @@ internal fn Region.release(edit self, chunk: Address) {
 
 // The same in a segment that isn't open, whose gaps aren't in the index.
 internal fn Region.release_unlisted(edit self, chunk: Address) {
-  proved require @is_sound() and @occupant(chunk).exists() and not @occupant(chunk).is_live
+  proved require @is_sound() and @occupant(chunk).exists() and not @occupant(chunk).is_counted()
   proved require @state(chunk.index()) is not :open
   claim never panics
   claim @differs_only_at(old self, chunk) and @occupant(chunk) == Chunk {}
@@ -157,7 +162,7 @@ inline fn Region.merge(edit self, chunk: Address, end: Offset, before: Offset, a
   spec next = Address.at(chunk.index(), end)
 
   proved require @gaps.is_sound(@segments) and before <= chunk.offset()
-  proved require @occupant(chunk).exists() and not @occupant(chunk).is_live
+  proved require @occupant(chunk).exists() and not @occupant(chunk).is_counted()
   proved require end == chunk.offset() + @occupant(chunk).span() and not @gaps.has(chunk)
   proved require before == 0
     or (chunk_at(@segments, merged).is_gap_of(before) and not @gaps.has(merged))
@@ -181,6 +186,7 @@ inline fn Region.merge(edit self, chunk: Address, end: Offset, before: Offset, a
   proof run_has_three_chunks(@segments[index], chunk.offset(), before, after)
   @segments[index].clear(start, end + after - start)
   proof only_one_segment_differs(old @segments, @segments, index)
+  proof pools.other_chunks_dont_matter(@gaps, old @segments, @segments)
 }
 
 // Stops placing chunks in a segment, and returns the span of its longest gap.
@@ -188,18 +194,21 @@ internal fn Region.close(edit self, index: u32) -> ignorable Offset {
   require @segments[index].state is :open
   proved require @is_sound()
   claim @differs_only_in_state(old self, index, :closed)
+  claim @segments[index].pins == (old @segments)[index].pins
   claim never allocates
 
   @set_state(index, :closed)
   spec closed = @segments
+  end = @segments[index].bytes.size
   var longest: Offset = 0, at: Offset = 0
-  while at < @segments[index].bytes.size {
+  while at < end {
     invariant @gaps.is_sound(@segments) and gaps.differ_only_in_links(closed, @segments)
     invariant closed[index].is_boundary(at)
     invariant every gap: Address {
       @gaps.has(gap) == ((old @gaps).has(gap) and not is_before(gap, index, at))
     }
 
+    proof stepping_over_a_chunk(closed, @segments, index, at)
     span = @segments[index].span(at)
     if @segments[index].kind(at) is :gap {
       @gaps.remove(edit @segments, Address.at(index, at), span)
@@ -209,6 +218,7 @@ internal fn Region.close(edit self, index: u32) -> ignorable Offset {
     at += span
   }
 
+  proof chunks_lie_in_their_segment(closed, index)
   longest
 }
 
@@ -220,8 +230,9 @@ internal fn Region.reopen(edit self, index: u32) {
 
   @set_state(index, :open)
   spec opened = @segments
+  end = @segments[index].bytes.size
   var at: Offset = 0
-  while at < @segments[index].bytes.size {
+  while at < end {
     invariant @gaps.is_sound(@segments) and gaps.differ_only_in_links(opened, @segments)
     invariant opened[index].is_boundary(at)
     invariant every gap: Address {
@@ -229,10 +240,13 @@ internal fn Region.reopen(edit self, index: u32) {
         == ((old @gaps).has(gap) or (is_before(gap, index, at) and is_usable(opened, gap)))
     }
 
+    proof stepping_over_a_chunk(opened, @segments, index, at)
     span = @segments[index].span(at)
     if @segments[index].kind(at) is :gap { @gaps.add(edit @segments, Address.at(index, at), span) }
     at += span
   }
+
+  proof chunks_lie_in_their_segment(opened, index)
 }
 
 internal fn Region.start_draining(edit self, index: u32) {
@@ -248,6 +262,7 @@ fn Region.set_state(edit self, index: u32, state: State) {
   proved require @is_sound() and @state(index) is not :returned and state is not :returned
   claim identical(self, Region { ..old self, segments: @segments }) and @gaps.is_sound(@segments)
   claim @segments.size == old @segments.size
+    and @segments[index].pins == (old @segments)[index].pins
   claim every other: u32 {
     @state(other) == if other == index { state } else { (old self).state(other) }
   }
@@ -293,6 +308,7 @@ internal fn Region.is_emptied(self, index: u32) -> Bool {
 internal fn Region.has_pins(self, index: u32) -> Bool {
   claim if @is_sound() { result == @has_pinned_block_in(index) }
 
+  proof if @is_sound() { pinned_segment_has_a_pinned_block(self, index) }
   @segments.get(index) is some(home) and home.has_pins()
 }
 
@@ -396,7 +412,9 @@ internal fn Region.set_pinned(edit self, block: Address, is_pinned: Bool) {
   index = block.index()
   changes_pool = @segments[index].pins == if is_pinned { 0 } else { 1 }
   if changes_pool { @close(index) }
+  spec before = self
   @segments[index].set_pinned(block.offset(), is_pinned)
+  proof edit_stays_in_occupant(before, self, block)
   if changes_pool { @reopen(index) }
 }
 

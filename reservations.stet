@@ -236,6 +236,10 @@ internal inline fn add_block(
     result == other or block_at(region, other) == block_at(old region, other)
   }
 
+  claim if result is some(block) and search is :unpinned_only {
+    not region.has_pinned_block_in(block.index())
+  }
+
   block = try region.place(size, :block, label, search)
   region.set_stamp(block, serial)
   region.set_live(block, true)
@@ -244,7 +248,9 @@ internal inline fn add_block(
 
 // Frees a block, and its room if it has one.
 internal inline fn remove_block(edit region: Region, block: Address) {
-  proved require are_sound(region) and block_at(region, block).exists()
+  proved require are_sound(region)
+    and pins_avoid_drains(region)
+    and block_at(region, block).exists()
   claim are_sound(region) and have_same_states(old region, region)
   claim every other: Address {
     block_at(region, other) == if other == block { Chunk {} } else { block_at(old region, other) }
@@ -258,7 +264,10 @@ internal inline fn remove_block(edit region: Region, block: Address) {
 
 // Returns whether that changed anything.
 internal fn set_pinned(edit region: Region, block: Address, is_pinned: Bool) -> Bool {
-  proved require are_sound(region) and block_at(region, block).exists()
+  proved require are_sound(region)
+    and pins_avoid_drains(region)
+    and block_at(region, block).exists()
+  proved require if is_pinned { region.state(block.index()) is :open }
   claim are_sound(region) and have_same_states(old region, region)
   claim result == (block_at(old region, block).is_pinned != is_pinned)
   claim result or identical(region, old region)
@@ -275,12 +284,12 @@ internal fn set_pinned(edit region: Region, block: Address, is_pinned: Bool) -> 
 // Moves a guest into its room, under a new serial number, and returns that address.
 internal fn move_in(edit region: Region, guest: Address, serial: u64) -> Address {
   proved require are_sound(region) and block_at(region, guest).exists()
-  proved require region.state(guest.index()) is :draining
+  proved require region.state(guest.index()) is :draining and pins_avoid_drains(region)
   claim never panics
   claim are_sound(region) and have_same_states(old region, region)
   claim region.state(result.index()) is :open and not block_at(old region, result).exists()
   claim block_at(region, result).is_copy_of(block_at(old region, guest))
-  claim block_at(region, result).stamp == serial
+  claim block_at(region, result).stamp == serial and not block_at(region, result).is_pinned
   claim every other: Address {
     other == result
       or block_at(region, other)

@@ -86,6 +86,7 @@ internal fn Segment.new(take bytes: List<u8>) -> Segment {
   segment.write_gap(0, segment.bytes.size)
   proof zeros_mark_nothing(segment.live_starts)
   proof only_live_blocks_count(segment, 0, segment.bytes.size)
+  proof only_pinned_blocks_count(segment, 0)
   segment
 }
 
@@ -110,7 +111,7 @@ internal fn Segment.surrender(edit self) -> List<u8> {
 
 internal inline fn Segment.set_state(edit self, state: State) {
   proved require @is_sound() and @state is not :returned and state is not :returned
-  claim @is_sound() and @state == state
+  claim @is_sound() and @state == state and @pins == old @pins
   claim every at: Int { @chunk(at) == (old self).chunk(at) }
 
   @state = state
@@ -182,8 +183,10 @@ internal inline fn Segment.set_pinned(edit self, at: Offset, is_pinned: Bool) {
   proved require @is_sound() and @chunk(at).kind == :block and @chunk(at).is_pinned != is_pinned
   claim @differs_only_at(old self, at) and @chunk(at) == (old self).chunk(at).with_pin(is_pinned)
 
+  proof chunk_is_whole(self, at)
   @set_tag(at, with_pin(@tag(at), is_pinned))
   @pins += if is_pinned { 1 } else { -1 }
+  proof edit_stays_in_chunk(old self, self, at)
 }
 
 internal inline fn Segment.stamp(self, at: Offset) -> u64 {
@@ -303,7 +306,7 @@ internal inline fn Segment.carve(
   label: LabelIndex,
 ) -> Offset {
   proved require @is_sound() and @chunk(at).kind == :gap and kind is not :gap
-  claim @is_sound() and @state == old @state
+  claim @is_sound() and @state == old @state and @pins == old @pins
   claim result == (old self).chunk(at).size - padded(size)
   claim @chunk(at).is_new(kind, size, label)
   claim every other: Int {
@@ -355,9 +358,9 @@ internal inline fn Segment.gap_after(self, end: Offset) -> Offset {
 // Turns a run of chunks into one gap. The run has to include any gap on either side.
 internal inline fn Segment.clear(edit self, at: Offset, span: Offset) {
   proved require @is_sound() and @chunk(at).exists() and span > 0 and @is_boundary(at + span)
-  proved require every inside in at..at + span { not @chunk(inside).is_live }
+  proved require every inside in at..at + span { not @chunk(inside).is_counted() }
   claim never panics
-  claim @is_sound() and @state == old @state and @chunk(at).is_gap_of(span)
+  claim @is_sound() and @state == old @state and @pins == old @pins and @chunk(at).is_gap_of(span)
   claim every other: Int {
     other == at
       or @chunk(other) == if at < other < at + span { Chunk {} } else { (old self).chunk(other) }

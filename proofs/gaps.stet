@@ -113,6 +113,20 @@ spec fn Gaps.has_sound_slots(self, segments: [Segment]) -> Bool {
   }
 }
 
+// A gap that's listed neither before nor after keeps its links, which may be another index's.
+pub spec fn Gaps.leaves_others_alone(
+  self,
+  segments: [Segment],
+  was: Gaps,
+  before: [Segment],
+) -> Bool {
+  every gap: Address {
+    every which: Link {
+      @has(gap) or was.has(gap) or link_of(segments, gap, which) == link_of(before, gap, which)
+    }
+  }
+}
+
 // Only the chains have changed, and they're sound again. The slots may not be.
 spec fn Gaps.is_rechained(self, segments: [Segment], was: Gaps, before: [Segment]) -> Bool {
   address.are_sound(segments)
@@ -120,6 +134,7 @@ spec fn Gaps.is_rechained(self, segments: [Segment], was: Gaps, before: [Segment
     and @has_sound_chains(segments)
     and @has_true_bitmaps()
     and @roots == was.roots
+    and @leaves_others_alone(segments, was, before)
     and have_same_link(before, segments, :low)
     and have_same_link(before, segments, :high)
 }
@@ -258,4 +273,21 @@ pub proof fn other_chunks_dont_matter(gaps: Gaps, before: [Segment], after: [Seg
       if gaps.has(gap) { link_of(after, gap, which) == link_of(before, gap, which) }
     }
   }
+}
+
+// It also stays sound as another index changes, if they have no gap in common.
+pub proof fn other_index_doesnt_matter(
+  gaps: Gaps,
+  was: Gaps,
+  before: [Segment],
+  now: Gaps,
+  after: [Segment],
+) {
+  require gaps.is_sound(before) and address.are_sound(after) and differ_only_in_links(before, after)
+  require now.leaves_others_alone(after, was, before)
+  require every gap: Address {
+    if gaps.has(gap) { not was.has(gap) and not now.has(gap) }
+  }
+
+  claim gaps.is_sound(after)
 }

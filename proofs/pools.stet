@@ -28,3 +28,29 @@ pub proof fn other_chunks_dont_matter(pools: Pools, before: [Segment], after: [S
   gaps.other_chunks_dont_matter(pools.unpinned, before, after)
   gaps.other_chunks_dont_matter(pools.pinned, before, after)
 }
+
+spec fn Pools.pool(self, is_pinned: Bool) -> Gaps {
+  if is_pinned { @pinned } else { @unpinned }
+}
+
+// A gap has been added to its segment's pool, or removed from it.
+proof fn other_pool_stays_sound(
+  was: Pools,
+  before: [Segment],
+  now: Pools,
+  after: [Segment],
+  gap: Address,
+) {
+  spec is_pinned = is_in_pinned_segment(before, gap)
+  spec (old_pool, pool, other_pool) =
+    (was.pool(is_pinned), now.pool(is_pinned), was.pool(not is_pinned))
+
+  require was.is_sound(before) and differ_only_in_links(before, after)
+  require identical(now.pool(not is_pinned), other_pool)
+  require pool.is_sound(after) and pool.leaves_others_alone(after, old_pool, before)
+  require every other: Address { other == gap or pool.has(other) == old_pool.has(other) }
+
+  claim now.is_sound(after)
+
+  gaps.other_index_doesnt_matter(other_pool, old_pool, before, pool, after)
+}

@@ -13,7 +13,7 @@ spec fn occupant_at(segments: [Segment], address: Address) -> Chunk {
   opaque
 
   claim result.is_occupant() or result == Chunk {}
-  claim if result.is_live { result.kind == :block }
+  claim if result.is_live or result.is_pinned { result.kind == :block }
 
   chunk = chunk_at(segments, address)
   if chunk.is_occupant() { chunk } else { Chunk {} }
@@ -81,10 +81,52 @@ spec fn is_before(chunk: Address, index: u32, end: Int) -> Bool {
   chunk.index() == index and chunk.offset() < end
 }
 
+// A walk along a segment has reached `at`, and has changed only links since it began.
+proof fn stepping_over_a_chunk(first: [Segment], now: [Segment], index: u32, at: Offset) {
+  spec here = Address.at(index, at)
+  spec end = at + chunk_at(now, here).span()
+
+  require address.are_sound(first) and gaps.differ_only_in_links(first, now)
+  require index < first.size and first[index].chunk(at).exists()
+
+  claim chunk_at(now, here).exists() and chunk_at(now, here) == now[index].chunk(at)
+  claim at < end and first[index].is_boundary(end)
+  claim every inside: Address {
+    if inside.index() == index and at < inside.offset() < end {
+      chunk_at(first, inside) == Chunk {}
+    }
+  }
+
+  prove chunk_at(first, here) == first[index].chunk(at)
+  segment.chunk_is_whole(first[index], at)
+}
+
+proof fn chunks_lie_in_their_segment(segments: [Segment], index: u32) {
+  require address.are_sound(segments) and index < segments.size
+  claim every chunk: Address {
+    if chunk.index() == index and chunk_at(segments, chunk).exists() {
+      chunk.offset() < segments[index].bytes.size
+    }
+  }
+}
+
 proof fn returned_segment_has_no_chunk(region: Region, index: u32) {
   require region.is_sound() and region.state(index) is :returned
   claim every chunk: Address {
     if chunk.index() == index { chunk_at(region.segments, chunk) == Chunk {} }
+  }
+}
+
+proof fn pinned_segment_has_a_pinned_block(region: Region, index: u32) {
+  require region.is_sound()
+  claim region.has_pinned_block_in(index)
+    == (index < region.segments.size and region.segments[index].pins > 0)
+
+  if region.segments.get(index) is some(home) {
+    segment.pins_are_counted(home)
+    prove every at: Offset {
+      home.chunk(at).is_pinned == region.occupant(Address.at(index, at)).is_pinned
+    }
   }
 }
 
@@ -155,6 +197,8 @@ proof fn edit_stays_in_occupant(before: Region, after: Region, chunk: Address) {
   require after.differs_only_in_segment(before, index)
   require after.segments[index].differs_only_at(before.segments[index], at)
   require after.segments[index].chunk(at).is_occupant()
+  require before.state(index) is not :open
+    or (after.segments[index].pins > 0) == (before.segments[index].pins > 0)
 
   claim after.differs_only_at(before, chunk)
   claim before.occupant(chunk) == before.segments[index].chunk(at)

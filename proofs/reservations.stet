@@ -84,6 +84,13 @@ spec fn rooms_avoid_drains(region: Region, leaving: [Address]) -> Bool {
   }
 }
 
+// This holds between calls too, but it's up to the caller, which chooses the segments to drain.
+pub spec fn pins_avoid_drains(region: Region) -> Bool {
+  every block: Address {
+    if block_at(region, block).is_pinned { region.state(block.index()) is :open }
+  }
+}
+
 spec fn has_started(before: Region, after: Region, index: u32) -> Bool {
   before.state(index) is :open and after.state(index) is :draining
 }

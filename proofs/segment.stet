@@ -22,12 +22,15 @@ pub spec fn Chunk.exists(self) -> Bool { @kind is not none }
 pub spec fn Chunk.is_occupant(self) -> Bool { @kind == :block or @kind == :reserved }
 pub spec fn Chunk.is_gap_of(self, span: Int) -> Bool { @kind == :gap and @size == span }
 
+// Whether it's part of its segment's `occupied` or `pins`.
+pub spec fn Chunk.is_counted(self) -> Bool { @is_live or @is_pinned }
+
 pub spec fn Chunk.span(self) -> Int {
   if @kind == :gap { @size } else { padded(@size) }
 }
 
 pub spec fn Chunk.is_new(self, kind: Kind, size: Int, label: Int) -> Bool {
-  @kind == kind and @size == size and @label == label and not @is_live
+  @kind == kind and @size == size and @label == label and not @is_live and not @is_pinned
 }
 
 pub spec fn Chunk.is_copy_of(self, other: Chunk) -> Bool {
@@ -79,7 +82,7 @@ spec data Tag { kind: Kind, follows_gap: Bool, label: Int, is_pinned: Bool = fal
 
 spec fn fields_of(tag: u32) -> Tag {
   opaque
-  kind: Kind = if (tag & 3) == 0 { :gap } else if (tag & 3) == 1 { :block } else { :reserved }
+  kind: Kind = if (tag & 3) == 0 { :gap } else if (tag & 3) == 2 { :reserved } else { :block }
   Tag { kind, follows_gap: (tag & 4) != 0, label: tag >> 3, is_pinned: (tag & 3) == 3 }
 }
 
@@ -95,7 +98,7 @@ pub spec fn Segment.chunk(self, at: Int) -> Chunk {
 
   claim result.exists() == @starts.has(at)
   claim result.exists() or result == Chunk {}
-  claim if result.is_live { result.kind == :block }
+  claim if result.is_live or result.is_pinned { result.kind == :block }
 
   if not @starts.has(at) { return Chunk {} }
 
@@ -159,7 +162,7 @@ spec fn Segment.can_look_back_from(self, at: Int) -> Bool {
 
 pub spec fn Segment.is_sound(self) -> Bool {
   opaque
-  @is_laid_out() and @occupied == @live_bytes_from(0)
+  @is_laid_out() and @occupied == @live_bytes_from(0) and @pins == @pins_from(0)
 }
 
 spec fn Chunk.live_bytes(self) -> Int {
@@ -173,6 +176,19 @@ spec fn Segment.live_bytes_from(self, at: Int) -> Int {
   claim result >= 0
 
   if at >= @bytes.size { 0 } else { @chunk(at).live_bytes() + @live_bytes_from(at + 1) }
+}
+
+spec fn Segment.pins_from(self, at: Int) -> Int {
+  opaque
+
+  decreases @bytes.size - at
+  claim result >= 0
+
+  if at >= @bytes.size { 0 } else { Int(@chunk(at).is_pinned) + @pins_from(at + 1) }
+}
+
+spec fn pins_gained(before: Segment, after: Segment, at: Int) -> Int {
+  Int(after.chunk(at).is_pinned) - Int(before.chunk(at).is_pinned)
 }
 
 spec fn Segment.is_laid_out(self) -> Bool {
@@ -189,6 +205,7 @@ spec fn Segment.is_laid_out(self) -> Bool {
 pub spec fn Segment.differs_only_at(self, before: Segment, at: Int) -> Bool {
   @is_sound()
     and @state == before.state
+    and @pins == before.pins + pins_gained(before, self, at)
     and every other: Int { other == at or @chunk(other) == before.chunk(other) }
 }
 
@@ -216,6 +233,7 @@ pub proof fn chunk_is_whole(segment: Segment, at: Int) {
 
 spec fn has_counted(before: Segment, after: Segment, at: Int) -> Bool {
   after.occupied - before.occupied == after.chunk(at).live_bytes() - before.chunk(at).live_bytes()
+    and after.pins == before.pins + pins_gained(before, after, at)
 }
 
 proof fn recounting(before: Segment, after: Segment, changed: Int, at: Int) {
@@ -243,6 +261,32 @@ proof fn only_live_blocks_count(segment: Segment, from: Int, to: Int) {
     == every at in from..to { not segment.chunk(at).is_live }
 
   if from < to { only_live_blocks_count(segment, from + 1, to) }
+}
+
+proof fn recounting_pins(before: Segment, after: Segment, changed: Int, at: Int) {
+  require after.bytes.size == before.bytes.size and changed < before.bytes.size and at >= 0
+  require every other: Int { other == changed or pins_gained(before, after, other) == 0 }
+  decreases before.bytes.size - at
+  claim after.pins_from(at)
+    == before.pins_from(at) + if at <= changed { pins_gained(before, after, changed) } else { 0 }
+
+  if at < before.bytes.size { recounting_pins(before, after, changed, at + 1) }
+}
+
+proof fn only_pinned_blocks_count(segment: Segment, from: Int) {
+  require from >= 0
+  decreases segment.bytes.size - from
+  claim (segment.pins_from(from) == 0)
+    == every at in from..segment.bytes.size { not segment.chunk(at).is_pinned }
+
+  if from < segment.bytes.size { only_pinned_blocks_count(segment, from + 1) }
+}
+
+pub proof fn pins_are_counted(segment: Segment) {
+  require segment.is_sound()
+  claim (segment.pins == 0) == every at: Offset { not segment.chunk(at).is_pinned }
+
+  only_pinned_blocks_count(segment, 0)
 }
 
 // The live blocks from a boundary on, and one dead one, fit in the rest of the segment.
@@ -320,7 +364,9 @@ proof fn recut_run_is_sound(before: Segment, after: Segment, from: Int, last: In
 
   require has_counted(before, after, from)
   require every at: Int {
-    if from < at < to { not before.chunk(at).is_live and not after.chunk(at).is_live }
+    if from < at < to {
+      not before.chunk(at).is_counted() and not after.chunk(at).is_counted()
+    }
   }
 
   claim after.is_sound()
@@ -337,6 +383,7 @@ proof fn recut_run_is_sound(before: Segment, after: Segment, from: Int, last: In
   }
 
   recounting(before, after, from, 0)
+  recounting_pins(before, after, from, 0)
   prove after.is_tiled() by { recut_run_is_tiled(before, after, from, last, to) }
   prove every at: Int { after.can_look_back_from(at) } by {
     if after.chunk(at).exists() and after.tag_at(at).follows_gap {
