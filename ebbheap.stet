@@ -223,6 +223,7 @@ pub fn EbbHeap.allocate(
   ) else fail :no_room
   if placement is :pinned { _ = reservations.set_pinned(edit @region, address, true) }
   proof region.occupant_is_aligned(@region, address)
+  proof region.payload_is_contents(@region, address)
   hand_out(edit @next_serial, address, @id)
 }
 

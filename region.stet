@@ -89,6 +89,18 @@ internal inline fn Region.place(
   spec uncut = @segments
   rest = @segments[index].carve(at, size, kind, label)
   proof only_one_segment_differs(uncut, @segments, index)
+
+  // These two steps keep the search short, which matters since an importer's claims repeat it.
+  prove address.have_same_states(uncut, @segments)
+  prove every other: Address {
+    other == chunk
+      or chunk_at(@segments, other) == chunk_at(uncut, other)
+      or (other.index() == index
+        and other.offset() == at + span
+        and not chunk_at(uncut, other).exists()
+        and chunk_at(@segments, other).is_gap_of(rest))
+  }
+
   proof pools.other_chunks_dont_matter(@gaps, uncut, @segments)
   proof links_dont_touch_occupants(old @segments, uncut)
   prove every other: Address {
@@ -186,6 +198,7 @@ inline fn Region.merge(edit self, chunk: Address, end: Offset, before: Offset, a
   proof run_has_three_chunks(@segments[index], chunk.offset(), before, after)
   @segments[index].clear(start, end + after - start)
   proof only_one_segment_differs(old @segments, @segments, index)
+  proof merging_a_run(old @segments, @segments, merged, chunk, next, after)
   proof pools.other_chunks_dont_matter(@gaps, old @segments, @segments)
 }
 

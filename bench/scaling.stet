@@ -12,13 +12,14 @@ type Shape =
   | lone_blocks   // Each segment has one small block.
   | full_stayers  // The segments that ought to stay open have no room.
   | stuck_first   // The sparsest segments have a block that fits nowhere else.
+  | some_pinned   // Each has one small block, and one in a hundred is pinned.
 
 // The spans that tile a segment. A negative one is freed.
 fn tiling(shape: Shape, n: Int) -> List<Int> {
   half = segment_size / 2
   match shape {
     :full_stayers if n % 100 == 0 => [half, half]
-    :lone_blocks | :full_stayers => [32, 32 - segment_size]
+    :lone_blocks | :full_stayers | :some_pinned => [32, 32 - segment_size]
     :stuck_first if n % 2 == 0 => [-1024, 2048] + [-992, 32].repeat(125)
     :stuck_first => [-960, 64].repeat(128)
   }
@@ -32,6 +33,7 @@ fn heap_of(shape: Shape) -> EbbHeap {
     for span in tiling(shape, n) {
       block = heap.allocate(span.abs() - 16, label)
       if span < 0 { fillers.push(block) }
+      if shape is :some_pinned and span > 0 and n % 100 == 0 { heap.pin(block) }
     }
   }
 

@@ -4,6 +4,15 @@ part of pools
 pub spec fn Pools.has(self, gap: Address) -> Bool { @unpinned.has(gap) or @pinned.has(gap) }
 
 pub spec fn Pools.is_sound(self, segments: [Segment]) -> Bool {
+  opaque
+
+  claim if result { address.are_sound(segments) }
+  claim if result {
+    every gap: Address {
+      if @has(gap) { chunk_at(segments, gap).kind == :gap }
+    }
+  }
+
   @unpinned.is_sound(segments) and @pinned.is_sound(segments) and every gap: Address {
     if is_in_pinned_segment(segments, gap) { not @unpinned.has(gap) } else { not @pinned.has(gap) }
   }

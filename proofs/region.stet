@@ -181,6 +181,41 @@ proof fn run_has_three_chunks(home: Segment, at: Int, before: Offset, after: Off
   if after > 0 { segment.chunk_is_whole(home, end) }
 }
 
+// A run has become one gap. Its only chunks were at `merged`, `chunk` and `next`. The last had this
+// span, or wasn't in the run if that's 0.
+proof fn merging_a_run(
+  was: [Segment],
+  now: [Segment],
+  merged: Address,
+  chunk: Address,
+  next: Address,
+  span: Offset,
+) {
+  spec (index, start, end) = (chunk.index(), merged.offset(), next.offset() + span)
+
+  require merged.index() == index
+    and next.index() == index
+    and index < was.size
+    and now.size == was.size
+  require start <= chunk.offset() < next.offset()
+  require every other in 0..was.size { other == index or identical(now[other], was[other]) }
+  require every at: Int {
+    if start < at < end and at != chunk.offset() and at != next.offset() {
+      was[index].chunk(at) == Chunk {}
+    }
+  }
+
+  require every at: Int {
+    at == start
+      or now[index].chunk(at) == if start < at < end { Chunk {} } else { was[index].chunk(at) }
+  }
+
+  claim every other: Address {
+    is_gone = other == chunk or (other == next and span > 0)
+    other == merged or chunk_at(now, other) == if is_gone { Chunk {} } else { chunk_at(was, other) }
+  }
+}
+
 spec fn Region.differs_only_in_segment(self, before: Region, index: u32) -> Bool {
   identical(self, Region { ..before, segments: @segments })
     and index < @segments.size
@@ -216,6 +251,7 @@ pub spec fn Region.differs_only_in_contents(self, before: Region, block: Address
 pub proof fn payload_is_contents(region: Region, block: Address) {
   require region.is_sound() and region.occupant(block).kind == :block
   claim region.payload(block) == region.occupant(block).contents
+  claim region.occupant(block).contents.size == region.occupant(block).size
 
   segment.chunk_is_whole(region.segments[block.index()], block.offset())
 }

@@ -23,7 +23,7 @@ hello"
 cat > src/main.stet <<'END'
 must only panic explicitly
 
-import local/ebbheap { Block, EbbHeap, Label, SegmentId }
+import local/ebbheap { Block, EbbHeap, Label, Placement, SegmentId }
 
 fn lend(edit heap: EbbHeap, take memory: List<u8>) -> SegmentId {
   if memory.size != heap.segment_size { panic("the host lends whole segments") }
@@ -47,6 +47,13 @@ fn use_block(edit heap: EbbHeap, block: Block) {
   heap.free(moved)
 }
 
+fn use_pins(edit heap: EbbHeap, block: Block, size: Size, label: Label, placement: Placement) {
+  _ = heap.allocate(size, label, placement)
+  heap.pin(block)
+  _ = (heap.is_pinned(block), heap.pinned_segments())
+  heap.unpin(block)
+}
+
 fn use_segment(edit heap: EbbHeap, id: SegmentId) {
   _ = (heap.is_draining(id), heap.used_bytes_in(id), heap.held_bytes(), heap.segments())
   heap.drain(id)
@@ -62,6 +69,7 @@ fn main() {
   notes = heap.label("notes")
   block = make(edit heap, notes)
   scribble(edit heap, [block], 1, "ink")
+  for placement in Placement.all { use_pins(edit heap, block, 16, notes, placement) }
   use_block(edit heap, block)
   use_segment(edit heap, id)
 }
@@ -95,3 +103,41 @@ fn main() {
 }
 END
 stet prove --thorough
+
+# It can pin and unpin in loops too, and rely on what a pin means.
+cat > src/main.stet <<'END'
+import local/ebbheap { Block, EbbHeap, Label }
+
+fn lend_out(edit heap: EbbHeap, blocks: [Block], label: Label) -> Block {
+  claim if succeeds { heap.is_pinned(result) and not heap.should_move(result) }
+
+  for block in blocks {
+    was_loose = heap.pin(block)
+    for i in 0..heap.bytes(block).size {
+      scratch = heap.allocate(1, label, :kept_apart)
+      heap.pin(scratch)
+      heap.write(block, i, "x")
+      heap.free(scratch)
+    }
+
+    if was_loose and heap.is_pinned(block) { heap.unpin(block) }
+  }
+
+  lent = heap.allocate(16, label, :pinned)
+  heap.write(lent, 0, "x")
+  _ = heap.shrink_to(0)
+  lent
+}
+
+fn main() {
+  var heap = EbbHeap.new(4096)
+  for _ in 0..2 { heap.add_segment(List.filled(4096, u8(0))) }
+  tiles = heap.label("tiles")
+  blocks = [heap.allocate(5, tiles), heap.allocate(9, tiles)]
+  _ = lend_out(edit heap, blocks, tiles)
+  for block in blocks { _ = heap.relocate(block) }
+  Console.print("{heap.pinned_segments().size} {heap.take_emptied().size}")
+}
+END
+stet prove --thorough
+test "$(stet run)" = "1 1"

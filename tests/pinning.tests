@@ -120,3 +120,37 @@ test "a report lists each pinned segment, with just its pinned blocks" {
     == [PinnedSegment { segment: heap.segments()[0], holders: [audio, gpu] }]
   expect heap.progress() == Progress { emptied: [], held_open: [] }
 }
+
+// If each of these calls visited the segment's blocks, this would be far over a test's time limit.
+test "only a segment's first pin and its last visit its blocks" {
+  count = 250_000
+  var heap = heap_of(1, 32 * count)
+  label = heap.label("crowd")
+  blocks = List.filled_by(count, _ => heap.allocate(16, label, :pinned))
+  for block in blocks[1..] { expect heap.unpin(block) }
+  for block in blocks[1..] {
+    expect heap.pin(block)
+    expect heap.is_pinned(block)
+    expect not heap.pin(blocks[0])
+    heap.free(block)
+    expect heap.allocate(16, label, :kept_apart) fails :no_room
+    _ = heap.allocate(16, label)
+  }
+}
+
+// So would this, if a call visited the heap's segments or its gaps.
+test "pinning and placing stay quick among very many segments" {
+  count = 100_000
+  var heap = heap_of(2 * count, 96)
+  label = heap.label("crowd")
+  blocks = List.filled_by(count, _ => heap.allocate(48, label, :pinned))
+  for block in blocks {
+    apart = heap.allocate(16, label, :kept_apart)
+    expect heap.pin(apart)
+    heap.free(apart)
+    expect heap.unpin(block)
+    expect heap.pin(block)
+  }
+
+  expect heap.pinned_segments().size == count
+}
