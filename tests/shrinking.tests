@@ -86,7 +86,7 @@ test "of two equally sparse segments the older drains, though the newer took an 
 }
 
 // With blocks of one size, packing is only counting, so there's just one right answer.
-test "with blocks of one size, just the sparsest and oldest segments drain" (seed: Int) {
+test "with blocks of one size, just the sparsest and oldest unpinned segments drain" (seed: Int) {
   (count, capacity, span) = (12, 4, 48)
   var rng = random.new(seed), heap = heap_of(count, capacity * span)
 
@@ -99,10 +99,15 @@ test "with blocks of one size, just the sparsest and oldest segments drain" (see
   label = heap.label("same")
   blocks = List.filled_by(count * capacity, _ => heap.allocate(span - 16, label))
   share_kept = rng.float()
-  var homes = List<Int>()
+  share_pinned = each(0.0, 0.2)
+  var homes = List<Int>(), pinned = Set<Int>()
   for block in blocks {
     if rng.chance(share_kept) {
       homes.push(heap.segment_of(block).number)
+      if rng.chance(share_pinned) {
+        heap.pin(block)
+        pinned.add(heap.segment_of(block).number)
+      }
     } else {
       heap.free(block)
     }
@@ -112,7 +117,8 @@ test "with blocks of one size, just the sparsest and oldest segments drain" (see
   staying = max(target / heap.segment_size, homes.size.ceil_div(capacity))
   in_order = heap.segments().sorted_by(id => (homes.count(home => home == id.number), id.number))
   _ = heap.shrink_to(target)
-  expect in_order.filter(id => heap.is_draining(id)) == in_order[..count - staying]
+  unpinned = in_order.filter(id => not pinned.has(id.number))
+  expect in_order.filter(id => heap.is_draining(id)) == unpinned.first_items(count - staying)
 }
 
 // Draws a sparse segment whose blocks just fill one long gap in each of the others. Those others
