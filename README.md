@@ -34,25 +34,70 @@ This prints `4096 bytes returned` and `hello`. In demo/main.stet, a busy owner h
 | `EbbHeap.new(segment_size, id)` | Makes a heap with no segments. Its id is a `u16`, from 0 to 65,535, and is 0 if you leave it out. |
 | `add_segment(memory)` | Lends the heap a segment, at any time. |
 | `label(name)` | Returns the label for an owner or a kind of block. |
-| `allocate(size, label)` | Makes a block in the shortest gap that fits, or fails with `:no_room` or `:too_large`. |
+| `allocate(size, label, placement)` | Makes a block, or fails with `:no_room` or `:too_large`. If you leave `placement` out and pin nothing, it gets the shortest gap that fits. |
 | `free(block)` | Frees a block. |
 | `bytes(block)` | Returns its bytes, to read. |
 | `write(block, at, contents)` | Overwrites its bytes from offset `at` on. If they don't all lie within the block, it fails with `OutsideBlock`. |
 | `has(block)` | Says whether a handle is still good. Calls that need a good one fail with `StaleBlock`. |
+| `pin(block)`, `unpin(block)`, `is_pinned(block)`, `pinned_segments()` | Deal with blocks that can't move. See below. |
 | `shrink_to(bytes)` | Starts draining sparse segments, and returns `:on_target` or `:over_by(bytes)`. |
 | `should_move(block)` | Says, in constant time, whether a block is holding a draining segment open. |
 | `relocate(block)` | Copies such a block to its reserved space and returns the replacement. The old handle goes stale. |
 | `progress()` | Lists the emptied segments, and the labels of the blocks that hold the others open. |
 | `take_emptied()` | Takes the emptied segments out, with their memory. |
-| `drain(id)`, `cancel_drain(id)` | Start and stop the drain of a segment that you choose, as when an owner can't move. |
+| `drain(id)`, `cancel_drain(id)` | Start and stop the drain of a segment that you choose. `drain` fails with `:no_room`, `:pinned` or `:unknown_segment`. |
 | `segments()`, `is_draining(id)`, `held_bytes()`, `used_bytes()`, `used_bytes_in(id)` | Say what the heap holds. |
 | `segment_of(block)`, `block.offset()` | Say where a block is. |
 
-A segment's size is a multiple of 16, from 32 bytes to just under 4 GiB. A block takes a 16-byte header and its size rounded up to 16, or 32 bytes at least, so `max_block_size()` is a segment less 16. Outside the segments, the heap keeps its labels, a 12 KB index, and for each segment a small record and a bitmap of 1/128 its size. Neither new blocks nor returned segments are wiped. A handle takes 24 bytes, though an optimized build may pack it into fewer.
+A segment's size is a multiple of 16, from 32 bytes to just under 4 GiB. A block takes a 16-byte header and its size rounded up to 16, or 32 bytes at least, so `max_block_size()` is a segment less 16. Outside the segments, the heap keeps its labels, two 12 KB indexes, and for each segment a small record and a bitmap of 1/128 its size. Neither new blocks nor returned segments are wiped. A handle takes 24 bytes, though an optimized build may pack it into fewer.
 
 If you keep several heaps, give each its own id. A heap treats a handle from one with another id as stale, and its segment id as a returned segment's, and `allocate` panics on its label. **Heaps with the same id aren't told apart,** so one may take the other's handle, label or segment id for its own. That includes any two that were made without an id.
 
 Asking for more memory back doesn't always get as much, since the target affects where space is looked for. With large blocks, `shrink_to(0)` can keep a segment that a milder target would return.
+
+## Pinned blocks
+Pin a block that can't move, as when the host has its address. A segment is *pinned* while it holds a pinned block, and then it can't drain: `drain` fails with `:pinned`, and `shrink_to` passes over it and counts it among those that stay open. So a few scattered pins can hold a whole heap open. To keep them together in a heap that grows on demand, allocate them `:pinned` and everything else `:kept_apart`, and borrow a segment on each `:no_room`.
+
+```stet
+import local/ebbheap { Block, EbbHeap, Label, Placement }
+
+fn allocate_or_grow(edit heap: EbbHeap, size: Size, label: Label, placement: Placement) -> Block {
+  heap.allocate(size, label, placement) catch :no_room {
+    heap.add_segment(List.filled(heap.segment_size, u8(0)))
+    heap.allocate(size, label, placement)
+  }
+}
+
+fn main() {
+  var heap = EbbHeap.new(4096), drafts = List<Block>()
+  gpu = heap.label("gpu")
+  notes = heap.label("notes")
+  for _ in 0..8 {
+    _ = allocate_or_grow(edit heap, 100, gpu, :pinned)
+    drafts.push(allocate_or_grow(edit heap, 3900, notes, :kept_apart))
+  }
+
+  for draft in drafts { heap.free(draft) }
+  _ = heap.shrink_to(0)
+  Console.print("{heap.take_emptied().size} segments returned")
+  for pinned in heap.pinned_segments() {
+    for holder in pinned.holders { Console.print("{pinned.segment} is pinned by {holder.label}") }
+  }
+}
+```
+This prints `8 segments returned` and `segment 0 is pinned by gpu`.
+
+| Placement | The gap that a new block gets, of those in open segments |
+|-|-|
+| `:ordinary`, the default | The shortest that fits in an unpinned segment, or else the shortest that fits in a pinned one. |
+| `:kept_apart` | The shortest that fits in an unpinned segment, and no other. This isn't remembered, so the block's replacement may land in a pinned segment, and its own segment may be pinned later. |
+| `:pinned` | The shortest that fits in a pinned segment, or else the longest in an unpinned one, so that later pinned blocks can join it. The block is pinned from the start. |
+
+- `pin` and `unpin` leave a block where it is, and return whether they changed anything. Pins don't nest. Both fail with `StaleBlock` on a stale handle, of which `is_pinned` is false.
+- `pin` fails with `ShouldMove` if the block is in a draining segment. Relocate it and pin the replacement, or cancel the drain first.
+- You can write to a pinned block as usual, and freeing it ends its pin. A segment that loses its last pin is like any other, but doesn't start to drain until you ask.
+- A replacement gets the shortest gap that fits, whether or not that's in a pinned segment, and isn't pinned.
+- `pinned_segments()` lists the pinned segments in order of number. Each has the labels of its pinned blocks, in order, with their count and bytes.
 
 ## What's proved, and what isn't
 These are proved down to the segments' bytes, for any order of calls, and whatever owners write in their blocks:
@@ -61,15 +106,18 @@ These are proved down to the segments' bytes, for any order of calls, and whatev
 - **Nothing lands in a draining segment.** A new block has the size and label that were asked for, and is in an open segment. So is a replacement, which has the old block's bytes and label.
 - **An advised move succeeds.** Every block in a draining segment has space of its own reserved in an open one, and the advice stands until the block goes or a drain is canceled. `relocate` fails only on a stale handle, always ends, and can panic only if the heap runs out of its 64-bit serial numbers.
 - **The advice is exact.** `should_move` is true just of the live blocks in draining segments, and never panics. `relocate` replaces just those, and otherwise changes nothing.
+- **A pinned block is never in a draining segment,** so it's never advised to move. `drain` fails with `:pinned` just when the segment holds a pinned block, and then changes nothing.
+- **A block is pinned from when you ask until you unpin or free it,** and at no other time. `pin` fails just on a stale handle or a block that should move, and `unpin` just on a stale handle. Each returns whether it changed anything.
+- **A block that's kept apart doesn't land in a pinned segment** when it's allocated.
 - **Only empty segments go back.** `take_emptied` returns just the draining segments that have no live block, each with its own bytes, and the heap lets go of just those.
-- **A report leaves nothing out.** `progress` lists just those as emptied, and every other draining segment as held open, with the label of each block in it.
+- **A report leaves nothing out.** `progress` lists just those as emptied, and every other draining segment as held open, with the label of each block in it. `pinned_segments` lists just the segments that hold a pinned block, with the label of each such block.
 - **A freed or replaced handle stays stale.** `has` is false of it for good, and `bytes`, `write`, `free`, `relocate` and `segment_of` fail with `StaleBlock` just when `has` is false.
 - **Heaps with different ids keep apart.** One's handle is stale in the other, and one's segment is unknown there, so `drain` and `cancel_drain` refuse it and change nothing. Their labels are never equal, and `allocate` never accepts the other's.
-- An `allocate`, `write`, `free` or `relocate` that fails changes nothing. Those four and `should_move` take no memory from the system. `drain` and `cancel_drain` start or stop no other segment's drain, and `shrink_to` stops none.
+- An `allocate`, `write`, `free`, `relocate`, `pin` or `unpin` that fails changes nothing. Those six, `should_move` and `is_pinned` take no memory from the system. `drain` and `cancel_drain` start or stop no other segment's drain, and `shrink_to` stops none.
 
 The claims are in ebbheap.stet and proved.stet, in words that meaning.stet defines. The lemmas are in proofs/.
 
-**Where the proofs stop.** Except for `has`, `write`, `should_move` and `relocate`, they cover the calls that return, and don't rule out a panic or an endless loop. They don't say that free space is ever found, so a heap that refused every block or drain would meet them.
+**Where the proofs stop.** Except for `has`, `write`, `should_move`, `is_pinned` and `relocate`, they cover the calls that return, and don't rule out a panic or an endless loop. They don't say that free space is ever found, so a heap that refused every block or drain would meet them.
 
 **Checked on every call,** with a panic: lent memory has the right size, and a label has this heap's id and is in range. The proofs rely on a few checks too: that a gap that leaves the index is where the index's order says, that a segment is in the right state to be closed, drained or reopened, and that one that's returned is a single gap.
 
@@ -77,17 +125,21 @@ The claims are in ebbheap.stet and proved.stet, in words that meaning.stet defin
 
 | Rule | Test |
 |-|-|
-| The other calls end without a panic. A block gets the shortest gap, and is refused only if none fits. Free neighbors merge. A report names no label that has no block there. Only `take_emptied` lets a segment go. Counts of blocks and bytes, the order of lists, a label's name and `shrink_to`'s result are right. | A model (ebbheap.tests), and a plain list of gaps (gaps.tests) |
-| The sparsest segments drain first, the older of two equals, and no more than the target needs. | An exact answer for blocks of one size (tests/shrinking.tests). With mixed sizes, the model lets a segment be passed over if its blocks might not have fitted. |
+| The other calls end without a panic. A block gets the gap that its placement calls for, and is refused only if there's none. Free neighbors merge. A report names no label that has no block there, and `pinned_segments` leaves out unpinned blocks. Only `take_emptied` lets a segment go. Counts of blocks and bytes, the order of lists, a label's name and `shrink_to`'s result are right. | A model (ebbheap.tests), and a plain list of gaps (gaps.tests) |
+| A replacement gets the shortest gap that fits, in a pinned segment or not. | Drawn heaps (tests/placing.tests and tests/pinning.tests) |
+| The sparsest unpinned segments drain first, the older of two equals, and no more than the target needs. | An exact answer for blocks of one size (tests/shrinking.tests). With mixed sizes, the model lets a segment be passed over if its blocks might not have fitted. |
 | `shrink_to` falls short only if `drain` would refuse every segment that's left. | The model, and drawn heaps whose blocks fit only tightly (tests/shrinking.tests) |
 | `should_move` takes constant time. It has no loop and no search. | It's asked among 250,000 blocks in one segment, and among 500,000 segments and 200,000 labels (tests/draining.tests). |
-| `shrink_to` costs about as much as a visit to the blocks. | Three heaps of 4,000 segments, timed against `progress` (test/scaling.sh) |
+| `is_pinned` takes constant time. Of the calls that pin, unpin, allocate and free, only a segment's first pin and its last visit its blocks. | They're made among 250,000 blocks in one segment, and among 200,000 segments (tests/pinning.tests). |
+| `shrink_to` costs about as much as a visit to the blocks. | Four heaps of 4,000 segments, timed against `progress` (test/scaling.sh) |
 | Lent memory is never copied on its way in or out. | What `add_segment` and `take_emptied` ask the system for is counted (tests/lending.tests). |
 | A write's time doesn't grow with the rest of its block. | A million small writes to a block of 16 MiB (tests/blocks.tests) |
-| A program that has claims, or must only panic explicitly, can write as often as it likes with no proof step for the heap's sake. No call lends part of the heap to edit, which the compiler checks. | Programs that import the package (test/writer.sh and test/importer.sh) |
+| A program that has claims, or must only panic explicitly, can write, pin and unpin as often as it likes with no proof step for the heap's sake. No call lends part of the heap to edit, which the compiler checks. | Programs that import the package (test/writer.sh and test/importer.sh) |
 
 ## Speed
-The work in `allocate` and `free` doesn't grow with the number of blocks. `shrink_to`, `drain`, `cancel_drain` and `progress` visit the blocks of the segments concerned, and use scratch lists for one segment's blocks at a time. `shrink_to`, `progress` and `take_emptied` also sort a list of all the segments.
+The work in `allocate`, `free`, `pin` and `unpin` doesn't grow with the number of blocks or segments, except that a call that gives a segment its first pin, or takes its last, visits that segment's blocks and the space that's reserved in it. So pinning and unpinning a segment's only pinned block pays for that each time.
+
+`shrink_to`, `drain`, `cancel_drain`, `progress` and `pinned_segments` visit the blocks of the segments concerned, and use scratch lists for one segment's blocks at a time. `shrink_to`, `progress`, `pinned_segments` and `take_emptied` also sort a list of all the segments.
 
 Each `write` checks its handle, so write a run of bytes in one call where you can. `contents` can't borrow from the same heap, so pass `copy heap.bytes(other)`, or go through an array to take no memory from the system.
 

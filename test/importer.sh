@@ -11,12 +11,22 @@ cd app
 rm -f src/*.tests
 stet add "$package" local/ebbheap
 
-# README.md's example mustn't be left with the package's proofs, as happens if a `pub` function has
+# Prints the nth program in README.md.
+example() {
+  awk -v n="$1" '/^```$/ { inside = 0 } inside; /^```stet/ { inside = (++seen == n) }' "$package/README.md"
+}
+
+# README.md's examples mustn't be left with the package's proofs, as happens if a `pub` function has
 # a `proved require`.
-sed -n '/^```stet/,/^```$/p' "$package/README.md" | grep -v '^```' > src/main.stet
+example 1 > src/main.stet
 stet prove
 test "$(stet run)" = "4096 bytes returned
 hello"
+
+example 2 > src/main.stet
+stet prove
+test "$(stet run)" = "8 segments returned
+segment 0 is pinned by gpu"
 
 # A program that has to prove its guards can make every call, knowing nothing of its arguments. So
 # no `require` may ask for what a caller can't test.
