@@ -216,7 +216,6 @@ internal fn Region.close(edit self, index: u32) -> ignorable Offset {
   var longest: Offset = 0, at: Offset = 0
   while at < end {
     invariant @gaps.is_sound(@segments) and gaps.differ_only_in_links(closed, @segments)
-    invariant closed[index].is_boundary(at)
     invariant every gap: Address {
       @gaps.has(gap) == ((old @gaps).has(gap) and not is_before(gap, index, at))
     }
@@ -247,7 +246,6 @@ internal fn Region.reopen(edit self, index: u32) {
   var at: Offset = 0
   while at < end {
     invariant @gaps.is_sound(@segments) and gaps.differ_only_in_links(opened, @segments)
-    invariant opened[index].is_boundary(at)
     invariant every gap: Address {
       @gaps.has(gap)
         == ((old @gaps).has(gap) or (is_before(gap, index, at) and is_usable(opened, gap)))
@@ -339,7 +337,6 @@ internal inline fn Region.write(edit self, block: Address, from: Int, contents: 
   claim @differs_only_at(old self, block)
   claim @occupant(block) == (old self).occupant(block).with_written(from, contents)
 
-  prove @segments[block.index()].chunk(block.offset()) == @occupant(block)
   @segments[block.index()].write(block.offset(), from, contents)
   proof edit_stays_in_occupant(old self, self, block)
 }

@@ -139,11 +139,7 @@ fn release_all(edit region: Region, rooms: [Address]) {
   proved require every room in rooms { region.occupant(room).kind == :reserved }
   claim has_lost(old region, region, rooms)
 
-  for i, room in reverse rooms {
-    invariant has_lost(old region, region, rooms[i..])
-
-    region.release(room)
-  }
+  for room in reverse rooms { region.release(room) }
 }
 
 fn book_all(edit region: Region, occupants: [Address], rooms: [Address]) {

@@ -286,6 +286,7 @@ pub proof fn pins_are_counted(segment: Segment) {
   require segment.is_sound()
   claim (segment.pins == 0) == every at: Offset { not segment.chunk(at).is_pinned }
 
+  // A sound segment's `pins` is the count from its start.
   only_pinned_blocks_count(segment, 0)
 }
 
