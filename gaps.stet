@@ -207,6 +207,8 @@ inline fn tree_depth(span: Offset) -> Int {
 inline fn bin_of(span: Offset) -> Int {
   claim 0 <= result < bin_count and (result >= 2 * row_size) == (span >= min_tree_span)
 
+  // The general case would give the same bin, but this saves 5% of a free and an allocation.
+  if span < min_tree_span { return span / granule }
   depth = tree_depth(span)
   depth * row_size + ((span / granule) >> depth)
 }
