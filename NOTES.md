@@ -1,13 +1,10 @@
 # Notes
 
 ## Open questions
-- **What is the region?** Taken to be equal-sized buffers that the host lends one at a time, and gets back one at a time. So a block can't be larger than a segment, whose size the caller chooses.
-- **What if a shrink can be met only in part?** The heap drains what it can, and says how far short that leaves it.
-- **Does space that was "found" stay found?** Taken to be so. It's reserved, and a new block is refused sooner than take it.
-- **Does reserved space count among "that segment's blocks", which a first pin or a last unpinning may visit?** Taken to be so. The call steps over each reservation in the segment, as it does each block.
+- **May a block grow while its segment is draining?** Taken to be so, as long as space for its new size can be reserved in an open segment. If it can't, rule 3 comes first, and the resize fails with `:no_room` although a gap follows the block.
 
 ## Rules that must always hold
-1. My block stays where it is, with the bytes that I wrote, until I ask to move it or free it.
+1. My block stays where it is, with the bytes that I wrote, until I ask to move it, free it or trim those bytes off.
 2. Neither a new block nor a replacement lands in a draining segment.
 3. A segment starts draining only once every block in it has space elsewhere, so a move that I was advised to make never fails, however long I wait.
 4. A segment goes back to the host only when it holds no live bytes.
@@ -19,9 +16,15 @@
 10. The memory that the host lends is never copied on its way in or out.
 11. A pinned block is never in a draining segment, so I'm never advised to move it.
 12. A block is pinned from when I ask until I unpin or free it, and at no other time.
-13. Pinning, unpinning, allocating and freeing take no memory from the system, change nothing when they fail, and leave me nothing to prove about the heap's insides.
+13. Pinning, unpinning, allocating, resizing and freeing take no memory from the system, change nothing when they fail, and leave me nothing to prove about the heap's insides.
+14. Resizing never moves my block, and never changes the bytes that it keeps, or any other block's.
+15. Making my block smaller always succeeds.
 
 ## Other rules
+- The region is equal-sized buffers that the host lends one at a time, and gets back one at a time. So a block can't be larger than a segment, whose size the caller chooses.
+- If a shrink can be met only in part, the heap drains what it can, and says how far short that leaves it.
+- Space that was found for a block stays found. It's reserved, and a new block, or another that's growing, is refused sooner than take it.
+- Reserved space counts among the blocks of a segment that a first pin or a last unpinning may visit.
 - Space is looked for one segment at a time, largest block first, each in the shortest gap that fits. So a drain can be refused although some cleverer packing exists.
 - A shrink prefers space in the segments that are to stay. A block that fits in none of them gets space in the least sparse of the others that has it, which may then have to stay too.
 - A shrink falls short of its target only if `drain` would refuse every segment that's still open.
@@ -37,6 +40,7 @@
 - A segment with space reserved in it can be pinned, and the replacements still land there.
 - A new block is ordinary, kept apart or pinned, and never two of those. One that's larger than a segment can hold fails with `:too_large`, whichever it is.
 - Relocating a block that needn't move returns the same handle.
+- A resize never starts or cancels a drain, and never moves the space that's reserved for another block.
 - A write through a stale handle fails with `StaleBlock`, whatever its offset. A write of no bytes may be at any offset from 0 to the block's size.
 - Another heap's label panics in `allocate` even if the block is too large or there's no room for it.
 - A segment id prints as its number alone, without its heap's id.
