@@ -77,7 +77,7 @@ AllocateError is Shown {
   fn text(self) -> Text {
     match self {
       :too_large => "the block and its header are larger than the heap's segment_size"
-      :no_room => "no open segment has room for the block"
+      :no_room => "there's no room for a block of that size where it would have to go"
     }
   }
 }

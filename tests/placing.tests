@@ -1,4 +1,4 @@
-import ebbheap { Block, EbbHeap, Placement }
+import ebbheap { AllocateError, Block, EbbHeap, Placement }
 import ./helpers { Scene, dirty_memory, one_block_each, scene, usual_heap }
 
 // Makes a block, and returns the number of its segment.
@@ -119,4 +119,13 @@ test "a heap that grows on demand keeps one block in a hundred in three segments
   for (block, home) in stuck {
     expect heap.is_pinned(block) and heap.segment_of(block) == home
   }
+}
+
+test "the message for :no_room doesn't deny the room in a pinned segment" {
+  var s = scene(["a..."])
+  s.heap.pin(s.blocks[0])
+  expect home_of_new(edit s, 16, :kept_apart) fails :no_room
+  expect s.has_room_for(1)
+  expect "{AllocateError.no_room}"
+    == "there's no room for a block of that size where it would have to go"
 }
