@@ -355,6 +355,46 @@ internal inline fn Segment.gap_after(self, end: Offset) -> Offset {
   if end < @bytes.size and (@tag(end) & kind_mask) == Int(Kind.gap) { @size(end) } else { 0 }
 }
 
+// Gives a block or a reserved chunk another size, which has to fit in its own span and the gap
+// after it. Returns the span of the gap that's then left after it.
+internal fn Segment.resize(edit self, at: Offset, size: Offset) -> Offset {
+  spec was = (old self).chunk(at)
+
+  proved require @is_sound() and @chunk(at).is_occupant()
+  claim @is_sound() and @state == old @state and @pins == old @pins
+  claim result == (old self).reach(at) - padded(size)
+  claim @chunk(at).is_resized(was, size)
+  claim every other: Int {
+    if result > 0 and other == at + padded(size) {
+      @chunk(other).is_gap_of(result)
+    } else if at < other < at + (old self).reach(at) {
+      @chunk(other) == Chunk {}
+    } else {
+      other == at or @chunk(other) == (old self).chunk(other)
+    }
+  }
+
+  proof chunk_is_whole(self, at)
+  old_end = at + span_for(@size(at))
+  limit = old_end + @gap_after(old_end)
+  end = at + span_for(size)
+  rest: Offset = limit - end
+  if rest == 0 and limit < @bytes.size { @set_follows_gap(limit, false) }
+
+  spec whole = self
+  if @is_live(at) { @occupied += end - old_end }
+  put32(edit @bytes, at, u32(size))
+  @starts = proof_only(@starts.filter(start => start <= at or start >= limit))
+  if rest > 0 {
+    @write_gap(end, rest)
+    @starts = proof_only(@starts.with_key(end))
+  }
+
+  proof recut_run_is_sound(whole, self, at, if rest > 0 { end } else { at }, limit)
+  if rest > 0 and limit < @bytes.size { @set_follows_gap(limit, true) }
+  rest
+}
+
 // Turns a run of chunks into one gap. The run has to include any gap on either side.
 internal inline fn Segment.clear(edit self, at: Offset, span: Offset) {
   proved require @is_sound() and @chunk(at).exists() and span > 0 and @is_boundary(at + span)

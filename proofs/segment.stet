@@ -49,6 +49,12 @@ pub spec fn Chunk.with_written(self, from: Int, written: [u8]) -> Chunk {
   Chunk { ..self, contents: @contents[..from] + written + @contents[to..] }
 }
 
+// The same chunk with another size, and the same bytes up to the smaller of the two.
+pub spec fn Chunk.is_resized(self, was: Chunk, size: Int) -> Bool {
+  kept = min(@contents.size, was.contents.size)
+  self == Chunk { ..was, size, contents: @contents } and @contents[..kept] == was.contents[..kept]
+}
+
 // A link has to end before the span that's repeated in the gap's last four bytes.
 pub spec fn Chunk.has_link(self, which: Link) -> Bool { @kind == :gap and which.at + 12 <= @size }
 
@@ -130,6 +136,12 @@ pub spec fn Segment.chunk(self, at: Int) -> Chunk {
 pub spec fn Segment.is_boundary(self, at: Int) -> Bool { at == @bytes.size or @chunk(at).exists() }
 
 spec fn Segment.end_of(self, at: Int) -> Int { at + @chunk(at).span() }
+
+// The span of a chunk together with the gap that directly follows it, if one does.
+pub spec fn Segment.reach(self, at: Int) -> Int {
+  next = @chunk(@end_of(at))
+  @chunk(at).span() + if next.kind == :gap { next.size } else { 0 }
+}
 
 // The chunk lies within the segment, and the next one starts just where it ends.
 spec fn Segment.is_whole_at(self, at: Int) -> Bool {
