@@ -11,7 +11,7 @@ import ./address { Address }
 import ./pools { Search }
 import ./region { Region }
 import ./reservations
-import ./segment { Chunk, LabelIndex, State, granule, header_size, min_span }
+import ./segment { Chunk, LabelIndex, State, granule, header_size, min_span, padded }
 
 // A block's header has 32 bits for a size, which sets the upper limit.
 pub type SegmentSize = Int where min_span <= it < 1 << 32 and it % granule == 0
@@ -67,7 +67,9 @@ pub data Holder { label: Text, blocks: Size, bytes: Size }
 // A segment that's the host's again. The memory is the very list that was lent, and isn't wiped.
 pub data Returned { segment: SegmentId, memory: List<u8> }
 
+// Why a block can't be made, or resized.
 pub type AllocateError = too_large | no_room
+
 pub type DrainError = no_room | unknown_segment | pinned
 pub data StaleBlock {}
 pub data OutsideBlock {}
@@ -119,7 +121,7 @@ pub unique type EbbHeap {
   // blocks.
   claim is_sound(@region, @next_serial, @segment_numbers.size)
   // No block moves or changes unless its owner asks. The exceptions claim that of all the others.
-  claim every pub method except [allocate, free, relocate, write] {
+  claim every pub method except [allocate, free, relocate, resize, write] {
     every block: Block { @keeps(old self, block) }
   }
   // A freed or replaced handle stays stale. Having no exceptions, this also refuses any method that
@@ -252,6 +254,37 @@ pub fn EbbHeap.free(edit self, block: Block) fails StaleBlock {
 
   if not @has(block) { fail StaleBlock {} }
   reservations.remove_block(edit @region, block.address)
+}
+
+// Changes a block's size where it is. It grows into its own padding and then into the gap that
+// directly follows it, and the added bytes are whatever was there before. A block that should move
+// can grow only if space for its new size can be reserved too.
+pub fn EbbHeap.resize(edit self, block: Block, size: Size) fails StaleBlock | AllocateError {
+  spec was = (old self).record(block)
+  spec fits = (old self).has(block) and padded(size) <= (old @region).reach(block.address)
+
+  claim (fails StaleBlock) == not (old self).has(block)
+  claim (fails :too_large) == ((old self).has(block) and size + 16 > @segment_size)
+  claim if (old self).has(block) and padded(size) <= was.span() { succeeds }
+  claim if fails :no_room { not fits or (old self).is_holding_open(block) }
+  claim if succeeds {
+    fits and @record(block).is_resized(was, size) and @bytes(block).size == size
+  }
+
+  claim every other: Block { other == block or @keeps(old self, other) }
+  claim every handle: Block { @has_expired(handle) == (old self).has_expired(handle) }
+  claim every handle: Block {
+    @is_holding_open(handle) == (old self).is_holding_open(handle)
+  }
+
+  claim every id: SegmentId { @state_of(id) == (old self).state_of(id) }
+  claim identical(self, EbbHeap { ..old self, region: @region })
+  claim if fails or size == was.size { identical(self, old self) }
+  claim never allocates
+
+  if not @has(block) { fail StaleBlock {} }
+  if size > @max_block_size() { fail AllocateError.too_large }
+  if not reservations.resize_block(edit @region, block.address, size) { fail AllocateError.no_room }
 }
 
 // Whether the handle is this heap's, and is still good.

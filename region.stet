@@ -5,7 +5,9 @@ part proofs/region
 import ./address { Address, chunk_at }
 import ./gaps
 import ./pools { Pools, Search }
-import ./segment { Chunk, Kind, LabelIndex, Offset, Segment, State, granule, min_span, span_for }
+import ./segment {
+  Chunk, Kind, LabelIndex, Offset, Segment, State, granule, min_span, padded, span_for,
+}
 
 pub type Region {
   pub readonly segments: List<Segment>,
@@ -111,6 +113,30 @@ internal inline fn Region.place(
   @gaps.add(edit @segments, Address.at(index, at + span), rest)
   proof links_dont_touch_occupants(cut, @segments)
   chunk
+}
+
+internal fn Region.can_resize(self, chunk: Address, size: Offset) -> Bool {
+  proved require @is_sound() and @occupant(chunk).exists()
+  claim result == (padded(size) <= @reach(chunk))
+
+  (end, _, after) = @surroundings(chunk)
+  chunk.offset() + span_for(size) <= end + after
+}
+
+// Changes a chunk's size where it is. It takes from the gap after it, or gives to that.
+internal fn Region.resize(edit self, chunk: Address, size: Offset) {
+  proved require @is_sound() and @occupant(chunk).exists() and padded(size) <= @reach(chunk)
+  claim @differs_only_at(old self, chunk)
+  claim @occupant(chunk).is_resized((old self).occupant(chunk), size)
+
+  (index, at) = (chunk.index(), chunk.offset())
+  (end, _, after) = @surroundings(chunk)
+  is_listed = @home(chunk).state is :open
+  if is_listed { @gaps.remove(edit @segments, Address.at(index, end), after) }
+  rest = @segments[index].resize(at, size)
+  if is_listed {
+    @gaps.add(edit @segments, Address.at(index, at + span_for(size)), rest)
+  }
 }
 
 // Turns a chunk into a gap, and merges that with the gaps beside it.

@@ -6,7 +6,7 @@ part proofs/reservations
 import ./address { Address }
 import ./pools { Search }
 import ./region { Region }
-import ./segment { Chunk, LabelIndex, Offset, span_for }
+import ./segment { Chunk, LabelIndex, Offset, padded, span_for }
 import ./shortlist { Shortlist }
 
 // Tries to start draining each of these open segments in turn, and returns how many it started.
@@ -256,6 +256,33 @@ internal inline fn remove_block(edit region: Region, block: Address) {
   if region.is_pinned(block) { region.set_pinned(block, false) }
   region.set_live(block, false)
   region.release(block)
+}
+
+// Resizes a block where it is, and its room if it has one. If there's no space for either, it
+// changes nothing and returns false.
+internal fn resize_block(edit region: Region, block: Address, size: Offset) -> Bool {
+  spec was = block_at(old region, block)
+  spec fits = padded(size) <= (old region).reach(block)
+
+  proved require are_sound(region) and block_at(region, block).exists()
+  claim are_sound(region) and have_same_states(old region, region)
+  claim if result { fits and block_at(region, block).is_resized(was, size) }
+  claim if padded(size) <= was.span() or (fits and region.state(block.index()) is :open) { result }
+  claim if not result or size == was.size { identical(region, old region) }
+  claim every other: Address {
+    other == block or block_at(region, other) == block_at(old region, other)
+  }
+
+  if size == region.home(block).size(block.offset()) { return true }
+  if not region.can_resize(block, size) { return false }
+  if region.home(block).state is :draining {
+    room = room_for(region, block)
+    if not region.can_resize(room, size) { return false }
+    region.resize(room, size)
+  }
+
+  region.resize(block, size)
+  true
 }
 
 // Returns whether that changed anything.

@@ -19,6 +19,15 @@ spec fn occupant_at(segments: [Segment], address: Address) -> Chunk {
   if chunk.is_occupant() { chunk } else { Chunk {} }
 }
 
+// The span of an occupant together with the gap that directly follows it, if one does.
+pub spec fn Region.reach(self, address: Address) -> Int {
+  if address.index() < @segments.size {
+    @segments[address.index()].reach(address.offset())
+  } else {
+    0
+  }
+}
+
 pub spec fn Region.is_sound(self) -> Bool {
   opaque
   @gaps.is_sound(@segments)

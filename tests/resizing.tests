@@ -1,0 +1,146 @@
+import ebbheap { Block, EbbHeap, Holder, OutsideBlock, StaleBlock }
+import ./helpers { dirty_memory, draining, heap_of, one_block_each, scene }
+
+fn block_holding(edit heap: EbbHeap, word: Str) -> Block {
+  label = heap.label("words")
+  block = heap.allocate(word.size, label)
+  heap.write(block, 0, word)
+  block
+}
+
+test "a trimmed block keeps its first bytes, and the rest is free at once" {
+  var heap = heap_of(1, 256)
+  label = heap.label("words")
+  block = heap.allocate(100, label)
+  heap.write(block, 0, "hello world")
+  expect heap.used_bytes() == 128
+
+  heap.resize(block, 5)
+  expect heap.bytes(block) == "hello" and heap.used_bytes() == 32
+  expect heap.write(block, 5, "x") fails OutsideBlock {}
+  expect heap.allocate(208, label).offset() == 48
+}
+
+test "a block can grow to fill its segment, and be trimmed to nothing" {
+  var heap = heap_of(1, 256)
+  label = heap.label("words")
+  block = block_holding(edit heap, "hello")
+  heap.resize(block, 240)
+  heap.write(block, 239, "x")
+  expect heap.bytes(block).starts_with("hello") and heap.used_bytes() == 256
+  expect heap.allocate(0, label) fails :no_room
+
+  whole = copy heap.bytes(block)
+  expect heap.resize(block, each(241, 1 << 32, 1 << 56)) fails :too_large
+  expect heap.bytes(block) == whole and heap.used_bytes() == 256
+  heap.resize(block, 240)
+  expect heap.bytes(block) == whole and heap.used_bytes() == 256
+
+  heap.resize(block, 0)
+  expect heap.has(block) and heap.used_bytes() == 32
+}
+
+test "a block grows into its padding, but not into its neighbor" {
+  var heap = heap_of(1, 256)
+  first = block_holding(edit heap, "hello")
+  second = block_holding(edit heap, "world")
+  heap.resize(first, 16)
+  expect heap.resize(first, 17) fails :no_room
+  expect heap.held_bytes() - heap.used_bytes() == 192
+  expect heap.bytes(first).size == 16 and heap.bytes(second) == "world"
+}
+
+test "a block grows into the gap after it, and not the one before" {
+  var heap = heap_of(1, 256)
+  label = heap.label("quarters")
+  blocks = List.filled_by(4, _ => heap.allocate(48, label))
+  heap.free(blocks[0])
+  heap.free(blocks[2])
+  expect heap.resize(blocks[1], 113) fails :no_room
+  for (size, used) in [(112, 192), (96, 176), (112, 192)] {
+    heap.resize(blocks[1], size)
+    expect heap.used_bytes() == used and blocks[1].offset() == 80
+  }
+
+  heap.free(blocks[1])
+  heap.free(blocks[3])
+  expect heap.allocate(240, label).offset() == 16
+}
+
+test "a resized block keeps its pin, and what it gives up is in a pinned segment" {
+  var heap = heap_of(1, 256)
+  gpu = heap.label("gpu")
+  block = heap.allocate(5, gpu, :pinned)
+  heap.resize(block, 100)
+  expect heap.is_pinned(block)
+  expect heap.pinned_segments().flat_map(pinned => pinned.holders)
+    == [Holder { label: "gpu", blocks: 1, bytes: 100 }]
+
+  heap.resize(block, 20)
+  expect heap.allocate(16, gpu, :kept_apart) fails :no_room
+  expect heap.allocate(16, gpu, :pinned).offset() == 64
+}
+
+test "neither a freed handle nor another heap's resizes a block" {
+  var heap = heap_of(1, 256), other = EbbHeap.new(256, id: 1)
+  freed = block_holding(edit heap, "first")
+  heap.free(freed)
+  heir = block_holding(edit heap, "hello")
+  expect heir.offset() == freed.offset()
+
+  // This has the heir's place and serial number.
+  other.add_segment(dirty_memory(256))
+  other_freed = block_holding(edit other, "first")
+  other.free(other_freed)
+  foreign = block_holding(edit other, "world")
+
+  expect heap.resize(each(freed, foreign), each(0, 5, 241)) fails StaleBlock {}
+  expect heap.bytes(heir) == "hello"
+}
+
+test "a shrink goes by a block's new size" {
+  var s = one_block_each([160, 160])
+  expect s.heap.shrink_to(256) == :over_by(256) and draining(s).is_empty()
+
+  contents = List.filled_by(160, n => u8(n))
+  s.heap.write(s.blocks[1], 0, contents)
+  s.heap.resize(s.blocks[1], 64)
+  expect s.heap.shrink_to(256) == :on_target
+  expect s.move_all() == [0, 0]
+  expect s.heap.bytes(s.blocks[1]) == contents[..64] and s.blocks[1].offset() == 192
+  expect s.heap.take_emptied().map(back => back.segment.number) == [1]
+}
+
+test "a block doesn't grow into space that's reserved for another" {
+  var s = scene(["a...", "b..."])
+  s.heap.drain(s.segments[0])
+  expect s.heap.resize(s.blocks[1], 17) fails :no_room
+  s.heap.cancel_drain(s.segments[0])
+  s.heap.resize(s.blocks[1], 112)
+}
+
+test "trimming a block that should move frees reserved space, and none in its own segment" {
+  var s = scene(["aaa.", "b..."])
+  s.heap.drain(s.segments[0])
+  s.heap.resize(s.blocks[0], 5)
+  expect s.advice() == [true, false]
+  expect s.heap.progress().held_open.flat_map(held => held.holders)
+    == [Holder { label: "a", blocks: 1, bytes: 5 }]
+  expect s.has_room_for(2)
+  expect not s.has_room_for(3)
+  expect s.move_all() == [1, 1]
+  expect s.heap.bytes(s.blocks[0]) == "aaaaa" and s.heap.take_emptied().size == 1
+}
+
+test "a block that should move grows only as far as space can be reserved for it" {
+  var s = scene(["a...", "bb.."])
+  s.heap.drain(s.segments[0])
+  expect s.heap.resize(s.blocks[0], 49) fails :no_room
+  expect s.heap.bytes(s.blocks[0]).size == 16 and s.has_room_for(1)
+
+  s.heap.resize(s.blocks[0], 48)
+  s.heap.write(s.blocks[0], 16, "z".repeat(32))
+  expect not s.has_room_for(1)
+  expect s.move_all() == [1, 1]
+  expect s.heap.bytes(s.blocks[0]) == "a".repeat(16) + "z".repeat(32)
+}
