@@ -115,6 +115,16 @@ internal inline fn Region.place(
   chunk
 }
 
+// Whether there would be a gap for this size, if a chunk in an open segment were released.
+internal fn Region.can_place_instead_of(self, chunk: Address, size: Offset) -> Bool {
+  proved require @is_sound() and @occupant(chunk).exists()
+
+  span = span_for(size)
+  (end, before, after) = @surroundings(chunk)
+  chunk.offset() - before + span <= end + after
+    or @gaps.find(@segments, span, :anywhere) is not none
+}
+
 internal fn Region.can_resize(self, chunk: Address, size: Offset) -> Bool {
   proved require @is_sound() and @occupant(chunk).exists()
   claim result == (padded(size) <= @reach(chunk))

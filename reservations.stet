@@ -275,13 +275,37 @@ internal fn resize_block(edit region: Region, block: Address, size: Offset) -> B
 
   if size == region.home(block).size(block.offset()) { return true }
   if not region.can_resize(block, size) { return false }
-  if region.home(block).state is :draining {
-    room = room_for(region, block)
-    if not region.can_resize(room, size) { return false }
-    region.resize(room, size)
+  has_room = region.home(block).state is :draining
+  if has_room and not resize_room(edit region, block, size) { return false }
+  region.resize(block, size)
+  true
+}
+
+// Gives a guest a room of another size, in the same place if it fits there.
+fn resize_room(edit region: Region, guest: Address, size: Offset) -> Bool {
+  proved require are_sound(region) and is_guest(region, guest, [])
+  claim if result {
+    has_resized_room(old region, region, guest, size)
+  } else {
+    identical(region, old region)
   }
 
-  region.resize(block, size)
+  claim if padded(size) <= (old region).occupant(guest).span() { result }
+
+  room = room_for(region, guest)
+  if region.can_resize(room, size) {
+    region.resize(room, size)
+    return true
+  }
+
+  // The old room goes first, since the new one may need its space.
+  if not region.can_place_instead_of(room, size) { return false }
+  (_, label) = region.size_and_label(guest)
+  serial = region.stamp(room)
+  region.set_stamp(guest, serial)
+  region.release(room)
+  larger = region.place(size, :reserved, label, :anywhere) else panic("a gap was just found")
+  book(edit region, guest, larger)
   true
 }
 

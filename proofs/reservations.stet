@@ -191,6 +191,23 @@ spec fn has_booked(before: Region, after: Region, occupant: Address, room: Addre
     }
 }
 
+// The guest has a room of this size in place of its old one, and hasn't been resized itself yet.
+spec fn has_resized_room(before: Region, after: Region, guest: Address, size: Int) -> Bool {
+  (old_room, room) = (Address(before.occupant(guest).stamp), Address(after.occupant(guest).stamp))
+  after.is_sound()
+    and have_same_states(before, after)
+    and after.occupant(guest) == Chunk { ..before.occupant(guest), stamp: u64(room) }
+    and after.occupant(room).is_new(:reserved, size, before.occupant(guest).label)
+    and after.occupant(room).stamp == before.occupant(old_room).stamp
+    and after.occupant(room).guest == u64(guest)
+    and after.state(room.index()) is :open
+    and (room == old_room
+      or (before.occupant(room) == Chunk {} and after.occupant(old_room) == Chunk {}))
+    and every at: Address {
+      at == guest or at == room or at == old_room or after.occupant(at) == before.occupant(at)
+    }
+}
+
 proof fn closing_doesnt_matter(before: Region, after: Region) {
   require are_sound_or_closed(before) and after.is_sound()
   require every at: Address { after.occupant(at) == before.occupant(at) }

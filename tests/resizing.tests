@@ -144,3 +144,42 @@ test "a block that should move grows only as far as space can be reserved for it
   expect s.move_all() == [1, 1]
   expect s.heap.bytes(s.blocks[0]) == "a".repeat(16) + "z".repeat(32)
 }
+
+test "reserved space that's hemmed in moves to the shortest gap that fits the new size" {
+  var s = scene(["a.....", "bbbbb.", "cc....", "ddd..."])
+  if each(false, true) { s.heap.pin(s.blocks[3]) }
+  s.heap.drain(s.segments[0])  // The best fit for a is beside b.
+  s.heap.resize(s.blocks[0], 48)
+  s.heap.resize(s.blocks[1], 176)
+  expect s.move_all() == [3, 1, 2, 3]
+  expect s.heap.bytes(s.blocks[0]).size == 48
+    and s.heap.bytes(s.blocks[0]).starts_with("a".repeat(16))
+}
+
+test "reserved space can grow into the gaps on both its sides" {
+  var s = scene(["a....", "bbc.."])
+  s.heap.drain(s.segments[0])
+  s.heap.free(s.blocks.remove(2))
+  expect s.heap.resize(s.blocks[0], 81) fails :no_room
+  s.heap.resize(s.blocks[0], 80)
+  expect s.move_all() == [1, 1] and s.blocks[0].offset() == 80
+}
+
+test "a block that's hemmed in gets no more reserved space" {
+  var s = scene(["ab..", "...."])
+  s.heap.drain(s.segments[0])
+  expect s.heap.resize(s.blocks[0], 48) fails :no_room
+  expect s.has_room_for(2)
+}
+
+test "a block keeps its handle and its new size when its drain is canceled" {
+  var s = scene(["a...", "bbb.", "...."])
+  s.heap.drain(s.segments[0])
+  s.heap.resize(s.blocks[0], 48)
+  s.heap.cancel_drain(s.segments[0])
+  expect s.heap.bytes(s.blocks[0]).size == 48 and s.has_room_for(4)
+
+  label = s.heap.label("next")
+  next = s.heap.allocate(48, label)
+  expect s.heap.segment_of(next) == s.segments[0] and next.offset() == 80
+}
