@@ -31,6 +31,7 @@ type Step =
   | allocate(u8, Placement)
   | free(u8)
   | write(u8)
+  | resize(u8)
   | relocate(u8)
   | pin(u8)
   | unpin(u8)
@@ -54,6 +55,7 @@ fn Trial.run(edit self, step: Step) {
       @allocate(Int(n).pow(4) * @heap.segment_size / Int(255).pow(4), placement)
     :free(n) => if @kept.size > 0 { @free(n % @kept.size) }
     :write(n) => if @kept.size > 0 { @write(n % @kept.size) }
+    :resize(n) => if @kept.size > 0 { @resize(n % @kept.size) }
     :relocate(n) => if @kept.size > 0 { @relocate(n % @kept.size) }
     :pin(n) => if @kept.size > 0 { @pin(n % @kept.size) }
     :unpin(n) => if @kept.size > 0 { @unpin(@next_pinned(n % @kept.size)) }
@@ -152,6 +154,48 @@ fn Trial.write(edit self, i: Int) {
 
   @heap.write(kept.block, at, written)
   for n, byte in written { kept.contents[at + n] = byte }
+}
+
+// Asks for any size up to a little more than there's space for, and often for one near that limit.
+fn Trial.resize(edit self, i: Int) {
+  kept = @kept[i]
+  reach = reach_at(@layout()[kept.segment.index], kept.offset - 16)
+  size = if @rng.chance(0.3) { reach - @rng.below(33) } else { @rng.below(reach) }
+  for block in @stale { expect @heap.resize(block, size) fails StaleBlock {} }
+
+  memory = @heap.region.segments.map(home => home.bytes)
+  if size + 16 > @heap.segment_size {
+    expect @heap.resize(kept.block, size) fails :too_large
+  } else if footprint(size) > reach or not @could_still_move(kept, size) {
+    expect @heap.resize(kept.block, size) fails :no_room
+  } else {
+    @heap.resize(kept.block, size)
+    @kept[i].contents.truncate(size)
+    added = @rng.bytes(size - @kept[i].contents.size)
+    @heap.write(kept.block, size - added.size, added)
+    @kept[i].contents.extend(added)
+  }
+
+  if @kept[i].contents.size == kept.contents.size {
+    expect @heap.region.segments.map(home => home.bytes) == memory
+  }
+}
+
+// Whether the block needn't move, or an open segment has a long enough run of space that's free or
+// reserved for this very block.
+fn Trial.could_still_move(self, kept: Kept, size: Size) -> Bool {
+  not @is_draining(kept.segment) or @lent.any(lent => {
+    if lent.is_draining { return false }
+    home = @heap.region.segments[lent.id.index]
+    var run = 0
+    for at in home.chunks() {
+      is_its_own = home.kind(at) is :reserved and home.guest(at) == u64(kept.block.address)
+      run = if is_its_own or home.kind(at) is :gap { run + home.span(at) } else { 0 }
+      if run >= footprint(size) { return true }
+    }
+
+    false
+  })
 }
 
 fn Trial.relocate(edit self, i: Int) {
@@ -352,6 +396,13 @@ fn chunk_at(chunks: [(Kind, Int)], offset: Int) -> (Kind, Int) {
   panic("no chunk starts at {offset}")
 }
 
+// The span of a chunk, with that of any gap that directly follows it.
+fn reach_at(chunks: [(Kind, Int)], offset: Int) -> Int {
+  span = chunk_at(chunks, offset).1
+  is_last = offset + span == chunks.sum(chunk => chunk.1)
+  if not is_last and chunk_at(chunks, offset + span) is (:gap, gap) { span + gap } else { span }
+}
+
 fn spans_in(chunks: [(Kind, Int)], wanted: Kind) -> List<Int> {
   chunks.filter(chunk => chunk.0 == wanted).map(chunk => chunk.1)
 }
@@ -412,7 +463,7 @@ fn draw_pin_step(edit rng: random.Rng) -> Step {
   }
 }
 
-fn run_long(segment_size: SegmentSize, seed: Int, has_pins: Bool) {
+fn run_long(segment_size: SegmentSize, seed: Int, has_pins: Bool, has_resizes: Bool = false) {
   var trial = Trial.new(segment_size, seed), rng = random.stream(seed, 1)
   for turn in 0..1200 {
     if turn % 200 == 0 {
@@ -421,6 +472,7 @@ fn run_long(segment_size: SegmentSize, seed: Int, has_pins: Bool) {
 
     trial.run(draw_step(edit rng, turn % 200 < 130))
     if has_pins and rng.chance(0.4) { trial.run(draw_pin_step(edit rng)) }
+    if has_resizes and rng.chance(0.5) { trial.run(:resize(u8(rng.below(256)))) }
   }
 
   trial.finish()
@@ -434,4 +486,10 @@ test "long runs keep the rules" {
 test "long runs with pins keep the rules" {
   set_time_limit(120s)
   run_long(each(208, 2048, 32_768), seed: each(0..6), has_pins: true)
+}
+
+test "long runs with resizes keep the rules" {
+  set_time_limit(120s)
+  seed = each(0..6)
+  run_long(each(208, 2048, 32_768), seed, has_pins: seed % 2 == 1, has_resizes: true)
 }
