@@ -183,3 +183,37 @@ test "a block keeps its handle and its new size when its drain is canceled" {
   next = s.heap.allocate(48, label)
   expect s.heap.segment_of(next) == s.segments[0] and next.offset() == 80
 }
+
+// If each resize visited the segment's blocks, this would be far over a test's time limit.
+test "resizing stays quick among very many blocks, even for a segment's only pin" {
+  count = 250_000
+  var heap = heap_of(1, 64 * count)
+  label = heap.label("crowd")
+  blocks = List.filled_by(count, _ => heap.allocate(48, label))
+  heap.pin(blocks[0])
+  for block in blocks {
+    heap.resize(block, 16)
+    for size in [48, 16] { heap.resize(blocks[0], size) }
+  }
+
+  expect heap.used_bytes() == 32 * count
+}
+
+// So would this, if finding space again visited the heap's segments or its gaps.
+test "blocks that should move grow quickly among very many segments" {
+  count = 50_000
+  var heap = heap_of(2 * count, 96)
+  label = heap.label("crowd")
+  blocks = List.filled_by(2 * count, _ => heap.allocate(80, label))
+  for block in blocks[count..] { heap.resize(block, 48) }
+  for block in blocks[..count] {
+    heap.resize(block, 16)
+    heap.drain(heap.segment_of(block))
+    expect heap.resize(block, 80) fails :no_room
+  }
+
+  for _ in 0..count { heap.add_segment(dirty_memory(96)) }
+  for block in blocks[..count] { heap.resize(block, 80) }
+  for block in blocks[..count] { _ = heap.relocate(block) }
+  expect heap.take_emptied().size == count
+}
