@@ -119,7 +119,7 @@ pub unique type EbbHeap {
 }
   // The segments, the index of gaps and the reservations agree, whatever owners write in their
   // blocks.
-  claim is_sound(@region, @next_serial, @segment_numbers.size)
+  claim is_sound(@region, @next_serial, @segment_numbers.size, @segment_size)
   // No block moves or changes unless its owner asks. The exceptions claim that of all the others.
   claim every pub method except [allocate, free, relocate, resize, write] {
     every block: Block { @keeps(old self, block) }
@@ -661,7 +661,7 @@ pub fn EbbHeap.take_emptied(edit self) -> List<Returned> {
       returned.any(back => back.segment == other) == emptied[..done].has(other)
     }
 
-    invariant is_sound(@region, @next_serial, @segment_numbers.size)
+    invariant is_sound(@region, @next_serial, @segment_numbers.size, @segment_size)
     invariant reservations.have_same_blocks(old @region, @region)
     invariant every at: Address {
       if @region.occupant(at).exists() {

@@ -71,13 +71,15 @@ pub spec fn EbbHeap.has_reserved_for(self, block: Block) -> Bool {
   reservations.is_pair(@region, block.address, room) and @region.state(room.index()) is :open
 }
 
-spec fn is_sound(region: Region, next_serial: u64, numbered: Int) -> Bool {
+spec fn is_sound(region: Region, next_serial: u64, numbered: Int, segment_size: Int) -> Bool {
   opaque
   reservations.are_sound(region)
     and reservations.pins_avoid_drains(region)
     and (every index: u32 { region.state(index) is :returned or index < numbered })
     and every at: Address {
       block = reservations.block_at(region, at)
-      if block.exists() { block.stamp < next_serial }
+      if block.exists() {
+        block.stamp < next_serial and block.size + 16 <= segment_size
+      }
     }
 }

@@ -15,6 +15,31 @@ pub fn write_is_kept(edit heap: EbbHeap, mine: Block, at: Int, contents: [u8]) {
   heap.write(mine, at, contents)
 }
 
+// Whether or not a resize succeeds, my block is where it was with the bytes that it keeps, and no
+// other block has changed. A block's offset is in its handle.
+pub fn resize_harms_no_block(edit heap: EbbHeap, mine: Block, size: Size, other: Block) {
+  require heap.has(mine) and heap.has(other)
+  spec kept = min(size, (old heap).bytes(mine).size)
+
+  claim heap.bytes(mine)[..kept] == (old heap).bytes(mine)[..kept]
+  claim other == mine or heap.bytes(other) == (old heap).bytes(other)
+  claim heap.segment_of(other).number == (old heap).segment_of(other).number
+  claim heap.is_pinned(other) == (old heap).is_pinned(other)
+
+  heap.resize(mine, size)
+}
+
+// I can always trim my block, even if it should move. It then moves with just the bytes that are
+// left.
+pub fn trimmed_block_can_move(edit heap: EbbHeap, mine: Block, size: Size) -> Block {
+  claim if (old heap).has(mine) and size <= (old heap).bytes(mine).size {
+    succeeds and heap.bytes(result) == (old heap).bytes(mine)[..size]
+  }
+
+  heap.resize(mine, size)
+  heap.relocate(mine)
+}
+
 // Whatever has been done to the heap, my pinned block isn't in a draining segment, and I'm not
 // advised to move it.
 pub proof fn pinned_block_isnt_asked_to_move(heap: EbbHeap, mine: Block) {

@@ -118,6 +118,7 @@ internal inline fn Region.place(
 // Whether there would be a gap for this size, if a chunk in an open segment were released.
 internal fn Region.can_place_instead_of(self, chunk: Address, size: Offset) -> Bool {
   proved require @is_sound() and @occupant(chunk).exists()
+  claim if padded(size) <= @occupant(chunk).span() { result }
 
   span = span_for(size)
   (end, before, after) = @surroundings(chunk)
@@ -143,10 +144,19 @@ internal fn Region.resize(edit self, chunk: Address, size: Offset) {
   (end, _, after) = @surroundings(chunk)
   is_listed = @home(chunk).state is :open
   if is_listed { @gaps.remove(edit @segments, Address.at(index, end), after) }
+  proof links_dont_touch_occupants(old @segments, @segments)
+  proof links_dont_change_reach(old @segments, @segments, chunk)
+  spec uncut = @segments
   rest = @segments[index].resize(at, size)
+  proof only_one_segment_differs(uncut, @segments, index)
+  proof resizing_a_chunk(uncut, @segments, chunk, size)
+  proof pools.other_chunks_dont_matter(@gaps, uncut, @segments)
+  spec cut = @segments
   if is_listed {
     @gaps.add(edit @segments, Address.at(index, at + span_for(size)), rest)
   }
+
+  proof links_dont_touch_occupants(cut, @segments)
 }
 
 // Turns a chunk into a gap, and merges that with the gaps beside it.
@@ -194,6 +204,7 @@ inline fn Region.surroundings(self, chunk: Address) -> (Offset, Offset, Offset) 
   }
 
   claim result.2 == 0 or chunk_at(@segments, Address.at(index, result.0)).is_gap_of(result.2)
+  claim result.0 + result.2 == at + @reach(chunk)
 
   home = @home(chunk)
   proof segment.chunk_is_whole(home, at)

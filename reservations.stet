@@ -273,40 +273,40 @@ internal fn resize_block(edit region: Region, block: Address, size: Offset) -> B
     other == block or block_at(region, other) == block_at(old region, other)
   }
 
-  if size == region.home(block).size(block.offset()) { return true }
+  (old_size, _) = region.size_and_label(block)
+  if size == old_size { return true }
   if not region.can_resize(block, size) { return false }
   has_room = region.home(block).state is :draining
-  if has_room and not resize_room(edit region, block, size) { return false }
+  if has_room and not region.can_place_instead_of(room_for(region, block), size) { return false }
+
   region.resize(block, size)
+  spec resized = region
+  if has_room { refit_room(edit region, block) }
+  proof resizing_one(old region, resized, region, block, size)
   true
 }
 
-// Gives a guest a room of another size, in the same place if it fits there.
-fn resize_room(edit region: Region, guest: Address, size: Offset) -> Bool {
-  proved require are_sound(region) and is_guest(region, guest, [])
-  claim if result {
-    has_resized_room(old region, region, guest, size)
-  } else {
-    identical(region, old region)
-  }
-
-  claim if padded(size) <= (old region).occupant(guest).span() { result }
+// Gives a guest that has been resized a room of its new size, in the same place if it fits there.
+fn refit_room(edit region: Region, guest: Address) {
+  proved require can_refit_room(region, guest)
+  claim has_refitted_room(old region, region, guest)
 
   room = room_for(region, guest)
+  (size, label) = region.size_and_label(guest)
   if region.can_resize(room, size) {
     region.resize(room, size)
-    return true
+    return
   }
 
   // The old room goes first, since the new one may need its space.
-  if not region.can_place_instead_of(room, size) { return false }
-  (_, label) = region.size_and_label(guest)
   serial = region.stamp(room)
   region.set_stamp(guest, serial)
   region.release(room)
-  larger = region.place(size, :reserved, label, :anywhere) else panic("a gap was just found")
+  larger = region.place(size, :reserved, label, :anywhere) else {
+    panic("a guest grows only if there's space for its room")
+  }
+
   book(edit region, guest, larger)
-  true
 }
 
 // Returns whether that changed anything.

@@ -350,6 +350,7 @@ internal inline fn Segment.gap_after(self, end: Offset) -> Offset {
   proved require @is_sound() and @is_boundary(end)
   claim never panics
   claim result == 0 or @chunk(end).is_gap_of(result)
+  claim if @chunk(end).kind == :gap { result > 0 }
 
   proof if end < @bytes.size { chunk_is_whole(self, end) }
   if end < @bytes.size and (@tag(end) & kind_mask) == Int(Kind.gap) { @size(end) } else { 0 }
@@ -358,25 +359,13 @@ internal inline fn Segment.gap_after(self, end: Offset) -> Offset {
 // Gives a block or a reserved chunk another size, which has to fit in its own span and the gap
 // after it. Returns the span of the gap that's then left after it.
 internal fn Segment.resize(edit self, at: Offset, size: Offset) -> Offset {
-  spec was = (old self).chunk(at)
-
   proved require @is_sound() and @chunk(at).is_occupant()
-  claim @is_sound() and @state == old @state and @pins == old @pins
-  claim result == (old self).reach(at) - padded(size)
-  claim @chunk(at).is_resized(was, size)
-  claim every other: Int {
-    if result > 0 and other == at + padded(size) {
-      @chunk(other).is_gap_of(result)
-    } else if at < other < at + (old self).reach(at) {
-      @chunk(other) == Chunk {}
-    } else {
-      other == at or @chunk(other) == (old self).chunk(other)
-    }
-  }
+  claim @has_resized(old self, at, size) and result == (old self).reach(at) - padded(size)
 
-  proof chunk_is_whole(self, at)
+  proof reach_is_whole(self, at)
   old_end = at + span_for(@size(at))
   limit = old_end + @gap_after(old_end)
+  prove limit == at + @reach(at)
   end = at + span_for(size)
   rest: Offset = limit - end
   if rest == 0 and limit < @bytes.size { @set_follows_gap(limit, false) }
@@ -390,6 +379,7 @@ internal fn Segment.resize(edit self, at: Offset, size: Offset) -> Offset {
     @starts = proof_only(@starts.with_key(end))
   }
 
+  proof only_the_size_differs(whole, self, at, size)
   proof recut_run_is_sound(whole, self, at, if rest > 0 { end } else { at }, limit)
   if rest > 0 and limit < @bytes.size { @set_follows_gap(limit, true) }
   rest

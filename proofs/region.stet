@@ -170,6 +170,56 @@ proof fn links_dont_touch_occupants(before: [Segment], after: [Segment]) {
   claim every chunk: Address { occupant_at(after, chunk) == occupant_at(before, chunk) }
 }
 
+proof fn links_dont_change_reach(before: [Segment], after: [Segment], chunk: Address) {
+  spec (index, at) = (chunk.index(), chunk.offset())
+
+  require address.are_sound(before) and gaps.differ_only_in_links(before, after)
+  require index < before.size and occupant_at(before, chunk).exists()
+
+  claim after[index].chunk(at) == occupant_at(before, chunk)
+  claim after[index].reach(at) == before[index].reach(at)
+
+  prove chunk_at(before, chunk) == before[index].chunk(at)
+  prove chunk_at(after, chunk) == after[index].chunk(at)
+  segment.chunk_is_whole(before[index], at)
+  end = at + before[index].chunk(at).span()
+  prove chunk_at(before, Address.at(index, end)) == before[index].chunk(end)
+  prove chunk_at(after, Address.at(index, end)) == after[index].chunk(end)
+}
+
+// An occupant has been resized. Any gap at its old end has gone, and what's left starts at its new
+// end.
+proof fn resizing_a_chunk(was: [Segment], now: [Segment], chunk: Address, size: Offset) {
+  spec (index, at) = (chunk.index(), chunk.offset())
+  spec (old_end, end) = (at + occupant_at(was, chunk).span(), at + padded(size))
+
+  require address.are_sound(was) and occupant_at(was, chunk).exists()
+  require index < was.size and now.size == was.size and now[index].has_resized(was[index], at, size)
+  require every other in 0..was.size { other == index or identical(now[other], was[other]) }
+
+  claim address.have_same_states(was, now)
+  claim occupant_at(now, chunk).is_resized(occupant_at(was, chunk), size)
+  claim every other: Address {
+    other == chunk or occupant_at(now, other) == occupant_at(was, other)
+  }
+
+  claim every other: Address {
+    limit = at + was[index].reach(at)
+    if other.index() == index and other.offset() == end and end < limit {
+      chunk_at(now, other).is_gap_of(limit - end)
+        and (end == old_end or not chunk_at(was, other).exists())
+    } else if other.index() == index and other.offset() == old_end and old_end < limit {
+      chunk_at(now, other) == Chunk {}
+    } else {
+      other == chunk or chunk_at(now, other) == chunk_at(was, other)
+    }
+  }
+
+  prove was[index].chunk(at) == occupant_at(was, chunk)
+  segment.reach_is_whole(was[index], at)
+  only_one_segment_differs(was, now, index)
+}
+
 // A chunk and the gaps on either side of it, whose spans may be 0, make a run with no other chunk.
 proof fn run_has_three_chunks(home: Segment, at: Int, before: Offset, after: Offset) {
   spec end = at + home.chunk(at).span()

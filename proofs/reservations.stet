@@ -191,15 +191,24 @@ spec fn has_booked(before: Region, after: Region, occupant: Address, room: Addre
     }
 }
 
-// The guest has a room of this size in place of its old one, and hasn't been resized itself yet.
-spec fn has_resized_room(before: Region, after: Region, guest: Address, size: Int) -> Bool {
+spec fn can_refit_room(region: Region, guest: Address) -> Bool {
+  room = Address(region.occupant(guest).stamp)
+  region.is_sound()
+    and region.occupant(guest).kind == :block
+    and region.occupant(room).kind == :reserved
+    and region.occupant(room).label == region.occupant(guest).label
+    and region.occupant(room).guest == u64(guest)
+    and region.state(room.index()) is :open
+}
+
+// The guest has a room that fits it, in place of its old one.
+spec fn has_refitted_room(before: Region, after: Region, guest: Address) -> Bool {
   (old_room, room) = (Address(before.occupant(guest).stamp), Address(after.occupant(guest).stamp))
   after.is_sound()
     and have_same_states(before, after)
     and after.occupant(guest) == Chunk { ..before.occupant(guest), stamp: u64(room) }
-    and after.occupant(room).is_new(:reserved, size, before.occupant(guest).label)
+    and is_pair(after, guest, room)
     and after.occupant(room).stamp == before.occupant(old_room).stamp
-    and after.occupant(room).guest == u64(guest)
     and after.state(room.index()) is :open
     and (room == old_room
       or (before.occupant(room) == Chunk {} and after.occupant(old_room) == Chunk {}))
@@ -342,6 +351,23 @@ proof fn moving_one(before: Region, after: Region, guest: Address, room: Address
   claim every at: Address {
     at == guest or at == room or block_at(after, at) == block_at(before, at)
   }
+}
+
+// A block has been resized, and then its room, if it has one.
+proof fn resizing_one(before: Region, resized: Region, after: Region, block: Address, size: Int) {
+  require are_sound(before) and before.occupant(block).kind == :block
+  require resized.differs_only_at(before, block)
+  require resized.occupant(block).is_resized(before.occupant(block), size)
+  require if is_guest(before, block, []) {
+    has_refitted_room(resized, after, block)
+  } else {
+    identical(after, resized)
+  }
+
+  claim are_sound(after) and block_at(after, block).is_resized(block_at(before, block), size)
+  claim every at: Address { at == block or block_at(after, at) == block_at(before, at) }
+
+  prove is_paired_at(before, block, [], [])
 }
 
 pub proof fn contents_dont_matter(before: Region, after: Region, block: Address) {

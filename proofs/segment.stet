@@ -221,6 +221,23 @@ pub spec fn Segment.differs_only_at(self, before: Segment, at: Int) -> Bool {
     and every other: Int { other == at or @chunk(other) == before.chunk(other) }
 }
 
+// The segment is still sound, one chunk has this size, and the rest of its reach is a gap.
+pub spec fn Segment.has_resized(self, before: Segment, at: Int, size: Int) -> Bool {
+  (end, limit) = (at + padded(size), at + before.reach(at))
+  @is_sound()
+    and @state == before.state
+    and @pins == before.pins
+    and @chunk(at).is_resized(before.chunk(at), size)
+    and (end == limit or (end < limit and @chunk(end).is_gap_of(limit - end)))
+    and every other: Int {
+      if at <= other < limit {
+        other == at or other == end or @chunk(other) == Chunk {}
+      } else {
+        @chunk(other) == before.chunk(other)
+      }
+    }
+}
+
 proof fn zeros_mark_nothing(marks: [u64]) {
   require every word in marks { word == 0 }
   claim every at: Int { not is_marked(marks, at) }
@@ -241,6 +258,37 @@ pub proof fn chunk_is_whole(segment: Segment, at: Int) {
   claim every inside: Int {
     if at < inside < end { segment.chunk(inside) == Chunk {} }
   }
+}
+
+// A chunk and the gap after it, if there is one, make a run with no other chunk.
+pub proof fn reach_is_whole(segment: Segment, at: Int) {
+  spec (end, limit) = (at + segment.chunk(at).span(), at + segment.reach(at))
+
+  require segment.is_sound() and segment.chunk(at).exists()
+
+  claim 0 <= at < end <= limit <= segment.bytes.size < 1 << 32 and at % 16 == 0 and limit % 16 == 0
+  claim segment.is_boundary(end) and segment.is_boundary(limit)
+  claim every inside: Int {
+    if at < inside < limit and inside != end { segment.chunk(inside) == Chunk {} }
+  }
+
+  chunk_is_whole(segment, at)
+  if segment.chunk(end).exists() { chunk_is_whole(segment, end) }
+}
+
+// An occupant's header has a new size, and the rest of its new span is as it was.
+proof fn only_the_size_differs(before: Segment, after: Segment, at: Int, size: Int) {
+  spec was = before.chunk(at)
+
+  require was.is_occupant() and after.starts.has(at) and u32_at(after.bytes, at) == size
+  require 0 <= at and at + 16 + max(size, was.size) <= before.bytes.size
+  require identical(after.live_starts, before.live_starts)
+  require u32_at(after.bytes, at + 4) == u32_at(before.bytes, at + 4)
+  require u64_at(after.bytes, at + 8) == u64_at(before.bytes, at + 8)
+  require u64_at(after.bytes, at + 16) == u64_at(before.bytes, at + 16)
+  require run_at(after.bytes, at + 16, size) == run_at(before.bytes, at + 16, size)
+
+  claim after.chunk(at).is_resized(was, size)
 }
 
 spec fn has_counted(before: Segment, after: Segment, at: Int) -> Bool {
