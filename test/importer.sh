@@ -51,7 +51,8 @@ fn scribble(edit heap: EbbHeap, blocks: [Block], at: Int, contents: [u8]) {
   }
 }
 
-fn use_block(edit heap: EbbHeap, block: Block) {
+fn use_block(edit heap: EbbHeap, block: Block, size: Size) {
+  heap.resize(block, size)
   _ = (heap.has(block), heap.should_move(block), heap.segment_of(block), block.offset())
   moved = heap.relocate(block)
   heap.free(moved)
@@ -80,7 +81,7 @@ fn main() {
   block = make(edit heap, notes)
   scribble(edit heap, [block], 1, "ink")
   for placement in Placement.all { use_pins(edit heap, block, 16, notes, placement) }
-  use_block(edit heap, block)
+  use_block(edit heap, block, 16)
   use_segment(edit heap, id)
 }
 END
@@ -151,3 +152,32 @@ fn main() {
 END
 stet prove --thorough
 test "$(stet run)" = "1 1"
+
+# It can grow and trim a block in a loop, and rely on its size and its pin.
+cat > src/main.stet <<'END'
+import local/ebbheap { Block, EbbHeap }
+
+fn fill(edit heap: EbbHeap, line: Block, words: [Str], width: Size) {
+  claim if succeeds { heap.bytes(line).size == width and heap.is_pinned(line) }
+
+  for word in words {
+    end = heap.bytes(line).size
+    heap.resize(line, end + word.size)
+    heap.write(line, end, word)
+  }
+
+  heap.pin(line)
+  heap.resize(line, width)
+}
+
+fn main() {
+  var heap = EbbHeap.new(4096)
+  heap.add_segment(List.filled(4096, u8(0)))
+  lines = heap.label("lines")
+  line = heap.allocate(0, lines)
+  fill(edit heap, line, ["the tide ", "goes out ", "and in"], 17)
+  Console.print(heap.bytes(line).utf8_lossy())
+}
+END
+stet prove --thorough
+test "$(stet run)" = "the tide goes out"
