@@ -36,6 +36,7 @@ This prints `4096 bytes returned` and `hello`. In demo/main.stet, a busy owner h
 | `label(name)` | Returns the label for an owner or a kind of block. |
 | `allocate(size, label, placement)` | Makes a block, or fails with `:no_room` or `:too_large`. If you leave `placement` out and pin nothing, it gets the shortest gap that fits. |
 | `free(block)` | Frees a block. |
+| `resize(block, size)` | Changes its size where it is, or fails with `:no_room` or `:too_large`. See below. |
 | `bytes(block)` | Returns its bytes, to read. |
 | `write(block, at, contents)` | Overwrites its bytes from offset `at` on. If they don't all lie within the block, it fails with `OutsideBlock`. |
 | `has(block)` | Says whether a handle is still good. Calls that need a good one fail with `StaleBlock`. |
@@ -54,6 +55,14 @@ A segment's size is a multiple of 16, from 32 bytes to just under 4 GiB. A block
 If you keep several heaps, give each its own id. A heap treats a handle from one with another id as stale, and its segment id as a returned segment's, and `allocate` panics on its label. **Heaps with the same id aren't told apart,** so one may take the other's handle, label or segment id for its own. That includes any two that were made without an id.
 
 Asking for more memory back doesn't always get as much, since the target affects where space is looked for. With large blocks, `shrink_to(0)` can keep a segment that a milder target would return.
+
+## Resizing
+`resize` trims a block or adds to its end, so you can allocate a buffer before you know its length. The block keeps its handle, place, label and pin, and its bytes up to the smaller of the two sizes. Added bytes aren't wiped. It then takes up as much as a new block of that size would.
+
+- Trimming always succeeds, even to no bytes, and what it gives up is free at once.
+- A block grows into its own padding, and then into the gap that directly follows it. If those are too short, the call fails with `:no_room`, however much is free elsewhere. Space that's reserved for another block's move isn't a gap.
+- A block that should move still should, and the space that's reserved for it is resized too. If that can't grow where it is, it's given up for the shortest gap that then fits. **If there would be none, the call fails with `:no_room` although a gap follows the block,** since the move must never fail. Lend a segment or cancel the drain, and ask again.
+- A size over `max_block_size()` fails with `:too_large`. That and `:no_room` are an `AllocateError`, as they are from `allocate`. A stale handle fails with `StaleBlock`, whatever the size.
 
 ## Pinned blocks
 Pin a block that can't move, as when the host has its address. A segment is *pinned* while it holds a pinned block, and then it can't drain: `drain` fails with `:pinned`, and `shrink_to` passes over it and counts it among those that stay open. So a few scattered pins can hold a whole heap open. To keep them together in a heap that grows on demand, allocate them `:pinned` and everything else `:kept_apart`, and borrow a segment on each `:no_room`.
@@ -101,8 +110,9 @@ This prints `8 segments returned` and `segment 0 is pinned by gpu`.
 
 ## What's proved, and what isn't
 These are proved down to the segments' bytes, for any order of calls, and whatever owners write in their blocks:
-- **A block stays put.** It keeps its place, its label and its bytes until its owner frees it, relocates it or writes to it.
+- **A block stays put.** It keeps its place, its label and its bytes until its owner frees it, relocates it, resizes it or writes to it.
 - **A write changes just the bytes that it covers.** `bytes` then reads what was written, and the rest of the block and every other block are as they were. `write` fails just when the handle is stale or the bytes don't lie within the block. It always ends, and never panics.
+- **A resize moves no block, and changes no byte that's kept.** The block then has the size that was asked for, with its handle, place, label and pin, and every other block is as it was. A trim never fails, nor does growing into the block's padding, and asking for the size that it has changes nothing. A block in an open segment can grow just when its padding and the gap after it are long enough. One that should move needs at least that.
 - **Nothing lands in a draining segment.** A new block has the size and label that were asked for, and is in an open segment. So is a replacement, which has the old block's bytes and label.
 - **An advised move succeeds.** Every block in a draining segment has space of its own reserved in an open one, and the advice stands until the block goes or a drain is canceled. `relocate` fails only on a stale handle, always ends, and can panic only if the heap runs out of its 64-bit serial numbers.
 - **The advice is exact.** `should_move` is true just of the live blocks in draining segments, and never panics. `relocate` replaces just those, and otherwise changes nothing.
@@ -111,15 +121,15 @@ These are proved down to the segments' bytes, for any order of calls, and whatev
 - **A block that's kept apart doesn't land in a pinned segment** when it's allocated.
 - **Only empty segments go back.** `take_emptied` returns just the draining segments that have no live block, each with its own bytes, and the heap lets go of just those.
 - **A report leaves nothing out.** `progress` lists just those as emptied, and every other draining segment as held open, with the label of each block in it. `pinned_segments` lists just the segments that hold a pinned block, with the label of each such block.
-- **A freed or replaced handle stays stale.** `has` is false of it for good, and `bytes`, `write`, `free`, `relocate` and `segment_of` fail with `StaleBlock` just when `has` is false.
+- **A freed or replaced handle stays stale.** `has` is false of it for good, and `bytes`, `write`, `resize`, `free`, `relocate` and `segment_of` fail with `StaleBlock` just when `has` is false.
 - **Heaps with different ids keep apart.** One's handle is stale in the other, and one's segment is unknown there, so `drain` and `cancel_drain` refuse it and change nothing. Their labels are never equal, and `allocate` never accepts the other's.
-- An `allocate`, `write`, `free`, `relocate`, `pin` or `unpin` that fails changes nothing. Those six, `should_move` and `is_pinned` take no memory from the system. `drain` and `cancel_drain` start or stop no other segment's drain, and `shrink_to` stops none.
+- An `allocate`, `write`, `resize`, `free`, `relocate`, `pin` or `unpin` that fails changes nothing. Those seven, `should_move` and `is_pinned` take no memory from the system. `drain` and `cancel_drain` start or stop no other segment's drain, `shrink_to` stops none, and `resize` starts or stops none.
 
 The claims are in ebbheap.stet and proved.stet, in words that meaning.stet defines. The lemmas are in proofs/.
 
 **Where the proofs stop.** Except for `has`, `write`, `should_move`, `is_pinned` and `relocate`, they cover the calls that return, and don't rule out a panic or an endless loop. They don't say that free space is ever found, so a heap that refused every block or drain would meet them.
 
-**Checked on every call,** with a panic: lent memory has the right size, and a label has this heap's id and is in range. The proofs rely on a few checks too: that a gap that leaves the index is where the index's order says, that a segment is in the right state to be closed, drained or reopened, and that one that's returned is a single gap.
+**Checked on every call,** with a panic: lent memory has the right size, and a label has this heap's id and is in range. The proofs rely on a few checks too: that a gap that leaves the index is where the index's order says, that a segment is in the right state to be closed, drained or reopened, that one that's returned is a single gap, and that a resize gets the reserved space that it has just found.
 
 **Only tested:**
 
@@ -127,17 +137,19 @@ The claims are in ebbheap.stet and proved.stet, in words that meaning.stet defin
 |-|-|
 | The other calls end without a panic. A block gets the gap that its placement calls for, and is refused only if there's none. Free neighbors merge. A report names no label that has no block there, and `pinned_segments` leaves out unpinned blocks. Only `take_emptied` lets a segment go. Counts of blocks and bytes, the order of lists, a label's name and `shrink_to`'s result are right. | A model (ebbheap.tests), and a plain list of gaps (gaps.tests) |
 | A replacement gets the shortest gap that fits, in a pinned segment or not. | Drawn heaps (tests/placing.tests and tests/pinning.tests) |
+| A block that should move, and could grow where it is, is refused only if no open segment has space for its new size, counting what's reserved for it. What a trim gives up is free at once. | The model, and drawn heaps (tests/resizing.tests) |
 | The sparsest unpinned segments drain first, the older of two equals, and no more than the target needs. | An exact answer for blocks of one size (tests/shrinking.tests). With mixed sizes, the model lets a segment be passed over if its blocks might not have fitted. |
 | `shrink_to` falls short only if `drain` would refuse every segment that's left. | The model, and drawn heaps whose blocks fit only tightly (tests/shrinking.tests) |
 | `should_move` takes constant time. It has no loop and no search. | It's asked among 250,000 blocks in one segment, and among 500,000 segments and 200,000 labels (tests/draining.tests). |
 | `is_pinned` takes constant time. Of the calls that pin, unpin, allocate and free, only a segment's first pin and its last visit its blocks. | They're made among 250,000 blocks in one segment, and among 200,000 segments (tests/pinning.tests). |
+| A resize's time doesn't grow with the number of blocks or segments. | It's made among 250,000 blocks in one segment, and among 150,000 segments (tests/resizing.tests). |
 | `shrink_to` costs about as much as a visit to the blocks. | Four heaps of 4,000 segments, timed against `progress` (test/scaling.sh) |
 | Lent memory is never copied on its way in or out. | What `add_segment` and `take_emptied` ask the system for is counted (tests/lending.tests). |
 | A write's time doesn't grow with the rest of its block. | A million small writes to a block of 16 MiB (tests/blocks.tests) |
-| A program that has claims, or must only panic explicitly, can write, pin and unpin as often as it likes with no proof step for the heap's sake. No call lends part of the heap to edit, which the compiler checks. | Programs that import the package (test/writer.sh and test/importer.sh) |
+| A program that has claims, or must only panic explicitly, can write, resize, pin and unpin as often as it likes with no proof step for the heap's sake. No call lends part of the heap to edit, which the compiler checks. | Programs that import the package (test/writer.sh and test/importer.sh) |
 
 ## Speed
-The work in `allocate`, `free`, `pin` and `unpin` doesn't grow with the number of blocks or segments, except that a call that gives a segment its first pin, or takes its last, visits that segment's blocks and the space that's reserved in it. So pinning and unpinning a segment's only pinned block pays for that each time.
+The work in `allocate`, `resize`, `free`, `pin` and `unpin` doesn't grow with the number of blocks or segments, except that a call that gives a segment its first pin, or takes its last, visits that segment's blocks and the space that's reserved in it. So pinning and unpinning a segment's only pinned block pays for that each time.
 
 `shrink_to`, `drain`, `cancel_drain`, `progress` and `pinned_segments` visit the blocks of the segments concerned, and use scratch lists for one segment's blocks at a time. `shrink_to`, `progress`, `pinned_segments` and `take_emptied` also sort a list of all the segments.
 
