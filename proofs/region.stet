@@ -179,12 +179,9 @@ proof fn links_dont_change_reach(before: [Segment], after: [Segment], chunk: Add
   claim after[index].chunk(at) == occupant_at(before, chunk)
   claim after[index].reach(at) == before[index].reach(at)
 
-  prove chunk_at(before, chunk) == before[index].chunk(at)
-  prove chunk_at(after, chunk) == after[index].chunk(at)
   segment.chunk_is_whole(before[index], at)
   end = at + before[index].chunk(at).span()
   prove chunk_at(before, Address.at(index, end)) == before[index].chunk(end)
-  prove chunk_at(after, Address.at(index, end)) == after[index].chunk(end)
 }
 
 // An occupant has been resized. Any gap at its old end has gone, and what's left starts at its new
