@@ -112,7 +112,7 @@ This prints `8 segments returned` and `segment 0 is pinned by gpu`.
 These are proved down to the segments' bytes, for any order of calls, and whatever owners write in their blocks:
 - **A block stays put.** It keeps its place, its label and its bytes until its owner frees it, relocates it, resizes it or writes to it.
 - **A write changes just the bytes that it covers.** `bytes` then reads what was written, and the rest of the block and every other block are as they were. `write` fails just when the handle is stale or the bytes don't lie within the block. It always ends, and never panics.
-- **A resize moves no block, and changes no byte that's kept.** The block then has the size that was asked for, with its handle, place, label and pin, and every other block is as it was. A trim never fails, nor does growing into the block's padding, and asking for the size that it has changes nothing. A block in an open segment can grow just when its padding and the gap after it are long enough. One that should move needs at least that.
+- **A resize moves no block, and changes no byte that's kept.** The block then has the size that was asked for, with its handle, place, label and pin, and every other block is as it was. A trim never fails, nor does growing into the block's padding, and asking for the size that it has changes nothing. Up to `max_block_size()`, a block in an open segment can grow just when its padding and the gap after it are long enough. One that should move needs at least that.
 - **Nothing lands in a draining segment.** A new block has the size and label that were asked for, and is in an open segment. So is a replacement, which has the old block's bytes and label.
 - **An advised move succeeds.** Every block in a draining segment has space of its own reserved in an open one, and the advice stands until the block goes or a drain is canceled. `relocate` fails only on a stale handle, always ends, and can panic only if the heap runs out of its 64-bit serial numbers.
 - **The advice is exact.** `should_move` is true just of the live blocks in draining segments, and never panics. `relocate` replaces just those, and otherwise changes nothing.

@@ -50,6 +50,14 @@ test "a block grows into its padding, but not into its neighbor" {
   expect heap.bytes(first).size == 16 and heap.bytes(second) == "world"
 }
 
+test "added bytes aren't wiped" {
+  var heap = heap_of(1, 256)
+  block = block_holding(edit heap, "hello")
+  heap.resize(block, 200)
+  expect heap.bytes(block)[5..16] == dirty_memory(11)
+  expect heap.bytes(block)[100..] == dirty_memory(100)
+}
+
 test "a block grows into the gap after it, and not the one before" {
   var heap = heap_of(1, 256)
   label = heap.label("quarters")
