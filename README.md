@@ -110,9 +110,10 @@ This prints `8 segments returned` and `segment 0 is pinned by gpu`.
 
 ## What's proved, and what isn't
 These are proved down to the segments' bytes, for any order of calls, and whatever owners write in their blocks:
-- **A block stays put.** It keeps its place, its label and its bytes until its owner frees it, relocates it, resizes it or writes to it.
+- **A block stays put.** It keeps its place in its segment, its label and its bytes until its owner frees it, relocates it, resizes it or writes to it.
 - **A write changes just the bytes that it covers.** `bytes` then reads what was written, and the rest of the block and every other block are as they were. `write` fails just when the handle is stale or the bytes don't lie within the block. It always ends, and never panics.
-- **A resize moves no block, and changes no byte that's kept.** The block then has the size that was asked for, with its handle, place, label and pin, and every other block is as it was. A trim never fails, nor does growing into the block's padding, and asking for the size that it has changes nothing. Up to `max_block_size()`, a block in an open segment can grow just when its padding and the gap after it are long enough. One that should move needs at least that.
+- **A resize moves no block, and changes no byte that's kept.** The block then has the size that was asked for, with its handle, place, label and pin, and every other block is as it was. Asking for the size that it has changes nothing.
+- **A trim is never refused,** nor is growing into the block's padding. A block in an open segment can also grow into the gap after it, up to `max_block_size()`, and no block grows past that gap. It's only tested that this gap includes all the free space that directly follows the block.
 - **Nothing lands in a draining segment.** A new block has the size and label that were asked for, and is in an open segment. So is a replacement, which has the old block's bytes and label.
 - **An advised move succeeds.** Every block in a draining segment has space of its own reserved in an open one, and the advice stands until the block goes or a drain is canceled. `relocate` fails only on a stale handle, always ends, and can panic only if the heap runs out of its 64-bit serial numbers.
 - **The advice is exact.** `should_move` is true just of the live blocks in draining segments, and never panics. `relocate` replaces just those, and otherwise changes nothing.
@@ -120,22 +121,23 @@ These are proved down to the segments' bytes, for any order of calls, and whatev
 - **A block is pinned from when you ask until you unpin or free it,** and at no other time. `pin` fails just on a stale handle or a block that should move, and `unpin` just on a stale handle. Each returns whether it changed anything.
 - **A block that's kept apart doesn't land in a pinned segment** when it's allocated.
 - **Only empty segments go back.** `take_emptied` returns just the draining segments that have no live block, each with its own bytes, and the heap lets go of just those.
-- **A report leaves nothing out.** `progress` lists just those as emptied, and every other draining segment as held open, with the label of each block in it. `pinned_segments` lists just the segments that hold a pinned block, with the label of each such block.
+- **A report leaves nothing out.** `progress` lists just the draining segments: as emptied if they have no live block, and otherwise as held open, with the label of each block in them. `pinned_segments` lists just the segments that hold a pinned block, with the label of each such block.
 - **A freed or replaced handle stays stale.** `has` is false of it for good, and `bytes`, `write`, `resize`, `free`, `relocate` and `segment_of` fail with `StaleBlock` just when `has` is false.
 - **Heaps with different ids keep apart.** One's handle is stale in the other, and one's segment is unknown there, so `drain` and `cancel_drain` refuse it and change nothing. Their labels are never equal, and `allocate` never accepts the other's.
-- An `allocate`, `write`, `resize`, `free`, `relocate`, `pin` or `unpin` that fails changes nothing. Those seven, `should_move` and `is_pinned` take no memory from the system. `drain` and `cancel_drain` start or stop no other segment's drain, `shrink_to` stops none, and `resize` starts or stops none.
+- **A call on a block changes nothing if it fails, and takes no memory from the system.** That covers `allocate`, `write`, `resize`, `free`, `relocate`, `pin`, `unpin`, `should_move` and `is_pinned`.
+- **Other drains are left alone.** `drain` and `cancel_drain` start or stop only the drain that you name. `shrink_to` never stops one, and `resize` never starts or stops one.
 
 The claims are in ebbheap.stet and proved.stet, in words that meaning.stet defines. The lemmas are in proofs/.
 
-**Where the proofs stop.** Except for `has`, `write`, `should_move`, `is_pinned` and `relocate`, they cover the calls that return, and don't rule out a panic or an endless loop. They don't say that free space is ever found, so a heap that refused every block or drain would meet them.
+**Where the proofs stop.** Except for `has`, `write`, `should_move`, `is_pinned` and `relocate`, they cover the calls that return, and don't rule out a panic or an endless loop. They don't say that free space is ever found, so a heap that refused every new block or drain would meet them. Nor do they cover a block's address: they don't say that `block.offset()` is right, or that a segment stays in the very memory that was lent.
 
-**Checked on every call,** with a panic: lent memory has the right size, and a label has this heap's id and is in range. The proofs rely on a few checks too: that a gap that leaves the index is where the index's order says, that a segment is in the right state to be closed, drained or reopened, that one that's returned is a single gap, and that a resize gets the reserved space that it has just found.
+**Checked on every call,** with a panic: lent memory has the right size, and a label has this heap's id and is in range. The proofs rely on a few checks too: that a gap that's found is long enough, that one that leaves the index is where the index's order says, that a segment is in the right state to be closed, drained or reopened, that one that's returned is a single gap, and that a resize gets the reserved space that it has just found.
 
 **Only tested:**
 
 | Rule | Test |
 |-|-|
-| The other calls end without a panic. A block gets the gap that its placement calls for, and is refused only if there's none. Free neighbors merge. A report names no label that has no block there, and `pinned_segments` leaves out unpinned blocks. Only `take_emptied` lets a segment go. Counts of blocks and bytes, the order of lists, a label's name and `shrink_to`'s result are right. | A model (ebbheap.tests), and a plain list of gaps (gaps.tests) |
+| The other calls end without a panic. A block gets the gap that its placement calls for, and is refused only if there's none. Free neighbors merge into one gap. A block's bytes start at `block.offset()`. A report names no label that has no block there, and `pinned_segments` leaves out unpinned blocks. Only `take_emptied` lets a segment go. Counts of blocks and bytes, the order of lists, a label's name and `shrink_to`'s result are right. | A model (ebbheap.tests), and a plain list of gaps (gaps.tests) |
 | A replacement gets the shortest gap that fits, in a pinned segment or not. | Drawn heaps (tests/placing.tests and tests/pinning.tests) |
 | A block that should move, and could grow where it is, is refused only if no open segment has space for its new size, counting what's reserved for it. What a trim gives up is free at once. | The model, and drawn heaps (tests/resizing.tests) |
 | The sparsest unpinned segments drain first, the older of two equals, and no more than the target needs. | An exact answer for blocks of one size (tests/shrinking.tests). With mixed sizes, the model lets a segment be passed over if its blocks might not have fitted. |
