@@ -1,8 +1,5 @@
 # Notes
 
-## Open questions
-- **May a block grow while its segment is draining?** Taken to be so, as long as space for its new size can be reserved in an open segment. If it can't, rule 3 comes first, and the resize fails with `:no_room` although a gap follows the block.
-
 ## Rules that must always hold
 1. My block stays where it is, with the bytes that I wrote, until I ask to move it, free it or trim those bytes off.
 2. Neither a new block nor a replacement lands in a draining segment.
@@ -40,6 +37,7 @@
 - A segment with space reserved in it can be pinned, and the replacements still land there.
 - A new block is ordinary, kept apart or pinned, and never two of those. One that's larger than a segment can hold fails with `:too_large`, whichever it is.
 - Relocating a block that needn't move returns the same handle.
+- A block in a draining segment grows only if space for its new size can be reserved.
 - A resize never starts or cancels a drain, and never moves the space that's reserved for another block.
 - A write through a stale handle fails with `StaleBlock`, whatever its offset. A write of no bytes may be at any offset from 0 to the block's size.
 - Another heap's label panics in `allocate` even if the block is too large or there's no room for it.
