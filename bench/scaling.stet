@@ -2,6 +2,7 @@
 // timed against `progress`, which makes such a visit, so the machine's speed doesn't matter.
 import ebbheap { Block, EbbHeap }
 
+const mib = 1 << 20
 const segment_size = 128 * 1024
 const segment_count = 4000
 
@@ -25,47 +26,94 @@ fn tiling(shape: Shape, n: Int) -> List<Int> {
   }
 }
 
-fn heap_of(shape: Shape) -> EbbHeap {
-  var heap = EbbHeap.new(segment_size), fillers = List<Block>()
+// Of equal gaps, the last to be freed is used first. So this decides whether the oldest segment or
+// the newest is given the others' rooms.
+type Freeing = oldest_first | newest_first
+
+fn tiled_heap(
+  count: Size,
+  freeing: Freeing,
+  spans_of: fn(Int) -> List<Int>,
+  has_pins: Bool = false,
+) -> EbbHeap {
+  var heap = EbbHeap.new(spans_of(0).sum(span => span.abs())), fillers = List<Block>()
   label = heap.label("scaling")
-  for n in 0..segment_count {
-    heap.add_segment(List.filled(segment_size, u8(0xff)))
-    for span in tiling(shape, n) {
+  for n in 0..count {
+    heap.add_segment(List.filled(heap.segment_size, u8(0xff)))
+    for span in spans_of(n) {
       block = heap.allocate(span.abs() - 16, label)
       if span < 0 { fillers.push(block) }
-      if shape is :some_pinned and span > 0 and n % 100 == 0 { heap.pin(block) }
+      if span > 0 and has_pins and n % 100 == 0 { heap.pin(block) }
     }
   }
 
-  // Of equal gaps, the last to be freed is used first. That's now the one that drains soonest.
-  for filler in reverse fillers { heap.free(filler) }
+  if freeing is :newest_first { fillers.reverse() }
+  for filler in fillers { heap.free(filler) }
   heap
 }
 
-// Returns the times of a shrink and of a report. Each is the best of five, as the machine may be
-// busy.
-fn times_for(shape: Shape) -> (Duration, Duration) {
+// Times a shrink, and the report that follows it. The machine may be busy, so this takes the best
+// of its runs.
+fn is_cheap<E>(
+  name: Str,
+  target: Size,
+  make_heap: fn() -> EbbHeap fails E,
+  may_stay_open: fn(Int) -> Bool,
+  runs: Size = 5,
+) -> Bool fails E {
   var shrink = 1h, report = 1h
-  for _ in 0..5 {
-    var heap = heap_of(shape)
+  for _ in 0..runs {
+    var heap = make_heap()
     start = Clock.monotonic()
-    _ = heap.shrink_to(0)
+    _ = heap.shrink_to(target)
     shrunk = Clock.monotonic()
-    if heap.progress().held_open.size < segment_count / 2 { panic("too few segments are draining") }
+    draining = heap.progress().held_open.size
     report = min(report, Clock.monotonic() - shrunk)
     shrink = min(shrink, shrunk - start)
+    open = heap.segments().size - draining
+    if not may_stay_open(open) { panic("the wrong number of segments are draining") }
   }
 
-  (shrink, report)
+  Console.print("{name}: shrink_to took {shrink}, and progress took {report}")
+  shrink <= report * max_ratio
+}
+
+fn shape_is_cheap(shape: Shape) -> Bool {
+  is_cheap(
+    shape.name,
+    0,
+    () => tiled_heap(segment_count, :newest_first, n => tiling(shape, n), shape is :some_pinned),
+    open => open <= segment_count / 2,
+  )
+}
+
+// These spans, and then a gap up to the segment's end.
+fn padded_to(size: Size, spans: [Int]) -> List<Int> {
+  spans + [spans.sum(span => span.abs()) - size]
+}
+
+// Small blocks that are evenly spaced.
+fn comb(count: Int, span: Int, pitch: Int) -> List<Int> {
+  [span, span - pitch].repeat(count - 1) + [span]
+}
+
+// Each comb has space for one of the large blocks, and the last segment's block fits in none.
+fn wide_combs_are_cheap(target: Size) -> Bool {
+  is_cheap(
+    "wide combs, to {target / mib} MiB",
+    target,
+    () => tiled_heap(1121, :oldest_first, n => padded_to(4 * mib, match n {
+      0..=959 => comb(1023, 32, 4096)
+      960..=1119 => [4096].repeat(6)
+      else => [25_600].list()
+    })),
+    open => open == 9,
+    runs: 1,
+  )
 }
 
 fn main() -> u8 {
-  var is_cheap = true
-  for shape in Shape.all {
-    (shrink, report) = times_for(shape)
-    Console.print("{shape.name}: shrink_to took {shrink}, and progress took {report}")
-    if shrink > report * max_ratio { is_cheap = false }
-  }
-
-  if is_cheap { 0 } else { 1 }
+  var verdicts = Shape.all.map(shape => shape_is_cheap(shape))
+  for target in [0, 36 * mib] { verdicts.push(wide_combs_are_cheap(target)) }
+  if verdicts.has(false) { 1 } else { 0 }
 }
