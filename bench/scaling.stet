@@ -1,6 +1,7 @@
 // Checks that `shrink_to` costs about as much as a visit to each block, for test/scaling.sh. It's
 // timed against `progress`, which makes such a visit, so the machine's speed doesn't matter.
 import ebbheap { Block, EbbHeap }
+import random
 
 const mib = 1 << 20
 const segment_size = 128 * 1024
@@ -112,8 +113,32 @@ fn wide_combs_are_cheap(target: Size) -> Bool {
   )
 }
 
+// Draws combs that each have one long gap, sparser segments whose large blocks need most of those
+// gaps, and a few whose block fits nowhere.
+fn drawn_combs_are_cheap(seed: Int) -> Bool {
+  var rng = random.new(seed)
+  size = 2 * mib
+  pitch = 4096 + 512 * rng.below(4)
+  teeth = comb(size / pitch - 1, 32 + 16 * rng.below(2), pitch)
+  occupied = teeth.sum(span => max(span, 0))
+  large = [pitch].repeat(1 + rng.below(occupied / pitch))
+  combs = 200 + rng.below(100)
+  tilings = List.filled(combs, teeth)
+    + List.filled(combs * (80 + rng.below(21)) / 100 / large.size, large)
+    + List.filled(1 + rng.below(3), [occupied - 16].list())
+  freeing = Freeing.all[rng.below(2)]
+  is_cheap(
+    "drawn combs {seed}",
+    size * rng.below(20),
+    () => tiled_heap(tilings.size, freeing, n => padded_to(size, tilings[n])),
+    open => open <= tilings.size / 2,
+    runs: 3,
+  )
+}
+
 fn main() -> u8 {
   var verdicts = Shape.all.map(shape => shape_is_cheap(shape))
   for target in [0, 36 * mib] { verdicts.push(wide_combs_are_cheap(target)) }
+  for seed in 0..12 { verdicts.push(drawn_combs_are_cheap(seed)) }
   if verdicts.has(false) { 1 } else { 0 }
 }
