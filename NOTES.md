@@ -1,5 +1,8 @@
 # Notes
 
+## Open questions
+- **Which comes first, a quick shrink or one that drains the same segments as it used to?** Taken to be the quick one. A shrink that keeps finding the same space again goes on in the same order, but reserves that space elsewhere. If blocks only just fit, another segment could then be refused. No heap has been found where that happens.
+
 ## Rules that must always hold
 1. My block stays where it is, with the bytes that I wrote, until I ask to move it, free it or trim those bytes off.
 2. Neither a new block nor a replacement lands in a draining segment.

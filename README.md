@@ -145,7 +145,7 @@ The claims are in ebbheap.stet and proved.stet, in words that meaning.stet defin
 | `should_move` takes constant time. It has no loop and no search. | It's asked among 250,000 blocks in one segment, and among 500,000 segments and 200,000 labels (tests/draining.tests). |
 | `is_pinned` takes constant time. Of the calls that pin, unpin, allocate and free, only a segment's first pin and its last visit its blocks. | They're made among 250,000 blocks in one segment, and among 200,000 segments (tests/pinning.tests). |
 | A resize's time doesn't grow with the number of blocks or segments. | It's made among 250,000 blocks in one segment, and among 150,000 segments (tests/resizing.tests). |
-| `shrink_to` costs about as much as a visit to the blocks. | Four heaps of 4,000 segments, timed against `progress` (test/scaling.sh) |
+| `shrink_to` costs about as much as a visit to the blocks. | Heaps of up to 4,000 segments and 4.4 GiB, some of them drawn, timed against `progress` (test/scaling.sh) |
 | Lent memory is never copied on its way in or out. | What `add_segment` and `take_emptied` ask the system for is counted (tests/lending.tests). |
 | A write's time doesn't grow with the rest of its block. | A million small writes to a block of 16 MiB (tests/blocks.tests) |
 | A program that has claims, or must only panic explicitly, can write, resize, pin and unpin as often as it likes with no proof step for the heap's sake. No call lends part of the heap to edit, which the compiler checks. | Programs that import the package (test/writer.sh and test/importer.sh) |
@@ -157,6 +157,6 @@ The work in `allocate`, `resize`, `free`, `pin` and `unpin` doesn't grow with th
 
 Each `write` checks its handle, so write a run of bytes in one call where you can. `contents` can't borrow from the same heap, so pass `copy heap.bytes(other)`, or go through an array to take no memory from the system.
 
-Space that's reserved in a segment has to be found again if that one drains too. `shrink_to` avoids that where it can, by closing all the segments that it needs before it reserves anything. So ask for a target in one call, and not a segment at a time. If that falls short, it tries the remaining segments one by one, and again for as long as any of them drains.
+Space that's reserved in a segment has to be found again if that one drains too. `shrink_to` avoids that where it can, by closing all the segments that it needs before it reserves anything. So ask for a target in one call, and not a segment at a time. It opens one of them again for a block that fits nowhere else, and closes those again if finding the same space over and over comes to three searches for each block. If that falls short, it tries the remaining segments one by one, and again for as long as any of them drains.
 
 `stet build bench/main.stet -o tmp/bench && tmp/bench 1024 1048576 256` fills 1 GiB with 7 million blocks, frees nine in ten at random and shrinks the heap. On a small virtual machine, `shrink_to` took 0.5 s, the moves took 0.2 s, and 916 of the 1,024 segments were returned. A free and an allocation took about 70 ns together in a 1 MiB heap, and 640 ns at random places in the 1 GiB one.

@@ -9,9 +9,14 @@ import ./region { Region }
 import ./segment { Chunk, LabelIndex, Offset, padded, span_for }
 import ./shortlist { Shortlist }
 
+// How many searches for a room each occupant of a batch is allowed, on average, before the batch is
+// closed again. Ordinary loads need fewer, so their rooms go where they would without a limit.
+const searches_allowed = 3
+
 // Tries to start draining each of these open segments in turn, and returns how many it started.
 // They're all closed first. Otherwise each could be given the rooms of those before it, and have to
-// find them all again.
+// find them all again. That can still happen to those that `find_room` opens, so if they cost too
+// much, they're all closed again.
 internal fn start_drains(edit region: Region, indexes: [u32]) -> Size {
   proved require are_sound(region)
   claim are_sound(region) and have_same_blocks(old region, region)
@@ -22,39 +27,56 @@ internal fn start_drains(edit region: Region, indexes: [u32]) -> Size {
 
   claim result < indexes.size or every index in indexes { region.state(index) is :draining }
 
-  var waiting = close_all(edit region, indexes), started: Size = 0
+  var waiting = Shortlist.new(indexes), started: Size = 0, allowance: Size? = none
+  close_from(edit region, indexes, 0, edit waiting)
   for place, index in indexes {
     invariant every other: u32 {
       region.state(other) == (old region).state(other)
         or (started > 0 and indexes.has(other) and has_started(old region, region, other))
-        or (region.state(other) is :closed and indexes[place..].has(other))
+        or (has_closed(old region, region, other) and indexes[place..].has(other))
     }
 
     invariant started < place or every done in indexes[..place] { region.state(done) is :draining }
 
+    if region.segments[index].state is :open {
+      allowance = pay_for_first(region, indexes[place..], allowance)
+      end = if allowance is none { indexes.size } else { place + 1 }
+      close_from(edit region, indexes[..end], place, edit waiting)
+    }
+
     waiting.remove(place)
-    spec before = region
-    if region.segments[index].state is :open { region.close(index) }
-    proof closing_doesnt_matter(before, region)
     if start_drain(edit region, index, edit waiting) { started += 1 }
   }
 
   started
 }
 
-fn close_all(edit region: Region, indexes: [u32]) -> Shortlist {
-  proved require are_sound(region)
-  claim are_sound_or_closed(region) and have_same_blocks(old region, region)
-  claim has_closed(old region, region, indexes)
+// Takes a search for each of the first segment's occupants from the allowance, and returns what's
+// left, or none if it has run out. Given none, it starts a new allowance for all these segments.
+fn pay_for_first(region: Region, indexes: [u32], allowance: Size?) -> Size? {
+  before = allowance
+    else (searches_allowed * indexes.sum(index => region.segments[index].count_occupants()))
+  Size.of(before - region.segments[indexes[0]].count_occupants())
+}
 
-  var waiting = Shortlist.new(indexes)
-  for place, index in indexes {
-    spec before = region
-    waiting.set_longest_gap(place, region.close(index))
-    proof closing_doesnt_matter(before, region)
+// Closes the open segments from this place in line on, and puts them on the shortlist.
+fn close_from(edit region: Region, indexes: [u32], from: Size, edit waiting: Shortlist) {
+  proved require are_sound_or_closed(region) and from <= indexes.size
+  claim are_sound_or_closed(region) and have_same_blocks(old region, region)
+  claim every index: u32 {
+    if indexes[from..].has(index) and (old region).state(index) is :open {
+      region.state(index) is :closed
+    } else {
+      region.state(index) == (old region).state(index)
+    }
   }
 
-  waiting
+  for i, index in indexes[from..] {
+    if region.segments[index].state is not :open { continue }
+    spec before = region
+    waiting.set_longest_gap(from + i, region.close(index))
+    proof closing_doesnt_matter(before, region)
+  }
 }
 
 // Reserves a room for each occupant of a closed segment, or returns false and opens it, with every

@@ -297,6 +297,16 @@ internal fn Segment.chunks(self) -> List<Offset> {
   starts
 }
 
+internal fn Segment.count_occupants(self) -> Int {
+  var count = 0, at = 0
+  while at < @bytes.size {
+    if @kind(at) is not :gap { count += 1 }
+    at += @span(at)
+  }
+
+  count
+}
+
 // Turns the front of a gap into a chunk, and returns the span of the gap that's left after it.
 internal inline fn Segment.carve(
   edit self,

@@ -101,14 +101,8 @@ pub spec fn has_only_started_drains(before: Region, after: Region) -> Bool {
   }
 }
 
-spec fn has_closed(before: Region, after: Region, indexes: [u32]) -> Bool {
-  every index: u32 {
-    if indexes.has(index) {
-      before.state(index) is :open and after.state(index) is :closed
-    } else {
-      after.state(index) == before.state(index)
-    }
-  }
+spec fn has_closed(before: Region, after: Region, index: u32) -> Bool {
+  before.state(index) is :open and after.state(index) is :closed
 }
 
 spec fn is_at_most_reopened(before: Region, after: Region, index: u32) -> Bool {
