@@ -68,10 +68,10 @@ fn is_cheap<E>(
     start = Clock.monotonic()
     _ = heap.shrink_to(target)
     shrunk = Clock.monotonic()
-    draining = heap.progress().held_open.size
+    progress = heap.progress()
     report = min(report, Clock.monotonic() - shrunk)
     shrink = min(shrink, shrunk - start)
-    open = heap.segments().size - draining
+    open = heap.segments().size - progress.held_open.size - progress.emptied.size
     if not may_stay_open(open) { panic("the wrong number of segments are draining") }
   }
 
@@ -136,9 +136,47 @@ fn drawn_combs_are_cheap(seed: Int) -> Bool {
   )
 }
 
+// The size of the blocks that fill some segments, and the share of them that's kept.
+type Fill = (Size, F64)
+
+fn filled_in_turn(count: Size, fills: [Fill]) -> EbbHeap {
+  var heap = EbbHeap.new(mib), rng = random.new(1), fillers = List<Block>()
+  label = heap.label("scaling")
+  for (size, share_kept) in fills {
+    for _ in 0..count { heap.add_segment(List.filled(mib, u8(0xff))) }
+    loop {
+      block = heap.allocate(size, label) catch :no_room { break }
+      if not rng.chance(share_kept) { fillers.push(block) }
+    }
+  }
+
+  for filler in fillers { heap.free(filler) }
+  heap
+}
+
+// These meet their target, which is a number of segments, only if the sparsest stay open.
+fn two_sizes_are_cheap(count: Size, small: Fill, large: Fill, target: Size) -> Bool {
+  [[small, large], [large, small]].all(
+    fills => is_cheap(
+      "{fills[0].0} bytes and then {fills[1].0}",
+      target * mib,
+      () => filled_in_turn(count, fills),
+      open => open == target,
+      runs: 2,
+    )
+  )
+}
+
 fn main() -> u8 {
   var verdicts = Shape.all.map(shape => shape_is_cheap(shape))
   for target in [0, 36 * mib] { verdicts.push(wide_combs_are_cheap(target)) }
   for seed in 0..12 { verdicts.push(drawn_combs_are_cheap(seed)) }
+  verdicts.extend([
+    two_sizes_are_cheap(512, (16, 0.05), (4096, 0.01), 64),
+    two_sizes_are_cheap(64, (48, 0.08), (4096, 0.02), 12),
+    two_sizes_are_cheap(64, (200, 0.15), (4096, 0.1), 24),
+    two_sizes_are_cheap(64, (200, 0.25), (2048, 0.15), 36),
+  ])
+
   if verdicts.has(false) { 1 } else { 0 }
 }
