@@ -1,5 +1,7 @@
 // Heaps whose sparsest segments have the only gaps that their large blocks fit in.
-import ./helpers { Scene, draining, scene }
+import ebbheap { Block, EbbHeap, SegmentId }
+import random
+import ./helpers { Scene, dirty_memory, draining, scene }
 
 const small = "a...b...c...d...e...f...g......."
 const large = "hhhh............................"
@@ -36,4 +38,41 @@ test "keeping sparser segments open leaves pins and earlier drains alone" {
   expect draining(s).size == 11 and draining(s).has(8) and not draining(s).has(0)
   _ = s.move_all()
   expect s.heap.take_emptied().size == 11
+}
+
+// Fills some segments with each of two or three sizes, in any order, and frees most of the blocks.
+// The scene lists the smaller blocks' segments first.
+fn filled_in_turn(seed: Int) -> Scene {
+  var rng = random.new(seed), heap = EbbHeap.new(8192)
+  var sizes = [rng.below(100), 200 + rng.below(400)].list()
+  if rng.chance(0.3) { sizes.push(rng.below(600)) }
+  rng.shuffle(edit sizes)
+
+  label = heap.label("mixed")
+  var segments = List<(Int, SegmentId)>(), blocks = List<Block>(), fillers = List<Block>()
+  for size in sizes {
+    for _ in 0..8 + rng.below(24) { segments.push((size, heap.add_segment(dirty_memory(8192)))) }
+    share_kept = 0.02 + 0.35 * rng.float()
+    loop {
+      block = heap.allocate(size, label) catch :no_room { break }
+      if rng.chance(share_kept) { blocks.push(block) } else { fillers.push(block) }
+    }
+  }
+
+  for filler in fillers { heap.free(filler) }
+  Scene { heap, segments: segments.sorted_by(each => each.0).map(each => each.1), blocks }
+}
+
+test "a shrink gives back nearly as much as draining the smaller blocks' segments first" (
+  seed: Int,
+) {
+  var by_hand = filled_in_turn(seed), s = filled_in_turn(seed)
+  for id in by_hand.segments {
+    by_hand.heap.drain(id) catch :no_room {}
+  }
+
+  // Neither finds the best packing, so either may be luckier by a segment or two.
+  enough = s.segments.size - draining(by_hand).size + 2
+  _ = s.heap.shrink_to(each(0, enough * 8192))
+  expect s.segments.size - draining(s).size <= enough
 }
