@@ -19,6 +19,7 @@
 13. Pinning, unpinning, allocating, resizing and freeing take no memory from the system, change nothing when they fail, and leave me nothing to prove about the heap's insides.
 14. Resizing never moves my block, and never changes the bytes that it keeps, or any other block's.
 15. Making my block smaller always succeeds.
+16. No space stays reserved for a block that needn't move.
 
 ## Other rules
 - The region is equal-sized buffers that the host lends one at a time, and gets back one at a time. So a block can't be larger than a segment, whose size the caller chooses.
@@ -26,10 +27,10 @@
 - Space that was found for a block stays found. It's reserved, and a new block, or another that's growing, is refused sooner than take it.
 - Reserved space counts among the blocks of a segment that a first pin or a last unpinning may visit.
 - Space is looked for one segment at a time, largest block first, each in the shortest gap that fits. So a drain can be refused although some cleverer packing exists.
-- A shrink prefers space in the segments that are to stay. A block that fits in none of them gets space in the least sparse of the others that has it, which may then have to stay too.
+- A shrink prefers space in the segments that are to stay. While the sparsest are draining first, a block that fits in none of them gets space in the least sparse of the others that has it, which may then have to stay too.
 - A shrink falls short of its target only if `drain` would refuse every segment that's still open.
 - A segment's sparseness counts its live blocks, and not the space reserved in it. Of two that are equally sparse, the older drains first.
-- The sparsest unpinned segment drains first, even where keeping an empty one would let two others go. So of `..aaa..`, `..bbb..` and an empty segment, a shrink returns one, where `drain` could return two.
+- When those with the most gaps drain first, the sparser of two with equally many drains first, and then the older. An empty segment may then stay open: of `..aaa..`, `..bbb..` and an empty one, a shrink returns the first two.
 - Asking for more needn't always get as much, since the target affects where space is looked for.
 - A shrink may choose a segment whose drain was canceled.
 - A segment with space reserved in it can drain too, once that space has been found again elsewhere.

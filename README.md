@@ -1,5 +1,5 @@
 # ebbheap
-A heap that can give memory back, for a plug-in whose host wants some returned. The host lends it segments of one size. Told to shrink, the heap picks the sparsest segments, reserves space elsewhere for their blocks and stops allocating in them. Owners move their own blocks when it suits them, and each segment that empties can go back to the host.
+A heap that can give memory back, for a plug-in whose host wants some returned. The host lends it segments of one size. Told to shrink, the heap picks sparse segments, reserves space elsewhere for their blocks and stops allocating in them. Owners move their own blocks when it suits them, and each segment that empties can go back to the host.
 
 Add it with `stet add PATH/TO/THIS/FOLDER local/ebbheap`.
 
@@ -41,7 +41,7 @@ This prints `4096 bytes returned` and `hello`. In demo/main.stet, a busy owner h
 | `write(block, at, contents)` | Overwrites its bytes from offset `at` on. If they don't all lie within the block, it fails with `OutsideBlock`. |
 | `has(block)` | Says whether a handle is still good. Calls that need a good one fail with `StaleBlock`. |
 | `pin(block)`, `unpin(block)`, `is_pinned(block)`, `pinned_segments()` | Deal with blocks that can't move. See below. |
-| `shrink_to(bytes)` | Starts draining sparse segments, and returns `:on_target` or `:over_by(bytes)`. |
+| `shrink_to(bytes)` | Starts draining segments, and returns `:on_target` or `:over_by(bytes)`. See below. |
 | `should_move(block)` | Says, in constant time, whether a block is holding a draining segment open. |
 | `relocate(block)` | Copies such a block to its reserved space and returns the replacement. The old handle goes stale. |
 | `progress()` | Lists the emptied segments, and the labels of the blocks that hold the others open. |
@@ -54,7 +54,13 @@ A segment's size is a multiple of 16, from 32 bytes to just under 4 GiB. A block
 
 If you keep several heaps, give each its own id. A heap treats a handle from one with another id as stale, and its segment id as a returned segment's, and `allocate` panics on its label. **Heaps with the same id aren't told apart,** so one may take the other's handle, label or segment id for its own. That includes any two that were made without an id.
 
-Asking for more memory back doesn't always get as much, since the target affects where space is looked for. With large blocks, `shrink_to(0)` can keep a segment that a milder target would return.
+## Which segments drain
+`shrink_to` drains the sparsest unpinned segments first. **If that falls short, it works out what would go if those with the most gaps drained first, and does that instead if it's more.** The segments that then stay have their free space in few pieces, which large blocks can use. Either way it drains no more than the target needs, and falls short only if `drain` would refuse every segment that's left.
+
+That isn't the best packing:
+- Only those two orders are tried, so draining by hand may still give back more.
+- A drain that was already under way is never stopped. So an earlier, milder shrink can use up the segments that a later one would have kept. Ask for all that you want at once, or cancel those drains first.
+- Asking for more doesn't always get as much, since the target affects where space is looked for. With large blocks, `shrink_to(0)` can keep a segment that a milder target would return, or the other way round.
 
 ## Resizing
 `resize` trims a block or adds to its end, so you can allocate a buffer before you know its length. The block keeps its handle, place, label and pin, and its bytes up to the smaller of the two sizes. Added bytes aren't wiped. It then takes up as much as a new block of that size would.
@@ -140,7 +146,8 @@ The claims are in ebbheap.stet and proved.stet, in words that meaning.stet defin
 | The other calls end without a panic. A block gets the gap that its placement calls for, and is refused only if there's none. Free neighbors merge into one gap. A block's bytes start at `block.offset()`. A report names no label that has no block there, and `pinned_segments` leaves out unpinned blocks. Only `take_emptied` lets a segment go. Counts of blocks and bytes, the order of lists, a label's name and `shrink_to`'s result are right. | A model (ebbheap.tests), and a plain list of gaps (gaps.tests) |
 | A replacement gets the shortest gap that fits, in a pinned segment or not. | Drawn heaps (tests/placing.tests and tests/pinning.tests) |
 | A block that should move, and could grow where it is, is refused only if no open segment has space for its new size, counting what's reserved for it. What a trim gives up is free at once. | The model, and drawn heaps (tests/resizing.tests) |
-| The sparsest unpinned segments drain first, the older of two equals, and no more than the target needs. | An exact answer for blocks of one size (tests/shrinking.tests). With mixed sizes, the model lets a segment be passed over if its blocks might not have fitted. |
+| The sparsest unpinned segments are tried first, the older of two equals, and no more drain than the target needs. | An exact answer for blocks of one size (tests/shrinking.tests). With mixed sizes, the model lets a segment be passed over if its blocks might not have fitted. |
+| Other segments drain only if the sparsest fall short, and then more go. A heap that was filled with one size after another gives back nearly as much as by hand. | The model, drawn heaps (tests/mixed_sizes.tests) and heaps of up to 1 GiB (test/scaling.sh) |
 | `shrink_to` falls short only if `drain` would refuse every segment that's left. | The model, and drawn heaps whose blocks fit only tightly (tests/shrinking.tests) |
 | `should_move` takes constant time. It has no loop and no search. | It's asked among 250,000 blocks in one segment, and among 500,000 segments and 200,000 labels (tests/draining.tests). |
 | `is_pinned` takes constant time. Of the calls that pin, unpin, allocate and free, only a segment's first pin and its last visit its blocks. | They're made among 250,000 blocks in one segment, and among 200,000 segments (tests/pinning.tests). |
@@ -157,6 +164,6 @@ The work in `allocate`, `resize`, `free`, `pin` and `unpin` doesn't grow with th
 
 Each `write` checks its handle, so write a run of bytes in one call where you can. `contents` can't borrow from the same heap, so pass `copy heap.bytes(other)`, or go through an array to take no memory from the system.
 
-Space that's reserved in a segment has to be found again if that one drains too. `shrink_to` avoids that where it can, by closing all the segments that it needs before it reserves anything. So ask for a target in one call, and not a segment at a time. It opens one of them again for a block that fits nowhere else, and closes those again if finding the same space over and over comes to three searches for each block. If that falls short, it tries the remaining segments one by one, and again for as long as any of them drains.
+Space that's reserved in a segment has to be found again if that one drains too. `shrink_to` avoids that where it can, by closing all the segments that it needs before it reserves anything. So ask for a target in one call, and not a segment at a time. It opens one of them again for a block that fits nowhere else, and closes those again if finding the same space over and over comes to three searches for each block. If it falls short, it tries the remaining segments one by one, and again for as long as any of them drains. It then visits the blocks twice to judge the other order, with a scratch count of the gaps of each length. A shrink that changes its order takes about three times as long as one that doesn't.
 
 `stet build bench/main.stet -o tmp/bench && tmp/bench 1024 1048576 256` fills 1 GiB with 7 million blocks, frees nine in ten at random and shrinks the heap. On a small virtual machine, `shrink_to` took 0.5 s, the moves took 0.2 s, and 916 of the 1,024 segments were returned. A free and an allocation took about 70 ns together in a 1 MiB heap, and 640 ns at random places in the 1 GiB one.

@@ -10,6 +10,7 @@ part meaning
 import ./address { Address }
 import ./pools { Search }
 import ./region { Region }
+import ./rehearsal
 import ./reservations
 import ./segment { Chunk, LabelIndex, State, granule, header_size, min_span, padded }
 
@@ -394,9 +395,10 @@ pub fn EbbHeap.is_pinned(self, block: Block) -> Bool {
 }
 
 // Starts draining the most sparsely used segments, until the open ones come to at most `target`
-// bytes. It passes over a segment that's pinned, or whose blocks it can't find space for, and falls
-// short only if `drain` would refuse every segment that's left. No block moves, and drains that
-// have already started go on, and count toward the target.
+// bytes. If that falls short, and more can go when those with the most gaps drain first, it drains
+// those instead. It passes over a segment that's pinned, or whose blocks it can't find space for,
+// and falls short only if `drain` would refuse every segment that's left. No block moves, and
+// drains that have already started go on, and count toward the target.
 pub fn EbbHeap.shrink_to(edit self, target: Size) -> Outlook {
   claim every id: SegmentId {
     if (old self).is_draining(id) { @is_draining(id) }
@@ -404,6 +406,27 @@ pub fn EbbHeap.shrink_to(edit self, target: Size) -> Outlook {
 
   // The segments that stay open have to hold every block, so it's no use trying to go below that.
   staying = max(target / @segment_size, @used_bytes().ceil_div(@segment_size))
+  were_open = @open_sparsest_first()
+  var open_count = @drain_down_to(staying)
+  if open_count > staying {
+    (line, would_drain) = rehearsal.most_gaps_first(@region, were_open, were_open.size - staying)
+    if would_drain > were_open.size - open_count {
+      reservations.cancel_drains(edit @region, were_open)
+      _ = reservations.start_drains(edit @region, line, may_reopen: false)
+      open_count = @drain_down_to(staying)
+    }
+  }
+
+  open_bytes = open_count * @segment_size
+  if open_bytes <= target { :on_target } else { :over_by(open_bytes - target) }
+}
+
+// Drains the sparsest segments, until only `staying` are open or `drain` would refuse all that are.
+// Returns how many are still open.
+fn EbbHeap.drain_down_to(edit self, staying: Size) -> Size {
+  claim identical(self, EbbHeap { ..old self, region: @region })
+  claim reservations.has_only_started_drains(old @region, @region)
+
   var open_count = @drain_sparsest(staying, max_batch: @region.segments.size)
 
   // The segments in a batch hide their gaps from each other, and may be refused for that alone.
@@ -413,8 +436,16 @@ pub fn EbbHeap.shrink_to(edit self, target: Size) -> Outlook {
     open_count = still_open
   }
 
-  open_bytes = open_count * @segment_size
-  if open_bytes <= target { :on_target } else { :over_by(open_bytes - target) }
+  open_count
+}
+
+// Returns the indexes of the open segments. Of two that are equally sparse, the older comes first.
+fn EbbHeap.open_sparsest_first(self) -> List<u32> {
+  claim every index in result { @region.state(index) is :open }
+
+  var open = @segments().filter(id => not @is_draining(id)).map(id => id.index)
+  open.sort_by_int(index => @region.segments[index].occupied)
+  open
 }
 
 // Tries each open segment that isn't pinned once, sparsest first, until only `staying` are open.
@@ -423,17 +454,15 @@ fn EbbHeap.drain_sparsest(edit self, staying: Size, max_batch: Size) -> Size {
   claim identical(self, EbbHeap { ..old self, region: @region })
   claim reservations.has_only_started_drains(old @region, @region)
 
-  open = @segments().filter(id => not @is_draining(id))
-  var candidates = open.filter(id => not @region.has_pins(id.index))
-  candidates.sort_by_int(id => @region.segments[id.index].occupied)
-
+  open = @open_sparsest_first()
+  candidates = open.filter(index => not @region.has_pins(index))
   var open_count = open.size, tried = 0
   while open_count > staying and tried < candidates.size {
     invariant reservations.are_sound(@region) and reservations.pins_avoid_drains(@region)
     invariant reservations.has_only_started_drains(old @region, @region)
 
     batch = candidates[tried..].first_items(min(open_count - staying, max_batch))
-    open_count -= reservations.start_drains(edit @region, batch.map(id => id.index))
+    open_count -= reservations.start_drains(edit @region, batch)
     tried += batch.size
   }
 

@@ -254,23 +254,25 @@ fn Trial.cancel(edit self, i: Int) {
   @lent[i].is_draining = false
 }
 
-// Goes through the open segments in the order that they have to be tried. Each has to drain while
-// the target isn't met, unless it's pinned or its blocks may not have fitted, and none may drain
-// after that.
-fn Trial.shrink(edit self, target: Size) {
+// Shrinks a twin by the sparsest segments alone, and returns those that stay open. It goes through
+// them in the order that they have to be tried. Each has to drain while the target isn't met,
+// unless it's pinned or its blocks may not have fitted, and none may drain after that.
+fn Trial.left_by_sparsest_first(self, target: Size) -> List<SegmentId> {
   layout = @layout()
   in_order = @lent
     .filter(lent => not lent.is_draining)
     .map(lent => lent.id)
     .sorted_by(id => (@kept_in(id).sum(kept => footprint(kept.contents.size)), id.number))
 
-  outlook = @heap.shrink_to(target)
-  layout_after = @layout()
+  var twin = @heap.twin()
+  needed = @kept.sum(kept => footprint(kept.contents.size)).ceil_div(twin.segment_size)
+  _ = twin.drain_down_to(max(target / twin.segment_size, needed))
+  layout_after = twin.layout()
   var open = copy in_order, promised = 0
   for id in in_order {
     others = open.filter(other => other != id)
     is_wanted = open.size * @heap.segment_size > target
-    if @heap.is_draining(id) {
+    if twin.is_draining(id) {
       expect is_wanted and not @is_pinned(id)
       open = others
       promised += occupants_in(layout[id.index]).sum()
@@ -280,6 +282,20 @@ fn Trial.shrink(edit self, target: Size) {
       // Its occupants include the space that this call reserved in it.
       expect may_not_fit(occupants_in(layout_after[id.index]), gaps, promised)
     }
+  }
+
+  open
+}
+
+// Other segments than the sparsest may drain only if those fall short, and more can go that way.
+fn Trial.shrink(edit self, target: Size) {
+  @check_rehearsal(target)
+  usual = @left_by_sparsest_first(target).sorted_by(id => id.number)
+  outlook = @heap.shrink_to(target)
+  open = @lent.map(lent => lent.id).filter(id => not @heap.is_draining(id))
+  expect open == usual or target / @heap.segment_size <= open.size < usual.size
+  for lent in @lent {
+    expect if open.has(lent.id) { not lent.is_draining } else { not @is_pinned(lent.id) }
   }
 
   for edit lent in @lent { lent.is_draining = not open.has(lent.id) }
@@ -295,6 +311,30 @@ fn Trial.shrink(edit self, target: Size) {
         expect @heap.drain(id) fails :no_room
       }
     }
+  }
+}
+
+// Whatever a shrink has started since, a rehearsal counts just the drains that would then start.
+fn Trial.check_rehearsal(self, target: Size) {
+  var twin = @heap.twin()
+  were_open = twin.open_sparsest_first()
+  staying = min(target / twin.segment_size, were_open.size)
+  _ = twin.drain_down_to(staying)
+  (line, would_drain) = rehearsal.most_gaps_first(twin.region, were_open, were_open.size - staying)
+  reservations.cancel_drains(edit twin.region, were_open)
+  layout = twin.layout()
+  expect line.map(index => -spans_in(layout[index], :gap).size).is_sorted()
+  expect reservations.start_drains(edit twin.region, line, may_reopen: false) == would_drain
+}
+
+// A heap with a copy of each segment, and no labels.
+fn EbbHeap.twin(self) -> EbbHeap {
+  EbbHeap {
+    segment_size: @segment_size,
+    id: @id,
+    region: @region,
+    segment_numbers: @segment_numbers,
+    next_serial: @next_serial,
   }
 }
 
@@ -382,9 +422,11 @@ fn Trial.check_space(self) {
 }
 
 // Reads each segment's chunks from its memory, without the index of gaps.
-fn Trial.layout(self) -> List<List<(Kind, Int)>> {
-  @heap.region.segments.map(home => home.chunks().map(at => (home.kind(at), Int(home.span(at)))))
+fn EbbHeap.layout(self) -> List<List<(Kind, Int)>> {
+  @region.segments.map(home => home.chunks().map(at => (home.kind(at), Int(home.span(at)))))
 }
+
+fn Trial.layout(self) -> List<List<(Kind, Int)>> { @heap.layout() }
 
 fn chunk_at(chunks: [(Kind, Int)], offset: Int) -> (Kind, Int) {
   var at = 0

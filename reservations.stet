@@ -16,8 +16,8 @@ const searches_allowed = 3
 // Tries to start draining each of these open segments in turn, and returns how many it started.
 // They're all closed first. Otherwise each could be given the rooms of those before it, and have to
 // find them all again. That can still happen to those that `find_room` opens, so if they cost too
-// much, they're all closed again.
-internal fn start_drains(edit region: Region, indexes: [u32]) -> Size {
+// much, they're all closed again. Without `may_reopen`, it opens none.
+internal fn start_drains(edit region: Region, indexes: [u32], may_reopen: Bool = true) -> Size {
   proved require are_sound(region)
   claim are_sound(region) and have_same_blocks(old region, region)
   claim every index: u32 {
@@ -29,6 +29,7 @@ internal fn start_drains(edit region: Region, indexes: [u32]) -> Size {
 
   var waiting = Shortlist.new(indexes), started: Size = 0, allowance: Size? = none
   close_from(edit region, indexes, 0, edit waiting)
+  if not may_reopen { waiting = Shortlist.new(indexes) }
   for place, index in indexes {
     invariant every other: u32 {
       region.state(other) == (old region).state(other)
@@ -226,6 +227,20 @@ internal fn cancel_drain(edit region: Region, index: u32) {
   spec unbooked = region
   region.reopen(index)
   proof reopening_when_unbooked(unbooked, region, index, guests)
+}
+
+// Cancels the drain of each of these segments that has one.
+internal fn cancel_drains(edit region: Region, indexes: [u32]) {
+  proved require are_sound(region)
+  claim are_sound(region) and have_same_blocks(old region, region)
+  claim every index: u32 {
+    region.state(index) == (old region).state(index)
+      or (indexes.has(index) and region.state(index) is :open)
+  }
+
+  for index in indexes {
+    if region.segments[index].state is :draining { cancel_drain(edit region, index) }
+  }
 }
 
 // Makes a live block in an open segment. If there's no gap for it, it changes nothing.

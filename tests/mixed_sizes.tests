@@ -40,6 +40,19 @@ test "keeping sparser segments open leaves pins and earlier drains alone" {
   expect s.heap.take_emptied().size == 11
 }
 
+test "an empty segment stays open if that lets two others go" {
+  var s = scene(["..aaa..", "..bbb..", "......."])
+  expect s.heap.shrink_to(224) == :on_target and draining(s) == [0, 1]
+}
+
+test "a later shrink doesn't take back an earlier one's drains, even to meet its target" {
+  var s = eight_of_each(small, large)
+  expect s.heap.shrink_to(8192) == :on_target
+  expect s.heap.shrink_to(4096) == :over_by(4096)
+  s.heap.cancel_drain(s.segments[8])
+  expect s.heap.shrink_to(4096) == :on_target
+}
+
 // Fills some segments with each of two or three sizes, in any order, and frees most of the blocks.
 // The scene lists the smaller blocks' segments first.
 fn filled_in_turn(seed: Int) -> Scene {
