@@ -38,6 +38,17 @@ pub spec fn have_same_states(before: [Segment], after: [Segment]) -> Bool {
   }
 }
 
+pub spec fn held_by(segments: [Segment]) -> Int {
+  opaque
+  segments.sum(home => home.bytes.size)
+}
+
+// A sound segment's `occupied` is the sum of its live blocks' spans.
+pub spec fn used_in(segments: [Segment]) -> Int {
+  opaque
+  segments.sum(home => home.occupied)
+}
+
 pub proof fn nowhere_has_no_chunk(segments: [Segment]) {
   require are_sound(segments)
   claim not chunk_at(segments, nowhere).exists()

@@ -7,6 +7,7 @@ pub module
 
 part meaning
 
+import cost
 import ./address { Address }
 import ./pools { Search }
 import ./region { Region }
@@ -388,6 +389,7 @@ pub fn EbbHeap.is_pinned(self, block: Block) -> Bool {
   claim result == @has_pinned(block)
   claim if result { @has(block) and not @is_holding_open(block) }
   claim terminates
+  claim cost.steps() <= 1
   claim never panics
   claim never allocates
 
@@ -520,6 +522,7 @@ pub fn EbbHeap.should_move(self, block: Block) -> Bool {
   claim result == @is_holding_open(block)
   claim if result { @has_reserved_for(block) }
   claim terminates
+  claim cost.steps() <= 1
   claim never panics
   claim never allocates
 
@@ -572,14 +575,26 @@ pub fn EbbHeap.segments(self) -> List<SegmentId> {
   ids
 }
 
-// The size of all the segments that the heap holds.
-pub fn EbbHeap.held_bytes(self) -> Size { @region.segments.sum(home => home.bytes.size) }
+// The size of all the segments that the heap holds. It takes constant time.
+pub fn EbbHeap.held_bytes(self) -> Size {
+  claim result == address.held_by(@region.segments)
+  claim cost.steps() <= 1
 
-// What the live blocks take up, with their headers and padding.
-pub fn EbbHeap.used_bytes(self) -> Size { @region.segments.sum(home => Int(home.occupied)) }
+  @region.segments.sum(home => home.bytes.size)
+}
+
+// What the live blocks take up, with their headers and padding. It takes constant time.
+pub fn EbbHeap.used_bytes(self) -> Size {
+  claim result == address.used_in(@region.segments)
+  claim cost.steps() <= 1
+
+  @region.segments.sum(home => Int(home.occupied))
+}
 
 // The same for one segment, or none if it has been returned.
 pub fn EbbHeap.used_bytes_in(self, id: SegmentId) -> Size? {
+  claim cost.steps() <= 1
+
   if @has_segment(id) { @region.segments[id.index].occupied } else { none }
 }
 
