@@ -20,6 +20,7 @@
 14. Resizing never moves my block, and never changes the bytes that it keeps, or any other block's.
 15. Making my block smaller always succeeds.
 16. No space stays reserved for a block that needn't move.
+17. The heap tells me exactly what it holds and what it uses, in constant time.
 
 ## Other rules
 - The region is equal-sized buffers that the host lends one at a time, and gets back one at a time. So a block can't be larger than a segment, whose size the caller chooses.

@@ -49,6 +49,10 @@ pub spec fn used_in(segments: [Segment]) -> Int {
   segments.sum(home => home.occupied)
 }
 
+pub spec fn have_same_totals(before: [Segment], after: [Segment]) -> Bool {
+  held_by(after) == held_by(before) and used_in(after) == used_in(before)
+}
+
 pub proof fn nowhere_has_no_chunk(segments: [Segment]) {
   require are_sound(segments)
   claim not chunk_at(segments, nowhere).exists()

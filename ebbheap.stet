@@ -580,7 +580,7 @@ pub fn EbbHeap.held_bytes(self) -> Size {
   claim result == address.held_by(@region.segments)
   claim cost.steps() <= 1
 
-  @region.segments.sum(home => home.bytes.size)
+  @region.held
 }
 
 // What the live blocks take up, with their headers and padding. It takes constant time.
@@ -588,7 +588,7 @@ pub fn EbbHeap.used_bytes(self) -> Size {
   claim result == address.used_in(@region.segments)
   claim cost.steps() <= 1
 
-  @region.segments.sum(home => Int(home.occupied))
+  @region.used
 }
 
 // The same for one segment, or none if it has been returned.

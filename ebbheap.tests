@@ -403,6 +403,7 @@ fn Trial.check_report(self) {
   expect @heap.progress() == @expected_report()
   expect @heap.pinned_segments() == @expected_pinned_segments()
   expect @heap.segments() == @lent.map(lent => lent.id)
+  expect @heap.held_bytes() == @lent.size * @heap.segment_size
   expect @heap.used_bytes() == @kept.sum(kept => footprint(kept.contents.size))
 }
 

@@ -12,7 +12,9 @@ import ./segment {
 pub type Region {
   pub readonly segments: List<Segment>,
   gaps: Pools,
-  vacant: List<u32> = [],  // The indexes of returned segments, for new ones to use.
+  vacant: List<u32> = [],       // The indexes of returned segments, for new ones to use.
+  pub readonly held: Size = 0,  // The sum of the segments' sizes.
+  pub readonly used: Size = 0,  // The sum of the live blocks' spans.
 }
 
 internal fn Region.new() -> Region {
@@ -29,6 +31,7 @@ internal fn Region.add(edit self, take memory: List<u8>) -> u32 {
   claim @has_no_occupant_in(result)
 
   span = memory.size
+  @held += span
   added = Segment.new(take memory)
   index = @vacant.pop() else u32(@segments.size)
   if index < @segments.size { @segments[index] = take added } else { @segments.push(take added) }
@@ -56,6 +59,7 @@ internal fn Region.remove(edit self, index: u32) -> List<u8> {
 
   // allow(slow-guard): the check reads one word for each KiB, once in a segment's life.
   memory = @segments[index].surrender()
+  @held -= memory.size
   proof only_one_segment_differs(old @segments, @segments, index)
   proof pools.other_chunks_dont_matter(@gaps, old @segments, @segments)
   memory
@@ -147,7 +151,9 @@ internal fn Region.resize(edit self, chunk: Address, size: Offset) {
   proof links_dont_touch_occupants(old @segments, @segments)
   proof links_dont_change_reach(old @segments, @segments, chunk)
   spec uncut = @segments
+  was_occupied = @segments[index].occupied
   rest = @segments[index].resize(at, size)
+  @used += @segments[index].occupied - was_occupied
   proof only_one_segment_differs(uncut, @segments, index)
   proof resizing_a_chunk(uncut, @segments, chunk, size)
   proof pools.other_chunks_dont_matter(@gaps, uncut, @segments)
@@ -229,6 +235,7 @@ inline fn Region.merge(edit self, chunk: Address, end: Offset, before: Offset, a
   claim never panics
   claim identical(self, Region { ..old self, segments: @segments }) and @gaps.is_sound(@segments)
   claim address.have_same_states(old @segments, @segments)
+  claim address.have_same_totals(old @segments, @segments)
   claim chunk_at(@segments, merged).is_gap_of(end + after - merged.offset())
   claim every other: Address {
     is_gone = other == chunk or (other == next and after > 0)
@@ -326,6 +333,7 @@ fn Region.set_state(edit self, index: u32, state: State) {
   }
 
   claim every chunk: Address { chunk_at(@segments, chunk) == chunk_at(old @segments, chunk) }
+  claim address.have_same_totals(old @segments, @segments)
 
   @segments[index].set_state(state)
   proof pools.other_chunks_dont_matter(@gaps, old @segments, @segments)
@@ -455,7 +463,11 @@ internal inline fn Region.set_live(edit self, block: Address, is_live: Bool) {
   claim @occupant(block) == Chunk { ..(old self).occupant(block), is_live }
 
   edit home = @segments[block.index()]
+  was_occupied = home.occupied
   if is_live { home.mark_live(block.offset()) } else { home.mark_dead(block.offset()) }
+  gained = home.occupied - was_occupied
+  proof no_more_is_used_than_held(@segments)
+  @used += gained
   proof edit_stays_in_occupant(old self, self, block)
 }
 

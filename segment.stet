@@ -80,6 +80,7 @@ internal fn Segment.new(take bytes: List<u8>) -> Segment {
   require min_span <= bytes.size < 1 << 32, bytes.size % granule == 0
   claim result.is_sound() and result.state is :open and result.chunk(0).is_gap_of(bytes.size)
   claim every at: Int { at == 0 or result.chunk(at) == Chunk {} }
+  claim result.bytes.size == bytes.size and result.occupied == 0
 
   live_starts = List.filled(bytes.size.ceil_div(64 * granule), u64(0))
   var segment = Segment { bytes, live_starts, starts: proof_only(SpecSet<Int>().with_key(0)) }

@@ -13,10 +13,12 @@ pub spec fn Gaps.is_sound(self, segments: [Segment]) -> Bool {
 
 // Only links have changed, and only those of gaps.
 pub spec fn differ_only_in_links(before: [Segment], after: [Segment]) -> Bool {
-  address.have_same_states(before, after) and every chunk: Address {
-    (was, now) = (chunk_at(before, chunk), chunk_at(after, chunk))
-    if was.kind == :gap { now.is_gap_of(was.size) } else { now == was }
-  }
+  address.have_same_states(before, after)
+    and address.have_same_totals(before, after)
+    and every chunk: Address {
+      (was, now) = (chunk_at(before, chunk), chunk_at(after, chunk))
+      if was.kind == :gap { now.is_gap_of(was.size) } else { now == was }
+    }
 }
 
 spec fn link_of(segments: [Segment], gap: Address, which: Link) -> Address {

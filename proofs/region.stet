@@ -34,6 +34,8 @@ pub spec fn Region.is_sound(self) -> Bool {
     and (every gap: Address {
       @gaps.has(gap) == (is_usable(@segments, gap) and @state(gap.index()) is :open)
     })
+    and @held == address.held_by(@segments)
+    and @used == address.used_in(@segments)
     and @vacant.all_distinct(index => index)
     and every index in @vacant { index < @segments.size and @state(index) is :returned }
 }
@@ -119,8 +121,20 @@ proof fn chunks_lie_in_their_segment(segments: [Segment], index: u32) {
   }
 }
 
+proof fn no_more_is_used_than_held(segments: [Segment]) {
+  require address.are_sound(segments)
+  claim 0 <= address.used_in(segments) <= address.held_by(segments)
+
+  prove every home in segments { home.occupied <= home.bytes.size } by {
+    segment.occupied_fits(home)
+  }
+
+  sum_le(segments, home => home.occupied, home => home.bytes.size)
+}
+
 proof fn returned_segment_has_no_chunk(region: Region, index: u32) {
   require region.is_sound() and region.state(index) is :returned
+  claim if region.segments.get(index) is some(home) { home.bytes.size == 0 and home.occupied == 0 }
   claim every chunk: Address {
     if chunk.index() == index { chunk_at(region.segments, chunk) == Chunk {} }
   }
@@ -149,6 +163,10 @@ proof fn only_one_segment_differs(before: [Segment], after: [Segment], index: u3
   require after.size == max(before.size, index + 1) and index <= before.size
   require every other in 0..before.size { other == index or identical(after[other], before[other]) }
   claim address.are_sound(after)
+  claim address.held_by(after) - after[index].bytes.size
+    == address.held_by(before) - if index < before.size { before[index].bytes.size } else { 0 }
+  claim address.used_in(after) - after[index].occupied
+    == address.used_in(before) - if index < before.size { before[index].occupied } else { 0 }
   claim every chunk: Address {
     chunk_at(after, chunk)
       == if chunk.index() == index {
@@ -163,6 +181,15 @@ proof fn only_one_segment_differs(before: [Segment], after: [Segment], index: u3
       chunk_at(before, chunk) == before[index].chunk(chunk.offset())
     }
   }
+
+  prove identical(
+    after,
+    if index < before.size {
+      before.with_item_at(index, after[index])
+    } else {
+      before + [after[index]]
+    },
+  )
 }
 
 proof fn links_dont_touch_occupants(before: [Segment], after: [Segment]) {
@@ -273,9 +300,10 @@ proof fn merging_a_run(
 }
 
 spec fn Region.differs_only_in_segment(self, before: Region, index: u32) -> Bool {
-  identical(self, Region { ..before, segments: @segments })
+  identical(self, Region { ..before, segments: @segments, used: @used })
     and index < @segments.size
     and @segments.size == before.segments.size
+    and @used - before.used == @segments[index].occupied - before.segments[index].occupied
     and every other in 0..@segments.size {
       other == index or identical(@segments[other], before.segments[other])
     }

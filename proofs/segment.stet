@@ -217,7 +217,8 @@ spec fn Segment.is_laid_out(self) -> Bool {
 pub spec fn Segment.differs_only_at(self, before: Segment, at: Int) -> Bool {
   @is_sound()
     and @state == before.state
-    and @pins == before.pins + pins_gained(before, self, at)
+    and @bytes.size == before.bytes.size
+    and has_counted(before, self, at)
     and every other: Int { other == at or @chunk(other) == before.chunk(other) }
 }
 
@@ -226,6 +227,7 @@ pub spec fn Segment.has_resized(self, before: Segment, at: Int, size: Int) -> Bo
   (end, limit) = (at + padded(size), at + before.reach(at))
   @is_sound()
     and @state == before.state
+    and @bytes.size == before.bytes.size
     and @pins == before.pins
     and @chunk(at).is_resized(before.chunk(at), size)
     and (end == limit or (end < limit and @chunk(end).is_gap_of(limit - end)))
@@ -350,12 +352,12 @@ pub proof fn pins_are_counted(segment: Segment) {
   only_pinned_blocks_count(segment, 0)
 }
 
-// The live blocks from a boundary on, and one dead one, fit in the rest of the segment.
+// The live blocks from a boundary on, and any one dead one, fit in the rest of the segment.
 proof fn live_blocks_fit(segment: Segment, from: Int, dead: Int) {
   spec spare = if from <= dead { segment.chunk(dead).span() } else { 0 }
 
   require segment.is_sound() and segment.is_boundary(from) and from <= segment.bytes.size
-  require segment.chunk(dead).exists() and not segment.chunk(dead).is_live
+  require dead < from or (segment.chunk(dead).exists() and not segment.chunk(dead).is_live)
   decreases segment.bytes.size - from
 
   claim segment.live_bytes_from(from) + spare <= segment.bytes.size - from
@@ -365,6 +367,13 @@ proof fn live_blocks_fit(segment: Segment, from: Int, dead: Int) {
     only_live_blocks_count(segment, from + 1, segment.end_of(from))
     live_blocks_fit(segment, segment.end_of(from), dead)
   }
+}
+
+pub proof fn occupied_fits(segment: Segment) {
+  require segment.is_sound()
+  claim segment.occupied <= segment.bytes.size
+
+  live_blocks_fit(segment, 0, dead: -1)
 }
 
 // The two differ only within a run of whole chunks.
