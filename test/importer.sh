@@ -28,6 +28,25 @@ stet prove
 test "$(stet run)" = "8 segments returned
 segment 0 is pinned by gpu"
 
+# README.md's way of passing a segment on doesn't copy it.
+example 3 > src/main.stet
+cat > src/main.tests <<'END'
+import sim
+
+test "a segment that's passed on isn't copied" {
+  size = each(1 << 20, 1 << 24)
+  count = each(1, 3)
+  var heap = EbbHeap.new(size, 0), other = EbbHeap.new(size, 1)
+  for _ in 0..count { heap.add_segment(List.filled(size, u8(1))) }
+  expect heap.shrink_to(0) == :on_target
+  expect sim.bytes_allocated(() => pass_on(edit heap, edit other)) < size / 16
+  expect heap.held_bytes() == 0 and other.held_bytes() == count * size
+}
+END
+stet test
+rm src/main.tests
+test "$(stet run)" = "4096 bytes passed on"
+
 # A program that has to prove its guards can make every call, knowing nothing of its arguments. So
 # no `require` may ask for what a caller can't test.
 cat > src/main.stet <<'END'
