@@ -45,7 +45,7 @@ This prints `4096 bytes returned` and `hello`. In demo/main.stet, a busy owner h
 | `should_move(block)` | Says, in constant time, whether a block is holding a draining segment open. |
 | `relocate(block)` | Copies such a block to its reserved space and returns the replacement. The old handle goes stale. |
 | `progress()` | Lists the emptied segments, and the labels of the blocks that hold the others open. |
-| `take_emptied()` | Takes the emptied segments out, with their memory. |
+| `take_emptied()` | Takes the emptied segments out, with their memory. See below for how not to copy it. |
 | `drain(id)`, `cancel_drain(id)` | Start and stop the drain of a segment that you choose. `drain` fails with `:no_room`, `:pinned` or `:unknown_segment`. |
 | `segments()`, `is_draining(id)`, `held_bytes()`, `used_bytes()`, `used_bytes_in(id)` | Say what the heap holds. All but `segments` take constant time. |
 | `segment_of(block)`, `block.offset()` | Say where a block is. |
@@ -114,6 +114,27 @@ This prints `8 segments returned` and `segment 0 is pinned by gpu`.
 - A replacement gets the shortest gap that fits, whether or not that's in a pinned segment, and isn't pinned.
 - `pinned_segments()` lists the pinned segments in order of number. Each has the labels of its pinned blocks, in order, with their count and bytes.
 
+## Passing a segment on
+**Taking a returned segment out of its list by index copies its memory, with no warning.** So `other.add_segment(heap.take_emptied()[0].memory)` lends the other heap a copy, and drops the host's memory. Loop over the list with `take`, which moves each segment out of it, and don't use `returned.memory` again once you've passed it on.
+
+```stet
+import local/ebbheap { EbbHeap }
+
+fn pass_on(edit heap: EbbHeap, edit other: EbbHeap) {
+  emptied = heap.take_emptied()
+  for returned in take emptied { other.add_segment(returned.memory) }
+}
+
+fn main() {
+  var heap = EbbHeap.new(4096, 0), other = EbbHeap.new(4096, 1)
+  heap.add_segment(List.filled(4096, u8(0)))
+  _ = heap.shrink_to(0)
+  pass_on(edit heap, edit other)
+  Console.print("{other.held_bytes()} bytes passed on")
+}
+```
+This prints `4096 bytes passed on`.
+
 ## What's proved, and what isn't
 These are proved down to the segments' bytes, for any order of calls, and whatever owners write in their blocks:
 - **A block stays put.** It keeps its place in its segment, its label and its bytes until its owner frees it, relocates it, resizes it or writes to it.
@@ -156,7 +177,7 @@ The claims are in ebbheap.stet and proved.stet, in words that meaning.stet defin
 | So does `is_pinned`. Of the calls that pin, unpin, allocate and free, only a segment's first pin and its last visit its blocks. | They're made among 250,000 blocks in one segment, and among 200,000 segments (tests/pinning.tests). |
 | A resize's time doesn't grow with the number of blocks or segments. | It's made among 250,000 blocks in one segment, and among 150,000 segments (tests/resizing.tests). |
 | `shrink_to` costs about as much as a visit to the blocks. | Heaps of up to 4,000 segments and 4.4 GiB, some of them drawn, timed against `progress` (test/scaling.sh) |
-| Lent memory is never copied on its way in or out. | What `add_segment` and `take_emptied` ask the system for is counted (tests/lending.tests). |
+| Lent memory is never copied on its way in or out. | What `add_segment` and `take_emptied` ask the system for is counted (tests/lending.tests), and so is what `pass_on` above does (test/importer.sh). |
 | A write's time doesn't grow with the rest of its block. | A million small writes to a block of 16 MiB (tests/blocks.tests) |
 | A program that has claims, or must only panic explicitly, can write, resize, pin and unpin as often as it likes with no proof step for the heap's sake. No call lends part of the heap to edit, which the compiler checks. | Programs that import the package (test/writer.sh and test/importer.sh) |
 

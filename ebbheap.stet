@@ -682,7 +682,8 @@ fn EbbHeap.holders_of(self, id: SegmentId, only_pinned: Bool) -> List<Holder> {
 }
 
 // Takes the emptied segments out of the heap, in order of number. Hand their memory to the host, or
-// drop it to free it.
+// drop it to free it. Loop over the list with `take` to do that, since indexing it copies the
+// memory.
 pub fn EbbHeap.take_emptied(edit self) -> List<Returned> {
   claim every id: SegmentId {
     result.any(back => back.segment == id) == (old self).is_emptied(id)

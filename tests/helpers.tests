@@ -9,6 +9,13 @@ pub fn heap_of(count: Size, segment_size: SegmentSize) -> EbbHeap {
   heap
 }
 
+// Takes the last emptied segment, and lends its very memory again.
+pub fn lend_again(edit heap: EbbHeap) -> SegmentId {
+  var emptied = heap.take_emptied()
+  back = emptied.pop() else panic("a segment has been emptied")
+  heap.add_segment(take back.memory)
+}
+
 pub data Scene { heap: EbbHeap, segments: List<SegmentId>, blocks: List<Block> }
 
 // Builds a heap from a picture of each segment, with a character for every 32 bytes. A run of one

@@ -1,5 +1,5 @@
 import ebbheap { HeldOpen, Holder, Progress, StaleBlock }
-import ./helpers { scene }
+import ./helpers { lend_again, scene }
 
 test "a report lists emptied segments, and who holds the others open" {
   var s = scene(["b.abb.", "......", "..c...", "d....."])
@@ -57,7 +57,7 @@ test "memory that's lent again revives no handle and no id" {
   stale = s.blocks[0]
   s.heap.drain(s.segments[0])
   _ = s.move_all()
-  again = s.heap.add_segment(s.heap.take_emptied()[0].memory)
+  again = lend_again(edit s.heap)
   label = s.heap.label("a")
   heir = s.heap.allocate(16, label)
   expect s.heap.segment_of(heir) == again and heir.offset() == stale.offset()

@@ -1,6 +1,6 @@
 import ebbheap { Block }
 import random
-import ./helpers { Scene, dirty_memory, draining, heap_of, scene }
+import ./helpers { Scene, dirty_memory, draining, heap_of, lend_again, scene }
 
 test "the sparsest segments are drained, and no more than the target needs" {
   var s = scene(["aaaaa...", "b.......", "ccc.....", "d.e....."])
@@ -80,7 +80,7 @@ test "an empty heap gives back everything" {
 test "of two equally sparse segments the older drains, though the newer took an earlier one's place" {
   var s = scene(["..", ".."])
   s.heap.drain(s.segments[0])
-  newer = s.heap.add_segment(s.heap.take_emptied()[0].memory)
+  newer = lend_again(edit s.heap)
   expect s.heap.shrink_to(64) == :on_target
   expect s.heap.is_draining(s.segments[1]) and not s.heap.is_draining(newer)
 }
@@ -93,7 +93,7 @@ test "with blocks of one size, just the sparsest and oldest unpinned segments dr
   // Lending segments again puts their ages out of step with their places in the heap.
   for _ in 0..count {
     heap.drain(heap.segments()[rng.below(count)])
-    heap.add_segment(heap.take_emptied()[0].memory)
+    _ = lend_again(edit heap)
   }
 
   label = heap.label("same")
