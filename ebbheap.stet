@@ -287,6 +287,9 @@ pub fn EbbHeap.resize(edit self, block: Block, size: Size) fails StaleBlock | Al
   if not @has(block) { fail StaleBlock {} }
   if size > @max_block_size() { fail AllocateError.too_large }
   if not reservations.resize_block(edit @region, block.address, size) { fail AllocateError.no_room }
+
+  // This step keeps the search short, which matters since an importer's claims repeat it.
+  proof region.payload_is_contents(@region, block.address)
 }
 
 // Whether the handle is this heap's, and is still good.
