@@ -62,3 +62,23 @@ test "another heap's segment id is treated as a returned segment's" {
   expect ours.heap.bytes(moved) == "world"
   expect ours.heap.take_emptied().map(back => back.segment) == [ours.segment]
 }
+
+const stale_message = "the block has been freed or replaced, or is another heap's"
+
+fn refusal_to_free(edit heap: EbbHeap, block: Block) -> Text? {
+  heap.free(block) catch e { return "{e}" }
+  none
+}
+
+test "StaleBlock's message is true of each way that a handle can be stale" {
+  var ours = twin(0, "hello"), theirs = twin(1, "world")
+  expect refusal_to_free(edit theirs.heap, ours.block) == stale_message
+
+  ours.heap.add_segment(dirty_memory(256))
+  ours.heap.drain(ours.segment)
+  moved = ours.heap.relocate(ours.block)
+  expect refusal_to_free(edit ours.heap, ours.block) == stale_message
+
+  ours.heap.free(moved)
+  expect refusal_to_free(edit ours.heap, moved) == stale_message
+}
