@@ -97,7 +97,7 @@ DrainError is Shown {
 }
 
 StaleBlock is Shown {
-  fn text(self) -> Text { "the block has been freed or replaced" }
+  fn text(self) -> Text { "the block has been freed or replaced, or is another heap's" }
 }
 
 OutsideBlock is Shown {
