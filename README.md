@@ -143,6 +143,7 @@ These are proved down to the segments' bytes, for any order of calls, and whatev
 - **A trim is never refused,** nor is growing into the block's padding. A block in an open segment can also grow into the gap after it, up to `max_block_size()`, and no block grows past that gap. It's only tested that this gap includes all the free space that directly follows the block.
 - **Nothing lands in a draining segment.** A new block has the size and label that were asked for, and is in an open segment. So is a replacement, which has the old block's bytes and label.
 - **An advised move succeeds.** Every block in a draining segment has space of its own reserved in an open one, and the advice stands until the block goes or a drain is canceled. `relocate` fails only on a stale handle, always ends, and can panic only if the heap runs out of its 64-bit serial numbers.
+- **No space stays reserved for a block that needn't move.**
 - **The advice is exact.** `should_move` is true just of the live blocks in draining segments, and never panics. `relocate` replaces just those, and otherwise changes nothing.
 - **A pinned block is never in a draining segment,** so it's never advised to move. `drain` fails with `:pinned` just when the segment holds a pinned block, and then changes nothing.
 - **A block is pinned from when you ask until you unpin or free it,** and at no other time. `pin` fails just on a stale handle or a block that should move, and `unpin` just on a stale handle. Each returns whether it changed anything.

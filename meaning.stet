@@ -71,6 +71,18 @@ pub spec fn EbbHeap.has_reserved_for(self, block: Block) -> Bool {
   reservations.is_pair(@region, block.address, room) and @region.state(room.index()) is :open
 }
 
+// Whatever space is reserved is the one room of a live block in a draining segment.
+pub spec fn EbbHeap.reserves_only_for_moves(self) -> Bool {
+  every room: Address {
+    guest = Address(@region.occupant(room).guest)
+    if @region.occupant(room).kind == :reserved {
+      reservations.is_pair(@region, guest, room)
+        and @region.occupant(guest).is_live
+        and @region.state(guest.index()) is :draining
+    }
+  }
+}
+
 spec fn is_sound(region: Region, next_serial: u64, numbered: Int, segment_size: Int) -> Bool {
   opaque
   reservations.are_sound(region)

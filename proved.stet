@@ -47,6 +47,9 @@ pub proof fn pinned_block_isnt_asked_to_move(heap: EbbHeap, mine: Block) {
   claim not heap.is_draining(heap.segment_of(mine)) and not heap.should_move(mine)
 }
 
+// Whatever has been done to the heap, no space stays reserved for a block that needn't move.
+pub proof fn no_reservation_is_left_over(heap: EbbHeap) { claim heap.reserves_only_for_moves() }
+
 // The host has my block's address. It's still good after a shrink, even if I relocate the block.
 pub fn pinned_block_outlasts_a_shrink(edit heap: EbbHeap, mine: Block, target: Size) {
   claim succeeds == ((old heap).has(mine) and not (old heap).should_move(mine))
