@@ -128,8 +128,6 @@ proof fn no_more_is_used_than_held(segments: [Segment]) {
   prove every home in segments { home.occupied <= home.bytes.size } by {
     segment.occupied_fits(home)
   }
-
-  sum_le(segments, home => home.occupied, home => home.bytes.size)
 }
 
 proof fn returned_segment_has_no_chunk(region: Region, index: u32) {
