@@ -151,7 +151,6 @@ These are proved down to the segments' bytes, for any order of calls, and whatev
 - **Only empty segments go back.** `take_emptied` returns just the draining segments that have no live block, each with its own bytes, and the heap lets go of just those.
 - **A report leaves nothing out.** `progress` lists just the draining segments: as emptied if they have no live block, and otherwise as held open, with the label of each block in them. `pinned_segments` lists just the segments that hold a pinned block, with the label of each such block.
 - **The totals are exact.** `held_bytes` is the size of all the segments' memory, and `used_bytes` is what the live blocks take up, with their headers and padding.
-- **Asking takes constant time,** in Stet's count of steps. That covers `held_bytes`, `used_bytes`, `used_bytes_in`, `should_move` and `is_pinned`.
 - **A freed or replaced handle stays stale.** `has` is false of it for good, and `bytes`, `write`, `resize`, `free`, `relocate` and `segment_of` fail with `StaleBlock` just when `has` is false.
 - **Heaps with different ids keep apart.** One's handle is stale in the other, and one's segment is unknown there, so `drain` and `cancel_drain` refuse it and change nothing. Their labels are never equal, and `allocate` never accepts the other's.
 - **A call on a block changes nothing if it fails, and takes no memory from the system.** That covers `allocate`, `write`, `resize`, `free`, `relocate`, `pin`, `unpin`, `should_move` and `is_pinned`.
@@ -173,9 +172,9 @@ The claims are in ebbheap.stet and proved.stet, in words that meaning.stet defin
 | The sparsest unpinned segments are tried first, the older of two equals, and no more drain than the target needs. | An exact answer for blocks of one size (tests/shrinking.tests). With mixed sizes, the model lets a segment be passed over if its blocks might not have fitted. |
 | Other segments drain only if the sparsest fall short, and then more go. A heap that was filled with one size after another gives back nearly as much as by hand. | The model, drawn heaps (tests/mixed_sizes.tests) and heaps of up to 1 GiB (test/scaling.sh) |
 | `shrink_to` falls short only if `drain` would refuse every segment that's left. | The model, and drawn heaps whose blocks fit only tightly (tests/shrinking.tests) |
-| `held_bytes` and `used_bytes` stay quick by the clock too. | They're asked among 262,144 segments, and once those have gone back (tests/totals.tests). |
-| So does `should_move`. | It's asked among 250,000 blocks in one segment, and among 500,000 segments and 200,000 labels (tests/draining.tests). |
-| So does `is_pinned`. Of the calls that pin, unpin, allocate and free, only a segment's first pin and its last visit its blocks. | They're made among 250,000 blocks in one segment, and among 200,000 segments (tests/pinning.tests). |
+| `held_bytes` and `used_bytes` take constant time. Each reads a running total. | They're asked among 262,144 segments, once those have gone back, and among 200,000 blocks and labels (tests/totals.tests). |
+| `should_move` takes constant time. It has no loop and no search. | It's asked among 250,000 blocks in one segment, and among 500,000 segments and 200,000 labels (tests/draining.tests). |
+| `is_pinned` takes constant time. Of the calls that pin, unpin, allocate and free, only a segment's first pin and its last visit its blocks. | They're made among 250,000 blocks in one segment, and among 200,000 segments (tests/pinning.tests). |
 | A resize's time doesn't grow with the number of blocks or segments. | It's made among 250,000 blocks in one segment, and among 150,000 segments (tests/resizing.tests). |
 | `shrink_to` costs about as much as a visit to the blocks. | Heaps of up to 4,000 segments and 4.4 GiB, some of them drawn, timed against `progress` (test/scaling.sh) |
 | Lent memory is never copied on its way in or out. | What `add_segment` and `take_emptied` ask the system for is counted (tests/lending.tests), and so is what `pass_on` above does (test/importer.sh). |

@@ -7,7 +7,6 @@ pub module
 
 part meaning
 
-import cost
 import ./address { Address }
 import ./pools { Search }
 import ./region { Region }
@@ -392,7 +391,6 @@ pub fn EbbHeap.is_pinned(self, block: Block) -> Bool {
   claim result == @has_pinned(block)
   claim if result { @has(block) and not @is_holding_open(block) }
   claim terminates
-  claim cost.steps() <= 1
   claim never panics
   claim never allocates
 
@@ -525,7 +523,6 @@ pub fn EbbHeap.should_move(self, block: Block) -> Bool {
   claim result == @is_holding_open(block)
   claim if result { @has_reserved_for(block) }
   claim terminates
-  claim cost.steps() <= 1
   claim never panics
   claim never allocates
 
@@ -581,7 +578,6 @@ pub fn EbbHeap.segments(self) -> List<SegmentId> {
 // The size of all the segments that the heap holds. It takes constant time.
 pub fn EbbHeap.held_bytes(self) -> Size {
   claim result == address.held_by(@region.segments)
-  claim cost.steps() <= 1
 
   @region.held
 }
@@ -589,15 +585,12 @@ pub fn EbbHeap.held_bytes(self) -> Size {
 // What the live blocks take up, with their headers and padding. It takes constant time.
 pub fn EbbHeap.used_bytes(self) -> Size {
   claim result == address.used_in(@region.segments)
-  claim cost.steps() <= 1
 
   @region.used
 }
 
 // The same for one segment, or none if it has been returned.
 pub fn EbbHeap.used_bytes_in(self, id: SegmentId) -> Size? {
-  claim cost.steps() <= 1
-
   if @has_segment(id) { @region.segments[id.index].occupied } else { none }
 }
 

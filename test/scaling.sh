@@ -1,5 +1,6 @@
 #!/bin/sh
-# Fails if the cost of shrink_to grows as the square of the number of segments. It takes 4.5 GiB.
+# Fails if shrink_to keeps too much of a large heap, or costs far more than a visit to its blocks.
+# It takes 4.5 GiB.
 set -eu
 stet build bench/scaling.stet -o tmp/scaling
 tmp/scaling

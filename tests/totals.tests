@@ -1,5 +1,5 @@
 import ebbheap { EbbHeap }
-import ./helpers { dirty_memory }
+import ./helpers { dirty_memory, heap_of }
 
 // If either total visited the segments, or the records of those that have gone back, this would be
 // far over its time limit.
@@ -18,5 +18,28 @@ test "the totals stay quick, however many segments the heap has or once had" {
     block = heap.allocate(5, label)
     expect heap.used_bytes() == 32
     heap.free(block)
+  }
+}
+
+// So would this, if an answer visited the blocks, labels, reserved space or draining segments.
+test "the totals stay quick among very many blocks that should move" {
+  set_time_limit(60s)
+  total = 200_000 * 32
+  count = each(1, 200_000)
+  var heap = heap_of(count, total / count)
+  for n in 0..200_000 {
+    label = heap.label("owner {n}")
+    _ = heap.allocate(16, label)
+  }
+
+  full = heap.segments()
+  for id in full {
+    heap.add_segment(dirty_memory(heap.segment_size))
+    heap.drain(id)
+  }
+
+  for n in 0..1_000_000 {
+    expect heap.held_bytes() == 2 * total and heap.used_bytes() == total
+    expect heap.used_bytes_in(full[n % count]) == heap.segment_size
   }
 }
