@@ -30,3 +30,8 @@ expect_panic 'the label was made by another heap' label 2
 for id in 1 256 65535; do
   expect_panic 'the label was made by another heap' heap $id
 done
+
+# It panics even if there's no room for a block of this size, or the block is too large.
+for size in 5 241; do
+  expect_panic 'the label was made by another heap' size $size
+done

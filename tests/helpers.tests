@@ -45,7 +45,7 @@ pub fn one_block_each(sizes: [Size]) -> Scene {
   for size in sizes {
     heap.add_segment(dirty_memory(256))
     blocks.push(heap.allocate(size, label))
-    fillers.push(heap.allocate(256 - 32 - size, label))
+    fillers.push(heap.allocate(256 - 32 - size.round_up(16), label))
   }
 
   for filler in fillers { heap.free(filler) }
@@ -73,4 +73,8 @@ pub fn Scene.advice(self) -> List<Bool> { @blocks.map(block => @heap.should_move
 
 pub fn draining(s: Scene) -> List<Int> {
   s.segments.filter(id => s.heap.is_draining(id)).map(id => id.number)
+}
+
+pub fn still_open(s: Scene) -> List<Int> {
+  s.heap.segments().filter(id => not s.heap.is_draining(id)).map(id => id.number)
 }

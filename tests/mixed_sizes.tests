@@ -1,7 +1,7 @@
 // Heaps whose sparsest segments have the only gaps that their large blocks fit in.
 import ebbheap { Block, EbbHeap, SegmentId }
 import random
-import ./helpers { Scene, dirty_memory, draining, scene }
+import ./helpers { Scene, dirty_memory, draining, scene, still_open }
 
 const small = "a...b...c...d...e...f...g......."
 const large = "hhhh............................"
@@ -21,6 +21,29 @@ test "sparser segments stay open if that lets a shrink meet its target" {
   expect s.heap.take_emptied().size == 12
   expect s.heap.held_bytes() == 4096 and s.heap.used_bytes() == 2816
   expect s.blocks.map(block => copy s.heap.bytes(block)) == contents
+}
+
+test "the segments with the most gaps then drain first, and the older of two equals" {
+  var small_first = eight_of_each(small, large), large_first = eight_of_each(large, small)
+  expect small_first.heap.shrink_to(4096) == :on_target
+  expect draining(small_first) == [0, 1, 2, 3, 4, 5, 6, 7, 8, 9, 10, 11]
+  expect large_first.heap.shrink_to(4096) == :on_target
+  expect still_open(large_first) == [4, 5, 6, 7]
+}
+
+test "of two segments with equally many gaps, the sparser drains first" {
+  var s = eight_of_each(small, large)
+  s.heap.resize(s.blocks[s.blocks.size - 1], 96)
+  expect s.heap.shrink_to(4096) == :on_target
+  expect draining(s) == [0, 1, 2, 3, 4, 5, 6, 7, 8, 9, 10, 15]
+  expect s.heap.held_bytes() == 16_384 and s.heap.used_bytes() == 2800
+}
+
+test "asking again for a target that's out of reach gets the same answer" {
+  var s = eight_of_each(small, large)
+  expect s.heap.shrink_to(0) == :over_by(3072) and still_open(s) == [13, 14, 15]
+  report = s.heap.progress()
+  expect s.heap.shrink_to(0) == :over_by(3072) and s.heap.progress() == report
 }
 
 test "the sparsest segments drain if that meets the target" {

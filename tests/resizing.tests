@@ -127,6 +127,18 @@ test "a block doesn't grow into space that's reserved for another" {
   s.heap.resize(s.blocks[1], 112)
 }
 
+test "a shrink can reserve the space that a pinned block would grow into" {
+  var s = one_block_each([5, 5])
+  s.heap.pin(s.blocks[0])
+  expect s.heap.shrink_to(256) == :on_target and draining(s) == [1]
+  s.heap.resize(s.blocks[0], 16)
+  expect s.heap.resize(s.blocks[0], 17) fails :no_room
+
+  s.heap.free(s.blocks[1])
+  s.heap.resize(s.blocks[0], 240)
+  expect s.heap.take_emptied().map(back => back.segment.number) == [1]
+}
+
 test "trimming a block that should move frees reserved space, and none in its own segment" {
   var s = scene(["aaa.", "b..."])
   s.heap.drain(s.segments[0])

@@ -1,5 +1,5 @@
 import ebbheap { HeldOpen, Holder, Progress, StaleBlock }
-import ./helpers { lend_again, scene }
+import ./helpers { lend_again, scene, usual_heap }
 
 test "a report lists emptied segments, and who holds the others open" {
   var s = scene(["b.abb.", "......", "..c...", "d....."])
@@ -33,6 +33,25 @@ test "a segment is returned once, when its last block has gone" {
   expect s.heap.segments() == s.segments[1..] and s.heap.progress().emptied.is_empty()
   expect s.heap.drain(s.segments[0]) fails :unknown_segment
   expect s.heap.free(s.blocks[1]) fails StaleBlock {}
+}
+
+test "an emptied segment is reported until its drain is canceled, and is then used again" {
+  var s = usual_heap()
+  s.heap.drain(s.segments[0])
+  moved = s.heap.relocate(s.blocks[0])
+  expect s.heap.segment_of(moved) == s.segments[2] and moved.offset() == 144
+  for _ in 0..2 {
+    expect s.heap.progress() == Progress { emptied: [s.segments[0]], held_open: [] }
+  }
+
+  s.heap.cancel_drain(s.segments[0])
+  expect s.heap.progress() == Progress { emptied: [], held_open: [] }
+  expect s.heap.take_emptied().is_empty()
+  expect s.heap.held_bytes() == 768 and s.heap.used_bytes() == 224
+
+  label = s.heap.label("whole")
+  whole = s.heap.allocate(240, label)
+  expect s.heap.segment_of(whole) == s.segments[0]
 }
 
 test "each segment goes back with its own memory, which isn't wiped" {

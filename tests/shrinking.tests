@@ -1,6 +1,6 @@
 import ebbheap { Block }
 import random
-import ./helpers { Scene, dirty_memory, draining, heap_of, lend_again, scene }
+import ./helpers { Scene, dirty_memory, draining, heap_of, lend_again, scene, usual_heap }
 
 test "the sparsest segments are drained, and no more than the target needs" {
   var s = scene(["aaaaa...", "b.......", "ccc.....", "d.e....."])
@@ -21,6 +21,14 @@ test "the sparsest segments are drained, and no more than the target needs" {
 test "a target that's out of reach is met as far as it can be" {
   var s = scene(["a...", "bb..", "ccc."])
   expect s.heap.shrink_to(100) == :over_by(156) and draining(s) == [0]
+}
+
+test "a higher target stops no drain, and a canceled drain can be chosen again" {
+  var s = usual_heap()
+  expect s.heap.shrink_to(512) == :on_target and draining(s) == [0]
+  expect s.heap.shrink_to(768) == :on_target and draining(s) == [0]
+  expect s.heap.cancel_drain(s.segments[0])
+  expect s.heap.shrink_to(512) == :on_target and draining(s) == [0]
 }
 
 test "a sparse segment whose block fits nowhere is passed over" {
