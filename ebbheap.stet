@@ -415,7 +415,7 @@ pub fn EbbHeap.shrink_to(edit self, target: Size) -> Outlook {
     (line, would_drain) = rehearsal.most_gaps_first(@region, were_open, were_open.size - staying)
     if would_drain > were_open.size - open_count {
       reservations.cancel_drains(edit @region, were_open)
-      _ = reservations.start_drains(edit @region, line, may_reopen: false)
+      _ = reservations.start_drains(edit @region, line)
       open_count = @drain_down_to(staying)
     }
   }
@@ -465,7 +465,7 @@ fn EbbHeap.drain_sparsest(edit self, staying: Size, max_batch: Size) -> Size {
     invariant reservations.has_only_started_drains(old @region, @region)
 
     batch = candidates[tried..].first_items(min(open_count - staying, max_batch))
-    open_count -= reservations.start_drains(edit @region, batch)
+    open_count -= reservations.start_drains_reopening(edit @region, batch)
     tried += batch.size
   }
 

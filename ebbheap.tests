@@ -324,7 +324,7 @@ fn Trial.check_rehearsal(self, target: Size) {
   reservations.cancel_drains(edit twin.region, were_open)
   layout = twin.layout()
   expect line.map(index => -spans_in(layout[index], :gap).size).is_sorted()
-  expect reservations.start_drains(edit twin.region, line, may_reopen: false) == would_drain
+  expect reservations.start_drains(edit twin.region, line) == would_drain
 }
 
 // A heap with a copy of each segment, and no labels.

@@ -15,34 +15,56 @@ const searches_allowed = 3
 
 // Tries to start draining each of these open segments in turn, and returns how many it started.
 // They're all closed first. Otherwise each could be given the rooms of those before it, and have to
-// find them all again. That can still happen to those that `find_room` opens, so if they cost too
-// much, they're all closed again. Without `may_reopen`, it opens none.
-internal fn start_drains(edit region: Region, indexes: [u32], may_reopen: Bool = true) -> Size {
+// find them all again.
+internal fn start_drains(edit region: Region, batch: [u32]) -> Size {
   proved require are_sound(region)
   claim are_sound(region) and have_same_blocks(old region, region)
-  claim every index: u32 {
-    region.state(index) == (old region).state(index)
-      or (result > 0 and indexes.has(index) and has_started(old region, region, index))
+  claim has_taken_turns(old region, region, batch, batch.size, result)
+
+  for place, index in batch {
+    invariant has_closed_all(old region, region, batch[..place])
+
+    close(edit region, index)
   }
 
-  claim result < indexes.size or every index in indexes { region.state(index) is :draining }
+  var none_to_reopen = Shortlist.new([]), started: Size = 0
+  for place, index in batch {
+    invariant has_taken_turns(old region, region, batch, place, started)
 
-  var waiting = Shortlist.new(indexes), started: Size = 0, allowance: Size? = none
-  close_from(edit region, indexes, 0, edit waiting)
-  if not may_reopen { waiting = Shortlist.new(indexes) }
-  for place, index in indexes {
-    invariant every other: u32 {
-      region.state(other) == (old region).state(other)
-        or (started > 0 and indexes.has(other) and has_started(old region, region, other))
-        or (has_closed(old region, region, other) and indexes[place..].has(other))
-    }
+    if start_drain(edit region, index, edit none_to_reopen) { started += 1 }
+  }
 
-    invariant started < place or every done in indexes[..place] { region.state(done) is :draining }
+  started
+}
 
-    if region.segments[index].state is :open {
-      allowance = pay_for_first(region, indexes[place..], allowance)
-      end = if allowance is none { indexes.size } else { place + 1 }
-      close_from(edit region, indexes[..end], place, edit waiting)
+// The same, except that a segment that's waiting its turn is reopened for a room that fits nowhere
+// else. It then takes any other rooms that fit, and has to find them all again when its turn comes.
+internal fn start_drains_reopening(edit region: Region, batch: [u32]) -> Size {
+  proved require are_sound(region)
+  claim are_sound(region) and have_same_blocks(old region, region)
+  claim has_taken_turns(old region, region, batch, batch.size, result)
+
+  var waiting = Shortlist.new(batch), started: Size = 0
+  close_rest(edit region, batch, 0, edit waiting)
+
+  // How many more searches the reopened segments may make. Working that out visits the batch's
+  // chunks, so each time that the batch is closed, it's none until one of them has its turn.
+  var searches_left: Size? = none
+  for place, index in batch {
+    invariant has_taken_turns(old region, region, batch, place, started)
+
+    was_reopened = region.segments[index].state is :open
+    if was_reopened {
+      allowed = searches_left else allowance_for(region, batch[place..])
+      needed = region.segments[index].count_occupants()
+      if needed <= allowed {
+        close(edit region, index)
+        searches_left = allowed - needed
+      } else {
+        // The reopened segments keep handing the same rooms on. Closing them all stops that.
+        close_rest(edit region, batch, place, edit waiting)
+        searches_left = none
+      }
     }
 
     waiting.remove(place)
@@ -52,32 +74,34 @@ internal fn start_drains(edit region: Region, indexes: [u32], may_reopen: Bool =
   started
 }
 
-// Takes a search for each of the first segment's occupants from the allowance, and returns what's
-// left, or none if it has run out. Given none, it starts a new allowance for all these segments.
-fn pay_for_first(region: Region, indexes: [u32], allowance: Size?) -> Size? {
-  before = allowance
-    else (searches_allowed * indexes.sum(index => region.segments[index].count_occupants()))
-  Size.of(before - region.segments[indexes[0]].count_occupants())
+fn allowance_for(region: Region, indexes: [u32]) -> Size {
+  searches_allowed * indexes.sum(index => region.segments[index].count_occupants())
 }
 
-// Closes the open segments from this place in line on, and puts them on the shortlist.
-fn close_from(edit region: Region, indexes: [u32], from: Size, edit waiting: Shortlist) {
-  proved require are_sound_or_closed(region) and from <= indexes.size
+// Closes every open segment from this place to the batch's end, and puts it on the shortlist.
+fn close_rest(edit region: Region, batch: [u32], from: Size, edit waiting: Shortlist) {
+  proved require are_sound_or_closed(region) and from <= batch.size
   claim are_sound_or_closed(region) and have_same_blocks(old region, region)
-  claim every index: u32 {
-    if indexes[from..].has(index) and (old region).state(index) is :open {
-      region.state(index) is :closed
-    } else {
-      region.state(index) == (old region).state(index)
-    }
+  claim has_closed_all(old region, region, batch[from..])
+
+  for i, index in batch[from..] {
+    if region.segments[index].state is not :open { continue }
+    waiting.set_longest_gap(from + i, close(edit region, index))
+  }
+}
+
+// Returns the span of the segment's longest gap.
+fn close(edit region: Region, index: u32) -> ignorable Offset {
+  proved require are_sound_or_closed(region)
+  claim are_sound_or_closed(region) and have_same_blocks(old region, region)
+  claim has_closed(old region, region, index)
+  claim every other: u32 {
+    other == index or region.state(other) == (old region).state(other)
   }
 
-  for i, index in indexes[from..] {
-    if region.segments[index].state is not :open { continue }
-    spec before = region
-    waiting.set_longest_gap(from + i, region.close(index))
-    proof closing_doesnt_matter(before, region)
-  }
+  longest = region.close(index)
+  proof closing_doesnt_matter(old region, region)
+  longest
 }
 
 // Reserves a room for each occupant of a closed segment, or returns false and opens it, with every

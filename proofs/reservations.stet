@@ -105,6 +105,35 @@ spec fn has_closed(before: Region, after: Region, index: u32) -> Bool {
   before.state(index) is :open and after.state(index) is :closed
 }
 
+// Those of these segments that were open are closed, and no other has changed its state.
+spec fn has_closed_all(before: Region, after: Region, indexes: [u32]) -> Bool {
+  every index: u32 {
+    if indexes.has(index) and before.state(index) is :open {
+      after.state(index) is :closed
+    } else {
+      after.state(index) == before.state(index)
+    }
+  }
+}
+
+// The first `turns` segments of a batch have been tried, and `started` counts the drains that
+// began. Only those that are still waiting may be closed.
+pub spec fn has_taken_turns(
+  before: Region,
+  after: Region,
+  batch: [u32],
+  turns: Int,
+  started: Int,
+) -> Bool {
+  0 <= started <= turns <= batch.size
+    and (every index: u32 {
+      after.state(index) == before.state(index)
+        or (started > 0 and batch.has(index) and has_started(before, after, index))
+        or (has_closed(before, after, index) and batch[turns..].has(index))
+    })
+    and (started < turns or every index in batch[..turns] { after.state(index) is :draining })
+}
+
 spec fn is_at_most_reopened(before: Region, after: Region, index: u32) -> Bool {
   after.state(index) == before.state(index)
     or (before.state(index) is :closed and after.state(index) is :open)
