@@ -10,9 +10,9 @@ part meaning
 import ./address { Address }
 import ./pools { Search }
 import ./region { Region }
-import ./rehearsal
 import ./reservations
 import ./segment { Chunk, LabelIndex, State, granule, header_size, min_span, padded }
+import ./shrinking
 
 // A block's header has 32 bits for a size, which sets the upper limit.
 pub type SegmentSize = Int where min_span <= it < 1 << 32 and it % granule == 0
@@ -409,67 +409,17 @@ pub fn EbbHeap.shrink_to(edit self, target: Size) -> Outlook {
 
   // The segments that stay open have to hold every block, so it's no use trying to go below that.
   staying = max(target / @segment_size, @used_bytes().ceil_div(@segment_size))
-  were_open = @open_sparsest_first()
-  var open_count = @drain_down_to(staying)
-  if open_count > staying {
-    (line, would_drain) = rehearsal.most_gaps_first(@region, were_open, were_open.size - staying)
-    if would_drain > were_open.size - open_count {
-      reservations.cancel_drains(edit @region, were_open)
-      _ = reservations.start_drains(edit @region, line)
-      open_count = @drain_down_to(staying)
-    }
-  }
-
-  open_bytes = open_count * @segment_size
+  open = @open_indexes()
+  started = shrinking.shrink(edit @region, open, wanted: max(open.size - staying, 0))
+  open_bytes = (open.size - started) * @segment_size
   if open_bytes <= target { :on_target } else { :over_by(open_bytes - target) }
 }
 
-// Drains the sparsest segments, until only `staying` are open or `drain` would refuse all that are.
-// Returns how many are still open.
-fn EbbHeap.drain_down_to(edit self, staying: Size) -> Size {
-  claim identical(self, EbbHeap { ..old self, region: @region })
-  claim reservations.has_only_started_drains(old @region, @region)
-
-  var open_count = @drain_sparsest(staying, max_batch: @region.segments.size)
-
-  // The segments in a batch hide their gaps from each other, and may be refused for that alone.
-  while open_count > staying {
-    still_open = @drain_sparsest(staying, max_batch: 1)
-    if still_open == open_count { break }
-    open_count = still_open
-  }
-
-  open_count
-}
-
-// Returns the indexes of the open segments. Of two that are equally sparse, the older comes first.
-fn EbbHeap.open_sparsest_first(self) -> List<u32> {
+// Returns the indexes of the open segments, oldest first.
+fn EbbHeap.open_indexes(self) -> List<u32> {
   claim every index in result { @region.state(index) is :open }
 
-  var open = @segments().filter(id => not @is_draining(id)).map(id => id.index)
-  open.sort_by_int(index => @region.segments[index].occupied)
-  open
-}
-
-// Tries each open segment that isn't pinned once, sparsest first, until only `staying` are open.
-// Returns how many are still open. Both numbers include the pinned ones.
-fn EbbHeap.drain_sparsest(edit self, staying: Size, max_batch: Size) -> Size {
-  claim identical(self, EbbHeap { ..old self, region: @region })
-  claim reservations.has_only_started_drains(old @region, @region)
-
-  open = @open_sparsest_first()
-  candidates = open.filter(index => not @region.has_pins(index))
-  var open_count = open.size, tried = 0
-  while open_count > staying and tried < candidates.size {
-    invariant reservations.are_sound(@region) and reservations.pins_avoid_drains(@region)
-    invariant reservations.has_only_started_drains(old @region, @region)
-
-    batch = candidates[tried..].first_items(min(open_count - staying, max_batch))
-    open_count -= reservations.start_drains_reopening(edit @region, batch)
-    tried += batch.size
-  }
-
-  open_count
+  @segments().filter(id => not @is_draining(id)).map(id => id.index)
 }
 
 // Starts draining a segment of your choice, unless it's draining already. Each of its blocks gets

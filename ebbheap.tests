@@ -1,6 +1,7 @@
 // Runs the heap beside a model of what its owners and its host have been promised. The model
 // doesn't choose where blocks go. It remembers where the heap put them, and holds it to that.
 import random
+import ./rehearsal
 import ./segment { Kind }
 
 const names: List<Text> = ["meshes", "sounds", "text"]
@@ -266,7 +267,7 @@ fn Trial.left_by_sparsest_first(self, target: Size) -> List<SegmentId> {
 
   var twin = @heap.twin()
   needed = @kept.sum(kept => footprint(kept.contents.size)).ceil_div(twin.segment_size)
-  _ = twin.drain_down_to(max(target / twin.segment_size, needed))
+  twin.drain_sparsest_down_to(max(target / twin.segment_size, needed))
   layout_after = twin.layout()
   var open = copy in_order, promised = 0
   for id in in_order {
@@ -317,14 +318,24 @@ fn Trial.shrink(edit self, target: Size) {
 // Whatever a shrink has started since, a rehearsal counts just the drains that would then start.
 fn Trial.check_rehearsal(self, target: Size) {
   var twin = @heap.twin()
-  were_open = twin.open_sparsest_first()
-  staying = min(target / twin.segment_size, were_open.size)
-  _ = twin.drain_down_to(staying)
-  (line, would_drain) = rehearsal.most_gaps_first(twin.region, were_open, were_open.size - staying)
-  reservations.cancel_drains(edit twin.region, were_open)
+  open = twin.open_indexes()
+  were_open = Set.of(open)
+  sparsest = shrinking.unpinned_sparsest_first(twin.region, open)
+  staying = min(target / twin.segment_size, open.size)
+  twin.drain_sparsest_down_to(staying)
+  batch = shrinking.with_most_gaps(twin.region, were_open, sparsest, open.size - staying)
+  would_drain = rehearsal.count_drains(twin.region, were_open, batch)
+  reservations.cancel_drains(edit twin.region, open)
   layout = twin.layout()
-  expect line.map(index => -spans_in(layout[index], :gap).size).is_sorted()
-  expect reservations.start_drains(edit twin.region, line) == would_drain
+  expect batch.map(index => -spans_in(layout[index], :gap).size).is_sorted()
+  expect reservations.start_drains(edit twin.region, batch) == would_drain
+}
+
+// The first part of a shrink, before it considers the other order.
+fn EbbHeap.drain_sparsest_down_to(edit self, staying: Size) {
+  open = @open_indexes()
+  sparsest = shrinking.unpinned_sparsest_first(@region, open)
+  _ = shrinking.drain_in_order(edit @region, sparsest, max(open.size - staying, 0))
 }
 
 // A heap with a copy of each segment, and no labels.

@@ -1,5 +1,6 @@
 // Works out what a shrink would achieve by draining other segments than it has, and changes
 // nothing. So the drains that it has started are given up only when more are sure to start.
+// `were_open` has the segments that were open when the shrink began.
 //
 // A room gets the shortest gap that fits, so the spans of the gaps are enough to say whether a
 // drain would start. This has to agree with `reservations.start_drains`.
@@ -8,31 +9,20 @@ import ./address { Address }
 import ./region { Region }
 import ./segment { Offset }
 
-// Lines up as many unpinned segments as are wanted, of those that were open when the shrink began.
-// A segment that stays may waste part of each gap, or all of it, so those with the most gaps come
-// first, and equals keep their order. Also returns how many of the line would drain.
-pub fn most_gaps_first(region: Region, were_open: [u32], wanted: Size) -> (List<u32>, Size) {
-  claim every index in result.0 { not region.has_pins(index) }
-
-  open = Set.of(were_open)
-  gap_counts = Map.of(were_open, index => (index, outline_of(region, index, open).gaps.size))
-  var line = were_open.filter(index => not region.has_pins(index))
-  line.sort_by_int(index => -gap_counts[index])
-  line.truncate(wanted)
-  started = count_drains(region, line, open)
-  (line, started)
+// How many gaps a segment had when the shrink began.
+pub fn count_gaps(region: Region, were_open: Set<u32>, index: u32) -> Size {
+  outline_of(region, were_open, index).gaps.size
 }
 
-// How many of the line would drain, if just these segments were open and none of the line could be
-// opened again before its turn.
-fn count_drains(region: Region, line: [u32], open: Set<u32>) -> Size {
+// How many of the batch would drain, if the shrink began again with `reservations.start_drains`.
+pub fn count_drains(region: Region, were_open: Set<u32>, batch: [u32]) -> Size {
   var tally = Tally {}, started = 0
-  for index in open.difference(Set.of(line)) {
-    for gap in outline_of(region, index, open).gaps { tally.add(gap) }
+  for index in were_open.difference(Set.of(batch)) {
+    for gap in outline_of(region, were_open, index).gaps { tally.add(gap) }
   }
 
-  for index in line {
-    Outline { occupants, gaps } = outline_of(region, index, open)
+  for index in batch {
+    Outline { occupants, gaps } = outline_of(region, were_open, index)
     if tally.reserve(occupants) {
       started += 1
     } else {
@@ -46,14 +36,14 @@ fn count_drains(region: Region, line: [u32], open: Set<u32>) -> Size {
 // The spans of a segment's chunks.
 type Outline { occupants: List<Offset> = [], gaps: List<Offset> = [] }
 
-// How a segment would be if the `open` ones weren't draining, so that their blocks had no rooms.
-fn outline_of(region: Region, index: u32, open: Set<u32>) -> Outline {
+// How a segment would be if those that were open still were, so that their blocks had no rooms.
+fn outline_of(region: Region, were_open: Set<u32>, index: u32) -> Outline {
   home = region.segments[index]
   var outline = Outline {}, at = 0, free_from = 0
   while at < home.bytes.size {
     span = home.span(at)
     is_free = home.kind(at) is :gap
-      or (region.guest_of(Address.at(index, at)) is some(guest) and open.has(guest.index()))
+      or (region.guest_of(Address.at(index, at)) is some(guest) and were_open.has(guest.index()))
     if not is_free {
       if free_from < at { outline.gaps.push(at - free_from) }
       outline.occupants.push(span)

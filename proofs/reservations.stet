@@ -95,9 +95,10 @@ spec fn has_started(before: Region, after: Region, index: u32) -> Bool {
   before.state(index) is :open and after.state(index) is :draining
 }
 
-pub spec fn has_only_started_drains(before: Region, after: Region) -> Bool {
+pub spec fn has_only_started_drains_among(before: Region, after: Region, indexes: [u32]) -> Bool {
   have_same_blocks(before, after) and every index: u32 {
-    after.state(index) == before.state(index) or has_started(before, after, index)
+    after.state(index) == before.state(index)
+      or (indexes.has(index) and has_started(before, after, index))
   }
 }
 
