@@ -1,7 +1,7 @@
 // Checks that `shrink_to` costs about as much as a visit to each block, for test/scaling.sh. It's
 // timed against `progress`, which makes such a visit, so the machine's speed doesn't matter.
-import ebbheap { Block, EbbHeap }
 import random
+import /tests/scenes { Fill, Freeing, Layout, Scene, filled_in_turn }
 
 const mib = 1 << 20
 const segment_size = 128 * 1024
@@ -27,30 +27,26 @@ fn tiling(shape: Shape, n: Int) -> List<Int> {
   }
 }
 
-// Of equal gaps, the last to be freed is used first. So this decides whether the oldest segment or
-// the newest is given the others' rooms.
-type Freeing = oldest_first | newest_first
-
-fn tiled_heap(
-  count: Size,
-  freeing: Freeing,
-  spans_of: fn(Int) -> List<Int>,
-  has_pins: Bool = false,
-) -> EbbHeap {
-  var heap = EbbHeap.new(spans_of(0).sum(span => span.abs())), fillers = List<Block>()
-  label = heap.label("scaling")
+fn tiled(count: Size, freeing: Freeing, spans_of: fn(Int) -> List<Int>) -> Scene {
+  var layout = Layout.new(spans_of(0).sum(span => span.abs()))
   for n in 0..count {
-    heap.add_segment(List.filled(heap.segment_size, u8(0xff)))
-    for span in spans_of(n) {
-      block = heap.allocate(span.abs() - 16, label)
-      if span < 0 { fillers.push(block) }
-      if span > 0 and has_pins and n % 100 == 0 { heap.pin(block) }
+    layout.add_segment()
+    for span in spans_of(n) { layout.add_block(span.abs() - 16, is_kept: span > 0) }
+  }
+
+  layout.free_fillers(freeing)
+}
+
+fn scene_of(shape: Shape) -> Scene {
+  var s = tiled(segment_count, :newest_first, n => tiling(shape, n))
+  if shape is :some_pinned {
+    // A first pin lists its segment's gaps again, so this goes in the order that they were freed.
+    for n, block in reverse s.blocks {
+      if n % 100 == 0 { s.heap.pin(block) }
     }
   }
 
-  if freeing is :newest_first { fillers.reverse() }
-  for filler in fillers { heap.free(filler) }
-  heap
+  s
 }
 
 // Times a shrink, and the report that follows it. The machine may be busy, so this takes the best
@@ -58,13 +54,13 @@ fn tiled_heap(
 fn is_cheap<E>(
   name: Str,
   target: Size,
-  make_heap: fn() -> EbbHeap fails E,
+  make_scene: fn() -> Scene fails E,
   may_stay_open: fn(Int) -> Bool,
   runs: Size = 5,
 ) -> Bool fails E {
   var shrink = 1h, report = 1h
   for _ in 0..runs {
-    var heap = make_heap()
+    var heap = make_scene().heap
     start = Clock.monotonic()
     _ = heap.shrink_to(target)
     shrunk = Clock.monotonic()
@@ -80,12 +76,7 @@ fn is_cheap<E>(
 }
 
 fn shape_is_cheap(shape: Shape) -> Bool {
-  is_cheap(
-    shape.name,
-    0,
-    () => tiled_heap(segment_count, :newest_first, n => tiling(shape, n), shape is :some_pinned),
-    open => open <= segment_count / 2,
-  )
+  is_cheap(shape.name, 0, () => scene_of(shape), open => open <= segment_count / 2)
 }
 
 // These spans, and then a gap up to the segment's end.
@@ -103,7 +94,7 @@ fn wide_combs_are_cheap(target: Size) -> Bool {
   is_cheap(
     "wide combs, to {target / mib} MiB",
     target,
-    () => tiled_heap(1121, :oldest_first, n => padded_to(4 * mib, match n {
+    () => tiled(1121, :oldest_first, n => padded_to(4 * mib, match n {
       0..=959 => comb(1023, 32, 4096)
       960..=1119 => [4096].repeat(6)
       else => [25_600].list()
@@ -130,37 +121,26 @@ fn drawn_combs_are_cheap(seed: Int) -> Bool {
   is_cheap(
     "drawn combs {seed}",
     size * rng.below(20),
-    () => tiled_heap(tilings.size, freeing, n => padded_to(size, tilings[n])),
+    () => tiled(tilings.size, freeing, n => padded_to(size, tilings[n])),
     open => open <= tilings.size / 2,
     runs: 3,
   )
 }
 
-// The size of the blocks that fill some segments, and the share of them that's kept.
-type Fill = (Size, F64)
-
-fn filled_in_turn(count: Size, fills: [Fill]) -> EbbHeap {
-  var heap = EbbHeap.new(mib), rng = random.new(1), fillers = List<Block>()
-  label = heap.label("scaling")
-  for (size, share_kept) in fills {
-    for _ in 0..count { heap.add_segment(List.filled(mib, u8(0xff))) }
-    loop {
-      block = heap.allocate(size, label) catch :no_room { break }
-      if not rng.chance(share_kept) { fillers.push(block) }
-    }
-  }
-
-  for filler in fillers { heap.free(filler) }
-  heap
-}
+// The size of some blocks, and the share of them that's kept.
+type Blocks = (Size, F64)
 
 // These meet their target, which is a number of segments, only if the sparsest stay open.
-fn two_sizes_are_cheap(count: Size, small: Fill, large: Fill, target: Size) -> Bool {
+fn two_sizes_are_cheap(segments: Size, small: Blocks, large: Blocks, target: Size) -> Bool {
   [[small, large], [large, small]].all(
-    fills => is_cheap(
-      "{fills[0].0} bytes and then {fills[1].0}",
+    order => is_cheap(
+      "{order[0].0} bytes and then {order[1].0}",
       target * mib,
-      () => filled_in_turn(count, fills),
+      () => {
+        var rng = random.new(1)
+        fills = order.map(((block_size, share_kept)) => Fill { segments, block_size, share_kept })
+        filled_in_turn(mib, fills, edit rng)
+      },
       open => open == target,
       runs: 2,
     )

@@ -1,5 +1,6 @@
 import ebbheap { OutsideBlock, StaleBlock }
-import ./helpers { dirty_memory, heap_of }
+import ./helpers { heap_of }
+import ./scenes { dirty_memory }
 
 test "a block has the size that was asked for, and keeps its bytes" {
   var heap = heap_of(1, 256)

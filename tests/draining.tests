@@ -1,5 +1,6 @@
 import ebbheap { StaleBlock }
-import ./helpers { dirty_memory, heap_of, scene }
+import ./helpers { heap_of, scene }
+import ./scenes { dirty_memory }
 
 test "a block stays until its owner asks, and then moves with its bytes" {
   var s = scene([".a..", "bb.."])

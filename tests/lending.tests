@@ -1,7 +1,7 @@
 // A copy of lent memory has the same bytes, so only what's asked of the system can show one.
 import ebbheap { EbbHeap }
 import sim
-import ./helpers { dirty_memory }
+import ./scenes { dirty_memory }
 
 const mib = 1 << 20
 

@@ -1,5 +1,5 @@
 import ebbheap { AllocateError, DrainError, EbbHeap, OutsideBlock, ShouldMove }
-import ./helpers { dirty_memory }
+import ./scenes { dirty_memory }
 
 test "a segment prints as its number, without its heap's id" {
   var heap = EbbHeap.new(256, id: 7)

@@ -1,7 +1,7 @@
 // Heaps whose sparsest segments have the only gaps that their large blocks fit in.
-import ebbheap { Block, EbbHeap, SegmentId }
 import random
-import ./helpers { Scene, dirty_memory, draining, scene, still_open }
+import ./helpers { draining, scene, still_open }
+import ./scenes { Fill, Scene, filled_in_turn }
 
 const small = "a...b...c...d...e...f...g......."
 const large = "hhhh............................"
@@ -78,31 +78,28 @@ test "a later shrink doesn't take back an earlier one's drains, even to meet its
 
 // Fills some segments with each of two or three sizes, in any order, and frees most of the blocks.
 // The scene lists the smaller blocks' segments first.
-fn filled_in_turn(seed: Int) -> Scene {
-  var rng = random.new(seed), heap = EbbHeap.new(8192)
+fn drawn_mix(seed: Int) -> Scene {
+  var rng = random.new(seed)
   var sizes = [rng.below(100), 200 + rng.below(400)].list()
   if rng.chance(0.3) { sizes.push(rng.below(600)) }
   rng.shuffle(edit sizes)
 
-  label = heap.label("mixed")
-  var segments = List<(Int, SegmentId)>(), blocks = List<Block>(), fillers = List<Block>()
-  for size in sizes {
-    for _ in 0..8 + rng.below(24) { segments.push((size, heap.add_segment(dirty_memory(8192)))) }
-    share_kept = 0.02 + 0.35 * rng.float()
-    loop {
-      block = heap.allocate(size, label) catch :no_room { break }
-      if rng.chance(share_kept) { blocks.push(block) } else { fillers.push(block) }
-    }
-  }
+  fills = sizes.map(block_size => Fill {
+    segments: 8 + rng.below(24),
+    block_size,
+    share_kept: 0.02 + 0.35 * rng.float(),
+  })
 
-  for filler in fillers { heap.free(filler) }
-  Scene { heap, segments: segments.sorted_by(each => each.0).map(each => each.1), blocks }
+  block_sizes = fills.flat_map(fill => List.filled(fill.segments, fill.block_size))
+  var s = filled_in_turn(8192, fills, edit rng)
+  s.segments.sort_by(id => block_sizes[id.number])
+  s
 }
 
 test "a shrink gives back nearly as much as draining the smaller blocks' segments first" (
   seed: Int,
 ) {
-  var by_hand = filled_in_turn(seed), s = filled_in_turn(seed)
+  var by_hand = drawn_mix(seed), s = drawn_mix(seed)
   for id in by_hand.segments {
     by_hand.heap.drain(id) catch :no_room {}
   }

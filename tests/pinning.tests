@@ -1,5 +1,6 @@
 import ebbheap { EbbHeap, Holder, PinnedSegment, Progress, ShouldMove, StaleBlock }
-import ./helpers { dirty_memory, draining, heap_of, scene, usual_heap }
+import ./helpers { draining, heap_of, scene, usual_heap }
+import ./scenes { dirty_memory }
 
 test "a pin leaves its block as it was, and pins don't nest" {
   var heap = heap_of(1, 256)

@@ -1,5 +1,6 @@
 import ebbheap { AllocateError, Block, EbbHeap, Placement }
-import ./helpers { Scene, dirty_memory, one_block_each, scene, usual_heap }
+import ./helpers { one_block_each, scene, usual_heap }
+import ./scenes { Scene, dirty_memory }
 
 // Makes a block, and returns the number of its segment.
 fn home_of_new(edit s: Scene, size: Size, placement: Placement = :ordinary) -> Int {

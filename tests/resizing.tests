@@ -1,5 +1,6 @@
 import ebbheap { Block, EbbHeap, Holder, OutsideBlock, StaleBlock }
-import ./helpers { dirty_memory, draining, heap_of, one_block_each, scene }
+import ./helpers { draining, heap_of, one_block_each, scene }
+import ./scenes { dirty_memory }
 
 fn block_holding(edit heap: EbbHeap, word: Str) -> Block {
   label = heap.label("words")

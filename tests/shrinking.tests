@@ -1,6 +1,6 @@
-import ebbheap { Block }
 import random
-import ./helpers { Scene, dirty_memory, draining, heap_of, lend_again, scene, usual_heap }
+import ./helpers { draining, heap_of, lend_again, one_block_each, scene, usual_heap }
+import ./scenes { Scene }
 
 test "the sparsest segments are drained, and no more than the target needs" {
   var s = scene(["aaaaa...", "b.......", "ccc.....", "d.e....."])
@@ -49,17 +49,8 @@ test "a block that fits only in segments that were to drain goes to the least sp
 }
 
 test "a segment whose gap is just too short doesn't hide one that has space" {
-  var heap = heap_of(0, 160)
-  label = heap.label("tight")
-  var blocks = List<Block>(), fillers = List<Block>()
-  for span in [80, 80, 96, 96, 96, 96, 96, 96] {
-    heap.add_segment(dirty_memory(160))
-    blocks.push(heap.allocate(span - 16, label))
-    fillers.push(heap.allocate(160 - span - 16, label))
-  }
-
-  for filler in fillers { heap.free(filler) }
-  expect heap.shrink_to(0) == :over_by(7 * 160) and heap.should_move(blocks[0])
+  var s = one_block_each([64, 64, 80, 80, 80, 80, 80, 80], segment_size: 160)
+  expect s.heap.shrink_to(0) == :over_by(7 * 160) and s.heap.should_move(s.blocks[0])
 }
 
 // The first segment's blocks fit just one way: a in the gap of three, and b and c in that of four.

@@ -1,5 +1,6 @@
 import ebbheap { EbbHeap }
-import ./helpers { dirty_memory, heap_of }
+import ./helpers { heap_of }
+import ./scenes { dirty_memory }
 
 // If either total visited the segments, or the records of those that have gone back, this would be
 // far over its time limit.

@@ -1,6 +1,6 @@
 import ebbheap { Block, EbbHeap, HeapId, Label, SegmentId, StaleBlock }
 import sim
-import ./helpers { dirty_memory }
+import ./scenes { dirty_memory }
 
 // Any two of these are laid out alike, so that only their ids can tell them apart.
 data Twin { heap: EbbHeap, segment: SegmentId, label: Label, block: Block }
