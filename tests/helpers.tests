@@ -1,10 +1,31 @@
-import ebbheap { EbbHeap, SegmentId, SegmentSize }
+import ebbheap { Block, EbbHeap, HeapId, SegmentId, SegmentSize }
 import ./scenes { Layout, Scene, dirty_memory }
 
-pub fn heap_of(count: Size, segment_size: SegmentSize) -> EbbHeap {
-  var heap = EbbHeap.new(segment_size)
+pub fn heap_of(count: Size, segment_size: SegmentSize, id: HeapId = 0) -> EbbHeap {
+  var heap = EbbHeap.new(segment_size, id)
   for _ in 0..count { heap.add_segment(dirty_memory(segment_size)) }
   heap
+}
+
+pub fn block_holding(edit heap: EbbHeap, word: Str) -> Block {
+  label = heap.label("words")
+  block = heap.allocate(word.size, label)
+  heap.write(block, 0, word)
+  block
+}
+
+// A heap in which a block was freed, and its heir, which holds "hello", took its place.
+// Any two of these are alike, so one's heir has the place and serial number of the other's.
+pub data Reused { heap: EbbHeap, freed: Block, heir: Block }
+
+pub fn reused_heap(id: HeapId, was_pinned: Bool = false) -> Reused {
+  var heap = heap_of(1, 256, id)
+  freed = block_holding(edit heap, "first")
+  if was_pinned { heap.pin(freed) }
+  heap.free(freed)
+  heir = block_holding(edit heap, "hello")
+  expect heir.offset() == freed.offset()
+  Reused { heap, freed, heir }
 }
 
 // Takes the last emptied segment, and lends its very memory again.

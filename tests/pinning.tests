@@ -1,5 +1,5 @@
-import ebbheap { EbbHeap, Holder, PinnedSegment, Progress, ShouldMove, StaleBlock }
-import ./helpers { draining, heap_of, scene, usual_heap }
+import ebbheap { Holder, PinnedSegment, Progress, ShouldMove, StaleBlock }
+import ./helpers { draining, heap_of, reused_heap, scene, usual_heap }
 import ./scenes { dirty_memory }
 
 test "a pin leaves its block as it was, and pins don't nest" {
@@ -20,25 +20,15 @@ test "a pin leaves its block as it was, and pins don't nest" {
 }
 
 test "neither a freed handle nor another heap's reaches a pin" {
-  var heap = heap_of(1, 256), other = EbbHeap.new(256, id: 1)
-  other.add_segment(dirty_memory(256))
-  (label, other_label) = (heap.label("words"), other.label("words"))
-  freed = heap.allocate(5, label)
-  heap.pin(freed)
-  heap.free(freed)
-  heir = heap.allocate(5, label)
-  expect heir.offset() == freed.offset() and not heap.is_pinned(heir)
-  heap.pin(heir)
+  var ours = reused_heap(0, was_pinned: true)
+  theirs = reused_heap(1)
+  expect not ours.heap.is_pinned(ours.heir)
+  ours.heap.pin(ours.heir)
 
-  // This has the heir's place and serial number.
-  other_freed = other.allocate(5, other_label)
-  other.free(other_freed)
-  foreign = other.allocate(5, other_label)
-
-  stale = each(freed, foreign)
-  expect heap.pin(stale) fails StaleBlock {}
-  expect heap.unpin(stale) fails StaleBlock {}
-  expect not heap.is_pinned(stale) and heap.is_pinned(heir)
+  stale = each(ours.freed, theirs.heir)
+  expect ours.heap.pin(stale) fails StaleBlock {}
+  expect ours.heap.unpin(stale) fails StaleBlock {}
+  expect not ours.heap.is_pinned(stale) and ours.heap.is_pinned(ours.heir)
 }
 
 test "a shrink passes over a pinned segment, and finds space in it" {

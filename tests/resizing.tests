@@ -1,13 +1,6 @@
-import ebbheap { Block, EbbHeap, Holder, OutsideBlock, StaleBlock }
-import ./helpers { draining, heap_of, one_block_each, scene }
+import ebbheap { Holder, OutsideBlock, StaleBlock }
+import ./helpers { block_holding, draining, heap_of, one_block_each, reused_heap, scene }
 import ./scenes { dirty_memory }
-
-fn block_holding(edit heap: EbbHeap, word: Str) -> Block {
-  label = heap.label("words")
-  block = heap.allocate(word.size, label)
-  heap.write(block, 0, word)
-  block
-}
 
 test "a trimmed block keeps its first bytes, and the rest is free at once" {
   var heap = heap_of(1, 256)
@@ -91,20 +84,10 @@ test "a resized block keeps its pin, and what it gives up is in a pinned segment
 }
 
 test "neither a freed handle nor another heap's resizes a block" {
-  var heap = heap_of(1, 256), other = EbbHeap.new(256, id: 1)
-  freed = block_holding(edit heap, "first")
-  heap.free(freed)
-  heir = block_holding(edit heap, "hello")
-  expect heir.offset() == freed.offset()
-
-  // This has the heir's place and serial number.
-  other.add_segment(dirty_memory(256))
-  other_freed = block_holding(edit other, "first")
-  other.free(other_freed)
-  foreign = block_holding(edit other, "world")
-
-  expect heap.resize(each(freed, foreign), each(0, 5, 241)) fails StaleBlock {}
-  expect heap.bytes(heir) == "hello"
+  var ours = reused_heap(0)
+  theirs = reused_heap(1)
+  expect ours.heap.resize(each(ours.freed, theirs.heir), each(0, 5, 241)) fails StaleBlock {}
+  expect ours.heap.bytes(ours.heir) == "hello"
 }
 
 test "a shrink goes by a block's new size" {
