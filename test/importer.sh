@@ -1,15 +1,7 @@
 #!/bin/sh
 # Adds the package to a new program, whose author has to be able to release it.
 set -eu
-package=$PWD
-work=$(mktemp -d)
-trap 'rm -rf "$work"' EXIT
-
-cd "$work"
-stet new app tool empty
-cd app
-rm -f src/*.tests
-stet add "$package" local/ebbheap
+. test/support/new_app.sh
 
 # Prints the nth program in README.md.
 example() {

@@ -2,15 +2,7 @@
 # Adds the package to a new program that writes to its blocks, and has proofs of its own. It has to
 # prove with no helper, invariant or step for the heap's sake.
 set -eu
-package=$PWD
-work=$(mktemp -d)
-trap 'rm -rf "$work"' EXIT
-
-cd "$work"
-stet new app tool empty
-cd app
-rm -f src/*.tests
-stet add "$package" local/ebbheap
+. test/support/new_app.sh
 
 cat > src/main.stet <<'END'
 import local/ebbheap { Block, EbbHeap }
