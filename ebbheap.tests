@@ -75,6 +75,10 @@ fn Trial.is_draining(self, id: SegmentId) -> Bool {
   (@lent.first_where(lent => lent.id == id) else panic("{id} has been returned")).is_draining
 }
 
+fn Trial.open_ids(self) -> List<SegmentId> {
+  @lent.filter(lent => not lent.is_draining).map(lent => lent.id)
+}
+
 fn Trial.kept_in(self, id: SegmentId) -> List<Kept> { @kept.filter(kept => kept.segment == id) }
 
 fn Trial.is_pinned(self, id: SegmentId) -> Bool {
@@ -255,25 +259,42 @@ fn Trial.cancel(edit self, i: Int) {
   @lent[i].is_draining = false
 }
 
-// Shrinks a twin by the sparsest segments alone, and returns those that stay open. It goes through
-// them in the order that they have to be tried. Each has to drain while the target isn't met,
-// unless it's pinned or its blocks may not have fitted, and none may drain after that.
-fn Trial.left_by_sparsest_first(self, target: Size) -> List<SegmentId> {
+fn Trial.shrink(edit self, target: Size) {
+  @check_rehearsal(target)
+  by_sparsest = @copy_shrunk_by_sparsest(target)
+  @check_sparsest_drained_first(by_sparsest, target)
+
+  outlook = @heap.shrink_to(target)
+  @check_choice_of_order(by_sparsest, target)
+  @check_drains_and_pins_stand()
+  for edit lent in @lent { lent.is_draining = @heap.is_draining(lent.id) }
+
+  expect outlook == @expected_outlook(target)
+  if outlook is :over_by(_) { @check_no_more_can_drain() }
+}
+
+// A copy of the heap, as a shrink would leave it if it had only the sparsest-first order.
+fn Trial.copy_shrunk_by_sparsest(self, target: Size) -> EbbHeap {
+  var scratch = @heap.scratch_copy()
+  needed = @kept.sum(kept => footprint(kept.contents.size)).ceil_div(@heap.segment_size)
+  scratch.drain_sparsest_down_to(max(target / @heap.segment_size, needed))
+  scratch
+}
+
+// Goes through the segments in the order that they have to be tried. Each has to drain while the
+// target isn't met, unless it's pinned or its blocks may not have fitted, and none may drain after
+// that.
+fn Trial.check_sparsest_drained_first(self, shrunk: EbbHeap, target: Size) {
   layout = @layout()
-  in_order = @lent
-    .filter(lent => not lent.is_draining)
-    .map(lent => lent.id)
+  layout_after = shrunk.layout()
+  in_order = @open_ids()
     .sorted_by(id => (@kept_in(id).sum(kept => footprint(kept.contents.size)), id.number))
 
-  var twin = @heap.twin()
-  needed = @kept.sum(kept => footprint(kept.contents.size)).ceil_div(twin.segment_size)
-  twin.drain_sparsest_down_to(max(target / twin.segment_size, needed))
-  layout_after = twin.layout()
   var open = copy in_order, promised = 0
   for id in in_order {
     others = open.filter(other => other != id)
     is_wanted = open.size * @heap.segment_size > target
-    if twin.is_draining(id) {
+    if shrunk.is_draining(id) {
       expect is_wanted and not @is_pinned(id)
       open = others
       promised += occupants_in(layout[id.index]).sum()
@@ -284,51 +305,54 @@ fn Trial.left_by_sparsest_first(self, target: Size) -> List<SegmentId> {
       expect may_not_fit(occupants_in(layout_after[id.index]), gaps, promised)
     }
   }
-
-  open
 }
 
 // Other segments than the sparsest may drain only if those fall short, and more can go that way.
-fn Trial.shrink(edit self, target: Size) {
-  @check_rehearsal(target)
-  usual = @left_by_sparsest_first(target).sorted_by(id => id.number)
-  outlook = @heap.shrink_to(target)
-  open = @lent.map(lent => lent.id).filter(id => not @heap.is_draining(id))
+fn Trial.check_choice_of_order(self, by_sparsest: EbbHeap, target: Size) {
+  ids = @lent.map(lent => lent.id)
+  usual = ids.filter(id => not by_sparsest.is_draining(id))
+  open = ids.filter(id => not @heap.is_draining(id))
   expect open == usual or target / @heap.segment_size <= open.size < usual.size
+}
+
+// The heap has stopped no drain that the model knows of, and has drained no pinned segment.
+fn Trial.check_drains_and_pins_stand(self) {
   for lent in @lent {
-    expect if open.has(lent.id) { not lent.is_draining } else { not @is_pinned(lent.id) }
+    if lent.is_draining { expect @heap.is_draining(lent.id) }
+    if @is_pinned(lent.id) { expect not @heap.is_draining(lent.id) }
   }
+}
 
-  for edit lent in @lent { lent.is_draining = not open.has(lent.id) }
-  excess = open.size * @heap.segment_size - target
-  expect outlook == if excess > 0 { :over_by(excess) } else { :on_target }
+fn Trial.expected_outlook(self, target: Size) -> Outlook {
+  excess = @open_ids().size * @heap.segment_size - target
+  if excess > 0 { :over_by(excess) } else { :on_target }
+}
 
-  // It falls short only if no other segment can be drained.
-  if excess > 0 {
-    for id in open {
-      if @is_pinned(id) {
-        expect @heap.drain(id) fails :pinned
-      } else {
-        expect @heap.drain(id) fails :no_room
-      }
+fn Trial.check_no_more_can_drain(edit self) {
+  for id in @open_ids() {
+    if @is_pinned(id) {
+      expect @heap.drain(id) fails :pinned
+    } else {
+      expect @heap.drain(id) fails :no_room
     }
   }
 }
 
 // Whatever a shrink has started since, a rehearsal counts just the drains that would then start.
 fn Trial.check_rehearsal(self, target: Size) {
-  var twin = @heap.twin()
-  open = twin.open_indexes()
+  var scratch = @heap.scratch_copy()
+  open = scratch.open_indexes()
   were_open = Set.of(open)
-  sparsest = shrinking.unpinned_sparsest_first(twin.region, open)
-  staying = min(target / twin.segment_size, open.size)
-  twin.drain_sparsest_down_to(staying)
-  batch = shrinking.with_most_gaps(twin.region, were_open, sparsest, open.size - staying)
-  would_drain = rehearsal.count_drains(twin.region, were_open, batch)
-  reservations.cancel_drains(edit twin.region, open)
-  layout = twin.layout()
+  sparsest = shrinking.unpinned_sparsest_first(scratch.region, open)
+  staying = min(target / scratch.segment_size, open.size)
+  scratch.drain_sparsest_down_to(staying)
+  batch = shrinking.with_most_gaps(scratch.region, were_open, sparsest, open.size - staying)
+  would_drain = rehearsal.count_drains(scratch.region, were_open, batch)
+
+  reservations.cancel_drains(edit scratch.region, open)
+  layout = scratch.layout()
   expect batch.map(index => -spans_in(layout[index], :gap).size).is_sorted()
-  expect reservations.start_drains(edit twin.region, batch) == would_drain
+  expect reservations.start_drains(edit scratch.region, batch) == would_drain
 }
 
 // The first part of a shrink, before it considers the other order.
@@ -339,7 +363,7 @@ fn EbbHeap.drain_sparsest_down_to(edit self, staying: Size) {
 }
 
 // A heap with a copy of each segment, and no labels.
-fn EbbHeap.twin(self) -> EbbHeap {
+fn EbbHeap.scratch_copy(self) -> EbbHeap {
   EbbHeap {
     segment_size: @segment_size,
     id: @id,
