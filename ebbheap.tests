@@ -515,42 +515,56 @@ test "any steps keep the rules" (steps: List<Step>) {
   trial.finish()
 }
 
-// Mostly allocates or mostly frees, so that the heap is by turns full and sparse.
-fn draw_step(edit rng: random.Rng, is_filling: Bool) -> Step {
-  n = u8(rng.below(256))
-  match rng.below(100) {
-    0..=2 => :lend
-    3..=6 => :drain(n)
-    7..=10 => :cancel(n)
-    11..=12 => :shrink(n)
-    13..=14 => :collect
-    15..=19 => :write(n)
-    20..=34 => :relocate(n)
-    35..=49 => if is_filling { :free(n) } else { :allocate(n, :ordinary) }
-    else => if is_filling { :allocate(n, :ordinary) } else { :free(n) }
-  }
+// How often a long run takes the steps that only some runs have. See `odds_of_steps`.
+table Mix          | pin_odds: Int | resize_odds: Int {
+  plain            | 0             | 0
+  pins             | 7             | 0
+  resizes          | 0             | 50
+  pins_and_resizes | 7             | 50
 }
 
-fn draw_pin_step(edit rng: random.Rng) -> Step {
-  n = u8(rng.below(256))
-  match rng.below(6) {
-    0 => :pin(n)
-    1 => :allocate(n, :pinned)
-    2 => :allocate(n, :kept_apart)
-    else => :unpin(n)
-  }
+// A long run goes through these by turns, so that the heap is now full and now sparse. A phase's
+// length is a percentage of the sum of the odds, so a mix's own steps crowd out no others.
+table Phase | length: Int | allocate_odds: Int | free_odds: Int {
+  filling   | 130         | 50                 | 15
+  thinning  | 70          | 15                 | 50
 }
 
-fn run_long(segment_size: SegmentSize, seed: Int, has_pins: Bool, has_resizes: Bool = false) {
+fn odds_of_steps(mix: Mix, phase: Phase, n: u8) -> List<(Step, Int)> {
+  [
+    (:lend, 3),
+    (:allocate(n, :ordinary), phase.allocate_odds),
+    (:allocate(n, :kept_apart), mix.pin_odds),
+    (:allocate(n, :pinned), mix.pin_odds),
+    (:free(n), phase.free_odds),
+    (:write(n), 5),
+    (:resize(n), mix.resize_odds),
+    (:relocate(n), 15),
+    (:pin(n), mix.pin_odds),
+    (:unpin(n), 3 * mix.pin_odds),
+    (:drain(n), 4),
+    (:cancel(n), 4),
+    (:shrink(n), 2),
+    (:collect, 2),
+  ]
+}
+
+fn draw_steps(edit rng: random.Rng, mix: Mix, phase: Phase) -> List<Step> {
+  count = odds_of_steps(mix, phase, 0).sum(((_, odds)) => odds) * phase.length / 100
+  List.filled_by(count, _ => {
+    choices = odds_of_steps(mix, phase, u8(rng.below(256)))
+    drawn = rng.weighted(choices.map(((_, odds)) => F64(odds))) else panic("some step has odds")
+    choices[drawn].0
+  })
+}
+
+fn run_long(segment_size: SegmentSize, seed: Int, mix: Mix) {
   var trial = Trial.new(segment_size, seed), rng = random.stream(seed, 1)
-  for turn in 0..1200 {
-    if turn % 200 == 0 {
-      for _ in 0..6 { trial.lend() }
+  for _ in 0..6 {
+    for _ in 0..6 { trial.lend() }
+    for phase in Phase.all {
+      for step in draw_steps(edit rng, mix, phase) { trial.run(step) }
     }
-
-    trial.run(draw_step(edit rng, turn % 200 < 130))
-    if has_pins and rng.chance(0.4) { trial.run(draw_pin_step(edit rng)) }
-    if has_resizes and rng.chance(0.5) { trial.run(:resize(u8(rng.below(256)))) }
   }
 
   trial.finish()
@@ -558,16 +572,16 @@ fn run_long(segment_size: SegmentSize, seed: Int, has_pins: Bool, has_resizes: B
 
 test "long runs keep the rules" {
   set_time_limit(120s)
-  run_long(each(208, 2048, 32_768), seed: each(0..6), has_pins: false)
+  run_long(each(208, 2048, 32_768), seed: each(0..6), mix: :plain)
 }
 
 test "long runs with pins keep the rules" {
   set_time_limit(120s)
-  run_long(each(208, 2048, 32_768), seed: each(0..6), has_pins: true)
+  run_long(each(208, 2048, 32_768), seed: each(0..6), mix: :pins)
 }
 
 test "long runs with resizes keep the rules" {
   set_time_limit(120s)
   seed = each(0..6)
-  run_long(each(208, 2048, 32_768), seed, has_pins: seed % 2 == 1, has_resizes: true)
+  run_long(each(208, 2048, 32_768), seed, if seed % 2 == 0 { :resizes } else { :pins_and_resizes })
 }
