@@ -11,7 +11,9 @@ import ./address { Address }
 import ./pools { Search }
 import ./region { Region }
 import ./reservations
-import ./segment { Chunk, LabelIndex, State, granule, header_size, min_span, padded }
+import ./segment {
+  Chunk, LabelIndex, Offset, Segment, State, granule, header_size, min_span, padded,
+}
 import ./shrinking
 
 // A block's header has 32 bits for a size, which sets the upper limit.
@@ -569,7 +571,7 @@ pub fn EbbHeap.progress(self) -> Progress {
     if @region.is_emptied(id.index) {
       report.emptied.push(id)
     } else if @is_draining(id) {
-      report.held_open.push(HeldOpen { segment: id, holders: @holders_of(id, only_pinned: false) })
+      report.held_open.push(HeldOpen { segment: id, holders: @holders_in(id) })
     }
   }
 
@@ -582,27 +584,39 @@ pub fn EbbHeap.pinned_segments(self) -> List<PinnedSegment> {
     result.any(pinned => pinned.segment == id) == @has_pinned_block_in(id)
   }
 
-  claim every pinned in result {
-    @names_blocks_in(pinned.holders, pinned.segment, only_pinned: true)
-  }
+  claim every pinned in result { @names_every_pinned_block_in(pinned.holders, pinned.segment) }
 
   ids = @segments().filter(id => @region.has_pins(id.index))
-  ids.map(id => PinnedSegment { segment: id, holders: @holders_of(id, only_pinned: true) })
+  ids.map(id => PinnedSegment { segment: id, holders: @pinned_holders_in(id) })
 }
 
-fn EbbHeap.holders_of(self, id: SegmentId, only_pinned: Bool) -> List<Holder> {
-  claim @names_blocks_in(result, id, only_pinned)
+fn EbbHeap.holders_in(self, id: SegmentId) -> List<Holder> {
+  claim @names_every_block_in(result, id)
 
   home = @region.segments[id.index]
+  proof region.occupants_are_chunks(@region, id.index)
+  @holders_among(home, home.chunks_where(at => home.kind(at) is :block))
+}
+
+fn EbbHeap.pinned_holders_in(self, id: SegmentId) -> List<Holder> {
+  claim @names_every_pinned_block_in(result, id)
+
+  home = @region.segments[id.index]
+  proof region.occupants_are_chunks(@region, id.index)
+  @holders_among(home, home.chunks_where(at => home.is_pinned(at)))
+}
+
+// Adds up the blocks that start at these offsets, in order of label.
+fn EbbHeap.holders_among(self, home: Segment, starts: [Offset]) -> List<Holder> {
+  claim every at in starts {
+    if home.chunk(at).is_occupant() { @names_block(result, home.chunk(at)) }
+  }
+
   var holders = Map<LabelIndex, Holder>()
-  starts = home.chunks()
   for done, at in starts {
     invariant every label, holder in holders { @label_names.get(label) == holder.label }
-    invariant every start in starts[..done] {
-      if is_reported(home.chunk(start), only_pinned) { holders.has(home.chunk(start).label) }
-    }
+    invariant every start in starts[..done] { holders.has(home.label(start)) }
 
-    if home.kind(at) is not :block or (only_pinned and not home.is_pinned(at)) { continue }
     label = home.label(at)
     edit holder = holders.get_or_insert_by(label, () => Holder {
       label: @label_names[label],
@@ -614,15 +628,7 @@ fn EbbHeap.holders_of(self, id: SegmentId, only_pinned: Bool) -> List<Holder> {
     holder.bytes += home.size(at)
   }
 
-  prove every at: Address {
-    block = @region.occupant(at)
-    if at.index() == id.index and block.is_live {
-      block == home.chunk(at.offset()) and starts.has(at.offset())
-    }
-  }
-
   var listed = holders.values()
-  prove @names_blocks_in(listed, id, only_pinned)
   listed.sort_by(holder => holder.label[..])
   listed
 }

@@ -42,27 +42,25 @@ pub spec fn EbbHeap.is_emptied(self, id: SegmentId) -> Bool {
   @is_draining(id) and not @region.has_live_block_in(id.index)
 }
 
-spec fn is_reported(block: Chunk, only_pinned: Bool) -> Bool {
-  block.is_live and if only_pinned { block.is_pinned }
-}
-
 pub spec fn EbbHeap.names_every_block_in(self, holders: [Holder], id: SegmentId) -> Bool {
-  @names_blocks_in(holders, id, only_pinned: false)
-}
-
-pub spec fn EbbHeap.names_blocks_in(
-  self,
-  holders: [Holder],
-  id: SegmentId,
-  only_pinned: Bool,
-) -> Bool {
   opaque
   every at: Address {
     block = @region.occupant(at)
-    if at.index() == id.index and is_reported(block, only_pinned) {
-      any holder in holders { @label_names.get(block.label) == holder.label }
-    }
+    if at.index() == id.index and block.is_live { @names_block(holders, block) }
   }
+}
+
+pub spec fn EbbHeap.names_every_pinned_block_in(self, holders: [Holder], id: SegmentId) -> Bool {
+  opaque
+  every at: Address {
+    block = @region.occupant(at)
+    if at.index() == id.index and block.is_pinned { @names_block(holders, block) }
+  }
+}
+
+// What both reports promise of each block that they cover: one of the holders has its label.
+spec fn EbbHeap.names_block(self, holders: [Holder], block: Chunk) -> Bool {
+  any holder in holders { @label_names.get(block.label) == holder.label }
 }
 
 // An open segment has space of the block's size that's reserved for it alone.

@@ -286,12 +286,23 @@ internal fn Segment.chunks(self) -> List<Offset> {
   claim every at: Offset { result.has(at) == @chunk(at).exists() }
   claim result.all_distinct(at => at)
 
+  @chunks_where(_ => true)
+}
+
+// The same for just the chunks that are wanted.
+internal fn Segment.chunks_where(self, is_wanted: pure fn(Offset) -> Bool) -> List<Offset> {
+  proved require @is_sound()
+  claim every at: Offset { result.has(at) == (@chunk(at).exists() and is_wanted(at)) }
+  claim result.all_distinct(at => at)
+
   var starts = List<Offset>(), at = 0
   while at < @bytes.size {
     invariant @is_boundary(at) and starts.all_distinct(start => start)
-    invariant every start: Offset { starts.has(start) == (start < at and @chunk(start).exists()) }
+    invariant every start: Offset {
+      starts.has(start) == (start < at and @chunk(start).exists() and is_wanted(start))
+    }
 
-    starts.push(at)
+    if is_wanted(at) { starts.push(at) }
     at += @span(at)
   }
 

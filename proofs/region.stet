@@ -151,6 +151,15 @@ proof fn pinned_segment_has_a_pinned_block(region: Region, index: u32) {
   }
 }
 
+pub proof fn occupants_are_chunks(region: Region, index: u32) {
+  require index < region.segments.size
+  claim every at: Address {
+    if at.index() == index and region.occupant(at).exists() {
+      region.occupant(at) == region.segments[index].chunk(at.offset())
+    }
+  }
+}
+
 pub proof fn occupant_is_aligned(region: Region, chunk: Address) {
   require region.is_sound()
   claim if region.occupant(chunk).exists() { chunk.offset() % granule == 0 }
