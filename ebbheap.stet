@@ -120,7 +120,7 @@ pub unique type EbbHeap {
   labels: Map<Text, LabelIndex> = Map(),
   next_serial: u64 = 0,
 }
-  // The segments, the index of gaps and the reservations agree, whatever owners write in their
+  // The segments, the pools of gaps and the reservations agree, whatever owners write in their
   // blocks.
   claim is_sound(@region, @next_serial, @segment_numbers.size, @segment_size)
   // No block moves or changes unless its owner asks. The exceptions claim that of all the others.

@@ -457,7 +457,7 @@ fn Trial.check_space(self) {
   }
 }
 
-// Reads each segment's chunks from its memory, without the index of gaps.
+// Reads each segment's chunks from its memory, without the pools of gaps.
 fn EbbHeap.layout(self) -> List<List<(Kind, Int)>> {
   @region.segments.map(home => home.chunks().map(at => (home.kind(at), Int(home.span(at)))))
 }

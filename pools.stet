@@ -1,6 +1,6 @@
-// Keeps the gaps of pinned segments in one index, and those of unpinned segments in another, so
-// that a search can prefer either. A segment's gaps have to be taken out before it gets its first
-// pin or loses its last.
+// A pool is an index of gaps. Pinned segments have theirs in one pool and unpinned segments in
+// another, so that a search can prefer either. A segment's gaps have to be taken out before it gets
+// its first pin or loses its last.
 part proofs/pools
 
 import ./address { Address, chunk_at }
@@ -27,6 +27,8 @@ internal inline fn Pools.add(edit self, edit segments: [Segment], gap: Address, 
     @has(other) == ((old self).has(other) or (other == gap and span >= min_span))
   }
 
+  // `Gaps.add` would ignore it too, but callers often pass a span of 0, and choosing a pool for
+  // each of those would slow them down.
   if span < min_span { return }
   edit pool = if segments[gap.index()].has_pins() { @pinned } else { @unpinned }
   pool.add(edit segments, gap, span)
@@ -42,6 +44,7 @@ internal inline fn Pools.remove(edit self, edit segments: [Segment], gap: Addres
     @has(other) == ((old self).has(other) and (other != gap or span < min_span))
   }
 
+  // As in `add`, this saves choosing a pool.
   if span < min_span { return }
   edit pool = if segments[gap.index()].has_pins() { @pinned } else { @unpinned }
   pool.remove(edit segments, gap, span)

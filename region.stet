@@ -1,5 +1,5 @@
-// Hands out and takes back chunks, and keeps the index of gaps in step with the segments. Only
-// the gaps of open segments are in the index, which is what steers chunks away from the others.
+// Hands out and takes back chunks, and keeps the two pools of gaps in step with the segments. Only
+// the gaps of open segments are in a pool, which is what steers chunks away from the others.
 part proofs/region
 
 import ./address { Address, chunk_at }
@@ -11,7 +11,7 @@ import ./segment {
 
 pub type Region {
   pub readonly segments: List<Segment>,
-  gaps: Pools,
+  pools: Pools,
   vacant: List<u32> = [],       // The indexes of returned segments, for new ones to use.
   pub readonly held: Size = 0,  // The sum of the segments' sizes.
   pub readonly used: Size = 0,  // The sum of the live blocks' spans.
@@ -21,7 +21,7 @@ internal fn Region.new() -> Region {
   claim result.is_sound() and result.segments.is_empty()
   claim every chunk: Address { result.occupant(chunk) == Chunk {} }
 
-  Region { segments: [], gaps: Pools.new() }
+  Region { segments: [], pools: Pools.new() }
 }
 
 // Returns the new segment's index.
@@ -38,10 +38,10 @@ internal fn Region.add(edit self, take memory: List<u8>) -> u32 {
   proof {
     returned_segment_has_no_chunk(old self, index)
     only_one_segment_differs(old @segments, @segments, index)
-    pools.other_chunks_dont_matter(@gaps, old @segments, @segments)
+    pools.other_chunks_dont_matter(@pools, old @segments, @segments)
   }
 
-  @gaps.add(edit @segments, Address.at(index, 0), span)
+  @pools.add(edit @segments, Address.at(index, 0), span)
   index
 }
 
@@ -61,7 +61,7 @@ internal fn Region.remove(edit self, index: u32) -> List<u8> {
   memory = @segments[index].surrender()
   @held -= memory.size
   proof only_one_segment_differs(old @segments, @segments, index)
-  proof pools.other_chunks_dont_matter(@gaps, old @segments, @segments)
+  proof pools.other_chunks_dont_matter(@pools, old @segments, @segments)
   memory
 }
 
@@ -87,11 +87,11 @@ internal inline fn Region.place(
   }
 
   span = span_for(size)
-  chunk = try @gaps.find(@segments, span, search)
+  chunk = try @pools.find(@segments, span, search)
   (index, at) = (chunk.index(), chunk.offset())
   proof pinned_segment_has_a_pinned_block(self, index)
   gap_span = @segments[index].size(at)
-  @gaps.remove(edit @segments, chunk, gap_span)
+  @pools.remove(edit @segments, chunk, gap_span)
   spec uncut = @segments
   rest = @segments[index].carve(at, size, kind, label)
   proof only_one_segment_differs(uncut, @segments, index)
@@ -107,14 +107,14 @@ internal inline fn Region.place(
         and chunk_at(@segments, other).is_gap_of(rest))
   }
 
-  proof pools.other_chunks_dont_matter(@gaps, uncut, @segments)
+  proof pools.other_chunks_dont_matter(@pools, uncut, @segments)
   proof links_dont_touch_occupants(old @segments, uncut)
   prove every other: Address {
     other == chunk or @occupant(other) == occupant_at(uncut, other)
   }
 
   spec cut = @segments
-  @gaps.add(edit @segments, Address.at(index, at + span), rest)
+  @pools.add(edit @segments, Address.at(index, at + span), rest)
   proof links_dont_touch_occupants(cut, @segments)
   chunk
 }
@@ -127,7 +127,7 @@ internal fn Region.can_place_instead_of(self, chunk: Address, size: Offset) -> B
   span = span_for(size)
   (end, before, after) = @surroundings(chunk)
   chunk.offset() - before + span <= end + after
-    or @gaps.find(@segments, span, :anywhere) is not none
+    or @pools.find(@segments, span, :anywhere) is not none
 }
 
 internal fn Region.can_resize(self, chunk: Address, size: Offset) -> Bool {
@@ -147,7 +147,7 @@ internal fn Region.resize(edit self, chunk: Address, size: Offset) {
   (index, at) = (chunk.index(), chunk.offset())
   (end, _, after) = @surroundings(chunk)
   is_listed = @home(chunk).state is :open
-  if is_listed { @gaps.remove(edit @segments, Address.at(index, end), after) }
+  if is_listed { @pools.remove(edit @segments, Address.at(index, end), after) }
   proof links_dont_touch_occupants(old @segments, @segments)
   proof links_dont_change_reach(old @segments, @segments, chunk)
   spec uncut = @segments
@@ -156,10 +156,10 @@ internal fn Region.resize(edit self, chunk: Address, size: Offset) {
   @used += @segments[index].occupied - was_occupied
   proof only_one_segment_differs(uncut, @segments, index)
   proof resizing_a_chunk(uncut, @segments, chunk, size)
-  proof pools.other_chunks_dont_matter(@gaps, uncut, @segments)
+  proof pools.other_chunks_dont_matter(@pools, uncut, @segments)
   spec cut = @segments
   if is_listed {
-    @gaps.add(edit @segments, Address.at(index, at + span_for(size)), rest)
+    @pools.add(edit @segments, Address.at(index, at + span_for(size)), rest)
   }
 
   proof links_dont_touch_occupants(cut, @segments)
@@ -177,16 +177,16 @@ internal fn Region.release(edit self, chunk: Address) {
 
   (end, before, after) = @surroundings(chunk)
   merged = Address.at(chunk.index(), chunk.offset() - before)
-  @gaps.remove(edit @segments, merged, before)
-  @gaps.remove(edit @segments, Address.at(chunk.index(), end), after)
+  @pools.remove(edit @segments, merged, before)
+  @pools.remove(edit @segments, Address.at(chunk.index(), end), after)
   proof links_dont_touch_occupants(old @segments, @segments)
   @merge(chunk, end, before, after)
   spec cleared = @segments
-  @gaps.add(edit @segments, merged, end + after - merged.offset())
+  @pools.add(edit @segments, merged, end + after - merged.offset())
   proof links_dont_touch_occupants(cleared, @segments)
 }
 
-// The same in a segment that isn't open, whose gaps aren't in the index.
+// The same in a segment that isn't open, whose gaps aren't in either pool.
 internal fn Region.release_unlisted(edit self, chunk: Address) {
   proved require @is_sound() and @occupant(chunk).exists() and not @occupant(chunk).is_counted()
   proved require @state(chunk.index()) is not :open
@@ -226,14 +226,14 @@ inline fn Region.merge(edit self, chunk: Address, end: Offset, before: Offset, a
   spec merged = Address.at(chunk.index(), chunk.offset() - before)
   spec next = Address.at(chunk.index(), end)
 
-  proved require @gaps.is_sound(@segments) and before <= chunk.offset()
+  proved require @pools.is_sound(@segments) and before <= chunk.offset()
   proved require @occupant(chunk).exists() and not @occupant(chunk).is_counted()
-  proved require end == chunk.offset() + @occupant(chunk).span() and not @gaps.has(chunk)
+  proved require end == chunk.offset() + @occupant(chunk).span() and not @pools.has(chunk)
   proved require before == 0
-    or (chunk_at(@segments, merged).is_gap_of(before) and not @gaps.has(merged))
-  proved require after == 0 or (chunk_at(@segments, next).is_gap_of(after) and not @gaps.has(next))
+    or (chunk_at(@segments, merged).is_gap_of(before) and not @pools.has(merged))
+  proved require after == 0 or (chunk_at(@segments, next).is_gap_of(after) and not @pools.has(next))
   claim never panics
-  claim identical(self, Region { ..old self, segments: @segments }) and @gaps.is_sound(@segments)
+  claim identical(self, Region { ..old self, segments: @segments }) and @pools.is_sound(@segments)
   claim address.have_same_states(old @segments, @segments)
   claim address.have_same_totals(old @segments, @segments)
   claim chunk_at(@segments, merged).is_gap_of(end + after - merged.offset())
@@ -253,7 +253,7 @@ inline fn Region.merge(edit self, chunk: Address, end: Offset, before: Offset, a
   @segments[index].clear(start, end + after - start)
   proof only_one_segment_differs(old @segments, @segments, index)
   proof merging_a_run(old @segments, @segments, merged, chunk, next, after)
-  proof pools.other_chunks_dont_matter(@gaps, old @segments, @segments)
+  proof pools.other_chunks_dont_matter(@pools, old @segments, @segments)
 }
 
 // Stops placing chunks in a segment, and returns the span of its longest gap.
@@ -269,15 +269,15 @@ internal fn Region.close(edit self, index: u32) -> ignorable Offset {
   end = @segments[index].bytes.size
   var longest: Offset = 0, at: Offset = 0
   while at < end {
-    invariant @gaps.is_sound(@segments) and gaps.differ_only_in_links(closed, @segments)
+    invariant @pools.is_sound(@segments) and gaps.differ_only_in_links(closed, @segments)
     invariant every gap: Address {
-      @gaps.has(gap) == ((old @gaps).has(gap) and not is_before(gap, index, at))
+      @pools.has(gap) == ((old @pools).has(gap) and not is_before(gap, index, at))
     }
 
     proof stepping_over_a_chunk(closed, @segments, index, at)
     span = @segments[index].span(at)
     if @segments[index].kind(at) is :gap {
-      @gaps.remove(edit @segments, Address.at(index, at), span)
+      @pools.remove(edit @segments, Address.at(index, at), span)
       longest = max(longest, span)
     }
 
@@ -299,15 +299,15 @@ internal fn Region.reopen(edit self, index: u32) {
   end = @segments[index].bytes.size
   var at: Offset = 0
   while at < end {
-    invariant @gaps.is_sound(@segments) and gaps.differ_only_in_links(opened, @segments)
+    invariant @pools.is_sound(@segments) and gaps.differ_only_in_links(opened, @segments)
     invariant every gap: Address {
-      @gaps.has(gap)
-        == ((old @gaps).has(gap) or (is_before(gap, index, at) and is_usable(opened, gap)))
+      @pools.has(gap)
+        == ((old @pools).has(gap) or (is_before(gap, index, at) and is_usable(opened, gap)))
     }
 
     proof stepping_over_a_chunk(opened, @segments, index, at)
     span = @segments[index].span(at)
-    if @segments[index].kind(at) is :gap { @gaps.add(edit @segments, Address.at(index, at), span) }
+    if @segments[index].kind(at) is :gap { @pools.add(edit @segments, Address.at(index, at), span) }
     at += span
   }
 
@@ -322,10 +322,10 @@ internal fn Region.start_draining(edit self, index: u32) {
   @set_state(index, :draining)
 }
 
-// The caller has to bring the index of gaps into line.
+// The caller has to bring the pools into line.
 fn Region.set_state(edit self, index: u32, state: State) {
   proved require @is_sound() and @state(index) is not :returned and state is not :returned
-  claim identical(self, Region { ..old self, segments: @segments }) and @gaps.is_sound(@segments)
+  claim identical(self, Region { ..old self, segments: @segments }) and @pools.is_sound(@segments)
   claim @segments.size == old @segments.size
     and @segments[index].pins == (old @segments)[index].pins
   claim every other: u32 {
@@ -336,7 +336,7 @@ fn Region.set_state(edit self, index: u32, state: State) {
   claim address.have_same_totals(old @segments, @segments)
 
   @segments[index].set_state(state)
-  proof pools.other_chunks_dont_matter(@gaps, old @segments, @segments)
+  proof pools.other_chunks_dont_matter(@pools, old @segments, @segments)
 }
 
 // The largest come first, so that a drain places them before small ones can break up their gaps.
@@ -477,7 +477,8 @@ internal fn Region.set_pinned(edit self, block: Address, is_pinned: Bool) {
   claim @differs_only_at(old self, block)
   claim @occupant(block) == (old self).occupant(block).with_pin(is_pinned)
 
-  // A segment's first pin or its last moves its gaps to the other pool.
+  // A segment's first pin or its last moves its gaps to the other pool. Closing it takes them out,
+  // and reopening it puts them back.
   index = block.index()
   changes_pool = @segments[index].pins == if is_pinned { 0 } else { 1 }
   if changes_pool { @close(index) }

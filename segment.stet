@@ -45,8 +45,9 @@ pub table Link | at: Int {
   high         | 32
 }
 
-// A closed segment takes no new chunks, and is waiting its turn to drain. None is left closed
-// between calls. A returned segment has no bytes. It only keeps a place in the region's list.
+// Only an open segment takes new chunks, and has its gaps in a pool. A segment is closed while it
+// waits for its drain to start, or while its gaps change pools, and never between calls. A returned
+// segment has no bytes. It only keeps a place in the region's list.
 pub type State = open | closed | draining | returned
 
 pub type Segment {

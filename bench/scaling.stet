@@ -1,5 +1,6 @@
-// Checks that `shrink_to` costs about as much as a visit to each block, for test/scaling.sh. It's
-// timed against `progress`, which makes such a visit, so the machine's speed doesn't matter.
+// Checks that `shrink_to` gives back enough of a large heap, and costs about as much as a visit to
+// each block, for test/scaling.sh. It's timed against `progress`, which makes such a visit, so the
+// machine's speed doesn't matter.
 import random
 import /tests/scenes { Fill, Freeing, Layout, Scene, filled_in_turn }
 
@@ -49,9 +50,10 @@ fn scene_of(shape: Shape) -> Scene {
   s
 }
 
-// Times a shrink, and the report that follows it. The machine may be busy, so this takes the best
-// of its runs.
-fn is_cheap<E>(
+// Whether a shrink leaves the right number of segments open, and is quick enough beside the report
+// that follows it. The wrong number panics. The machine may be busy, so the best times are
+// compared.
+fn shrinks_well<E>(
   name: Str,
   target: Size,
   make_scene: fn() -> Scene fails E,
@@ -75,8 +77,8 @@ fn is_cheap<E>(
   shrink <= report * max_ratio
 }
 
-fn shape_is_cheap(shape: Shape) -> Bool {
-  is_cheap(shape.name, 0, () => scene_of(shape), open => open <= segment_count / 2)
+fn shape_shrinks_well(shape: Shape) -> Bool {
+  shrinks_well(shape.name, 0, () => scene_of(shape), open => open <= segment_count / 2)
 }
 
 // These spans, and then a gap up to the segment's end.
@@ -90,8 +92,8 @@ fn comb(count: Int, span: Int, pitch: Int) -> List<Int> {
 }
 
 // Each comb has space for one of the large blocks, and the last segment's block fits in none.
-fn wide_combs_are_cheap(target: Size) -> Bool {
-  is_cheap(
+fn wide_combs_shrink_well(target: Size) -> Bool {
+  shrinks_well(
     "wide combs, to {target / mib} MiB",
     target,
     () => tiled(1121, :oldest_first, n => padded_to(4 * mib, match n {
@@ -106,7 +108,7 @@ fn wide_combs_are_cheap(target: Size) -> Bool {
 
 // Draws combs that each have one long gap, sparser segments whose large blocks need most of those
 // gaps, and a few whose block fits nowhere.
-fn drawn_combs_are_cheap(seed: Int) -> Bool {
+fn drawn_combs_shrink_well(seed: Int) -> Bool {
   var rng = random.new(seed)
   size = 2 * mib
   pitch = 4096 + 512 * rng.below(4)
@@ -118,7 +120,7 @@ fn drawn_combs_are_cheap(seed: Int) -> Bool {
     + List.filled(combs * (80 + rng.below(21)) / 100 / large.size, large)
     + List.filled(1 + rng.below(3), [occupied - 16].list())
   freeing = Freeing.all[rng.below(2)]
-  is_cheap(
+  shrinks_well(
     "drawn combs {seed}",
     size * rng.below(20),
     () => tiled(tilings.size, freeing, n => padded_to(size, tilings[n])),
@@ -131,9 +133,9 @@ fn drawn_combs_are_cheap(seed: Int) -> Bool {
 type Blocks = (Size, F64)
 
 // These meet their target, which is a number of segments, only if the sparsest stay open.
-fn two_sizes_are_cheap(segments: Size, small: Blocks, large: Blocks, target: Size) -> Bool {
+fn two_sizes_shrink_well(segments: Size, small: Blocks, large: Blocks, target: Size) -> Bool {
   [[small, large], [large, small]].all(
-    order => is_cheap(
+    order => shrinks_well(
       "{order[0].0} bytes and then {order[1].0}",
       target * mib,
       () => {
@@ -148,14 +150,14 @@ fn two_sizes_are_cheap(segments: Size, small: Blocks, large: Blocks, target: Siz
 }
 
 fn main() -> u8 {
-  var verdicts = Shape.all.map(shape => shape_is_cheap(shape))
-  for target in [0, 36 * mib] { verdicts.push(wide_combs_are_cheap(target)) }
-  for seed in 0..12 { verdicts.push(drawn_combs_are_cheap(seed)) }
+  var verdicts = Shape.all.map(shape => shape_shrinks_well(shape))
+  for target in [0, 36 * mib] { verdicts.push(wide_combs_shrink_well(target)) }
+  for seed in 0..12 { verdicts.push(drawn_combs_shrink_well(seed)) }
   verdicts.extend([
-    two_sizes_are_cheap(512, (16, 0.05), (4096, 0.01), 64),
-    two_sizes_are_cheap(64, (48, 0.08), (4096, 0.02), 12),
-    two_sizes_are_cheap(64, (200, 0.15), (4096, 0.1), 24),
-    two_sizes_are_cheap(64, (200, 0.25), (2048, 0.15), 36),
+    two_sizes_shrink_well(512, (16, 0.05), (4096, 0.01), 64),
+    two_sizes_shrink_well(64, (48, 0.08), (4096, 0.02), 12),
+    two_sizes_shrink_well(64, (200, 0.15), (4096, 0.1), 24),
+    two_sizes_shrink_well(64, (200, 0.25), (2048, 0.15), 36),
   ])
 
   if verdicts.has(false) { 1 } else { 0 }

@@ -30,9 +30,9 @@ pub spec fn Region.reach(self, address: Address) -> Int {
 
 pub spec fn Region.is_sound(self) -> Bool {
   opaque
-  @gaps.is_sound(@segments)
+  @pools.is_sound(@segments)
     and (every gap: Address {
-      @gaps.has(gap) == (is_usable(@segments, gap) and @state(gap.index()) is :open)
+      @pools.has(gap) == (is_usable(@segments, gap) and @state(gap.index()) is :open)
     })
     and @held == address.held_by(@segments)
     and @used == address.used_in(@segments)
@@ -331,7 +331,7 @@ proof fn edit_stays_in_occupant(before: Region, after: Region, chunk: Address) {
   claim after.occupant(chunk) == after.segments[index].chunk(at)
 
   only_one_segment_differs(before.segments, after.segments, index)
-  pools.other_chunks_dont_matter(before.gaps, before.segments, after.segments)
+  pools.other_chunks_dont_matter(before.pools, before.segments, after.segments)
 }
 
 pub spec fn Region.differs_only_in_contents(self, before: Region, block: Address) -> Bool {
