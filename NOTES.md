@@ -1,7 +1,7 @@
 # Notes
 
 ## Rules that must always hold
-1. My block stays where it is until I ask to move it or free it, even when it's resized. Its bytes change only when I write to them or trim them off.
+1. My block stays where it is until I ask to move it or free it, even when it's resized. Its bytes change only when I write to them or trim them off, and trimming always succeeds.
 2. Neither a new block nor a replacement lands in a draining segment.
 3. A segment starts draining only once every block in it has space reserved elsewhere, so a move that I was advised to make never fails, however long I wait. No space stays reserved for a block that needn't move.
 4. A segment goes back to the host only when it holds no live bytes.
