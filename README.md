@@ -1,7 +1,17 @@
 # ebbheap
-A heap that can give memory back, for a plug-in whose host wants some returned. The host lends it segments of one size. Told to shrink, the heap picks sparse segments, reserves space elsewhere for their blocks and stops allocating in them. Owners move their own blocks when it suits them, and each segment that empties can go back to the host.
+ebbheap is a memory allocator for Stet that can give memory back. It's meant for a plug-in that borrows its memory from a host program, and is sometimes asked to return some of it.
 
-Add it with `stet add PATH/TO/THIS/FOLDER local/ebbheap`.
+That's hard for an ordinary heap, because a few blocks are left in each piece of memory, and only the plug-in knows where it keeps its references to them. So this heap chooses the pieces to empty, finds space elsewhere for their blocks, and tells you which blocks are worth moving. You move each one when it suits you, and no block ever moves unless you ask.
+
+## How it works
+The host lends the heap its memory in **segments**, which are lists of bytes that all have the same size. The heap cuts them into **blocks**. You reach a block through its **handle**, and give it a **label**, so that a report can say whose it is. A run of free space in a segment is a **gap**, and a block has to fit in a single gap.
+
+A segment starts out **open**, which means that new blocks can go in it. To **drain** a segment is to empty it, so that it can go back to the host. The heap first **reserves** space in the open segments for each block that's in it. The segment is then **draining**, and takes no new blocks. Its remaining blocks are said to *hold it open*, since they keep it from going back. Once they've all been moved or freed, it's **emptied**.
+
+Moving a block gives you a **replacement**, which has the same bytes and a new handle. The old handle is then **stale**, as a freed block's is, and the heap refuses it.
+
+## Giving memory back
+Add the package to your program with `stet add PATH/TO/THIS/FOLDER local/ebbheap`. Giving memory back then takes three steps, which are numbered in this program. To try it, save it as src/main.stet and use `stet run`.
 
 ```stet
 import local/ebbheap { EbbHeap }
@@ -18,44 +28,50 @@ fn main() {
   heap.free(filler)
   heap.write(blocks[0], 0, "hello")
 
+  // 1. Ask the heap to shrink to one segment. It starts to drain the one that holds less.
   if heap.shrink_to(4096) is :over_by(bytes) { Console.print("{bytes} bytes can't be spared") }
+
+  // 2. Go through your own handles, and move the blocks that the heap advises you to.
   for edit block in blocks {
     if heap.should_move(block) { block = heap.relocate(block) }
   }
 
+  // 3. Take the emptied segments, whose memory can now go back to the host.
   for returned in heap.take_emptied() { Console.print("{returned.memory.size} bytes returned") }
   Console.print(heap.bytes(blocks[0]).utf8_lossy())
 }
 ```
 This prints `4096 bytes returned` and `hello`. In demo/main.stet, a busy owner holds a segment open for a while. Build and run it with `stet build demo/main.stet -o tmp/demo && tmp/demo`.
 
+## The calls
 | Call | What it does |
 |-|-|
 | `EbbHeap.new(segment_size, id)` | Makes a heap with no segments. Its id is a `u16`, from 0 to 65,535, and is 0 if you leave it out. |
-| `add_segment(memory)` | Lends the heap a segment, at any time. |
+| `add_segment(memory)` | Lends the heap a segment, at any time. Memory of the wrong size panics. |
 | `label(name)` | Returns the label for an owner or a kind of block. |
 | `allocate(size, label, placement)` | Makes a block, or fails with `:no_room` or `:too_large`. If you leave `placement` out and pin nothing, it gets the shortest gap that fits. |
 | `free(block)` | Frees a block. |
-| `resize(block, size)` | Changes its size where it is, or fails with `:no_room` or `:too_large`. See below. |
+| `resize(block, size)` | Changes a block's size where it is, or fails with `:no_room` or `:too_large`. See [Resizing](#resizing). |
 | `bytes(block)` | Returns its bytes, to read. |
 | `write(block, at, contents)` | Overwrites its bytes from offset `at` on. If they don't all lie within the block, it fails with `OutsideBlock`. |
 | `has(block)` | Says whether a handle is still good. Calls that need a good one fail with `StaleBlock`. |
-| `pin(block)`, `unpin(block)`, `is_pinned(block)`, `pinned_segments()` | Deal with blocks that can't move. See below. |
-| `shrink_to(bytes)` | Starts draining segments, and returns `:on_target` or `:over_by(bytes)`. See below. |
+| `pin(block)`, `unpin(block)`, `is_pinned(block)`, `pinned_segments()` | Deal with blocks that can't move. See [Pinned blocks](#pinned-blocks). |
+| `shrink_to(bytes)` | Starts draining segments until the open ones come to at most this size, and returns `:on_target`. If it falls short, it drains what it can and returns `:over_by(bytes)`. See [Which segments drain](#which-segments-drain). |
 | `should_move(block)` | Says, in constant time, whether a block is holding a draining segment open. |
 | `relocate(block)` | Copies such a block to its reserved space and returns the replacement. The old handle goes stale. |
 | `progress()` | Lists the emptied segments, and the labels of the blocks that hold the others open. |
-| `take_emptied()` | Takes the emptied segments out, with their memory. See below for how not to copy it. |
+| `take_emptied()` | Takes the emptied segments out, with their memory. [Passing a segment on](#passing-a-segment-on) shows how not to copy it. |
 | `drain(id)`, `cancel_drain(id)` | Start and stop the drain of a segment that you choose. `drain` fails with `:no_room`, `:pinned` or `:unknown_segment`. |
 | `segments()`, `is_draining(id)`, `held_bytes()`, `used_bytes()`, `used_bytes_in(id)` | Say what the heap holds. All but `segments` take constant time. |
 | `segment_of(block)`, `block.offset()` | Say where a block is. |
 
-A segment's size is a multiple of 16, from 32 bytes to just under 4 GiB. A block takes a 16-byte header and its size rounded up to 16, or 32 bytes at least, so `max_block_size()` is a segment less 16. Outside the segments, the heap keeps its labels, two 12 KB indexes, and for each segment a small record and a bitmap of 1/128 its size. Neither new blocks nor returned segments are wiped. A handle takes 24 bytes, though an optimized build may pack it into fewer.
+## Limits
+A segment's size is a multiple of 16, from 32 bytes to just under 4 GiB. A block takes a 16-byte header and its size rounded up to 16, or 32 bytes at least, so `max_block_size()` is a segment less 16. Outside the segments, the heap keeps its labels, two 12 KB indexes of gaps, and for each segment a small record and a bitmap of 1/128 its size. Neither new blocks nor returned segments are wiped. A handle takes 24 bytes, though an optimized build may pack it into fewer.
 
 If you keep several heaps, give each its own id. A heap treats a handle from one with another id as stale, and its segment id as a returned segment's, and `allocate` panics on its label. **Heaps with the same id aren't told apart,** so one may take the other's handle, label or segment id for its own. That includes any two that were made without an id.
 
 ## Which segments drain
-`shrink_to` drains the sparsest unpinned segments first. **If that falls short, it works out what would go if those with the most gaps drained first, and does that instead if it's more.** The segments that then stay have their free space in few pieces, which large blocks can use. Either way it drains no more than the target needs, and falls short only if `drain` would refuse every segment that's left.
+`shrink_to` drains the sparsest segments first, which are those whose blocks take up the fewest bytes. Of two equals it takes the older, and it passes over any segment that holds a [pinned block](#pinned-blocks). **If that falls short, it works out what would go if those with the most gaps drained first, and does that instead if it's more.** The segments that then stay have their free space in few pieces, which large blocks can use. Either way it drains no more than the target needs, and falls short only if `drain` would refuse every segment that's left.
 
 That isn't the best packing:
 - Only those two orders are tried, so draining by hand may still give back more.
@@ -136,7 +152,7 @@ fn main() {
 This prints `4096 bytes passed on`.
 
 ## What's proved, and what isn't
-These are proved down to the segments' bytes, for any order of calls, and whatever owners write in their blocks:
+Stet's compiler proves the rules in this list. They hold down to the segments' bytes, for any order of calls, and whatever is written in the blocks.
 - **A block stays put.** It keeps its place in its segment, its label and its bytes until its owner frees it, relocates it, resizes it or writes to it.
 - **A write changes just the bytes that it covers.** `bytes` then reads what was written, and the rest of the block and every other block are as they were. `write` fails just when the handle is stale or the bytes don't lie within the block. It always ends, and never panics.
 - **A resize moves no block, and changes no byte that's kept.** The block then has the size that was asked for, with its handle, place, label and pin, and every other block is as it was. Asking for the size that it has changes nothing.
@@ -160,13 +176,13 @@ The claims are in ebbheap.stet and proved.stet, in words that meaning.stet defin
 
 **Where the proofs stop.** Except for `has`, `write`, `should_move`, `is_pinned` and `relocate`, they cover the calls that return, and don't rule out a panic or an endless loop. They don't say that free space is ever found, so a heap that refused every new block or drain would meet them. Nor do they cover a block's address: they don't say that `block.offset()` is right, or that a segment stays in the very memory that was lent.
 
-**Checked on every call,** with a panic: lent memory has the right size, and a label has this heap's id and is in range. The proofs rely on a few checks too: that a gap that's found is long enough, that one that leaves the index is where the index's order says, that a segment is in the right state to be closed, drained or reopened, that one that's returned is a single gap, and that a resize gets the reserved space that it has just found.
+**Some rules are checked on every call,** which panics if one is broken. Lent memory has to be the right size, and a label has to have this heap's id and be in range. The proofs rely on a few checks too: that a gap that's found is long enough, that one that leaves an index is where that index's order says, that a segment is in the right state to be closed, drained or reopened, that one that's returned is a single gap, and that a resize gets the reserved space that it has just found.
 
-**Only tested:**
+**The remaining rules are only tested.** The *model* below is a test that runs the heap beside a plain record of what it has promised, and a *drawn* heap is one that's built at random. To check everything, run `stet prove --thorough` and then `stet test --thorough --scripts`, which needs about 4.5 GiB.
 
 | Rule | Test |
 |-|-|
-| The other calls end without a panic. A block gets the gap that its placement calls for, and is refused only if there's none. Free neighbors merge into one gap. A block's bytes start at `block.offset()`. A report names no label that has no block there, and `pinned_segments` leaves out unpinned blocks. Only `take_emptied` lets a segment go. Counts of blocks and bytes, the order of lists, a label's name and `shrink_to`'s result are right. | A model (ebbheap.tests), and a plain list of gaps (gaps.tests) |
+| The other calls end without a panic. A block gets the gap that its placement calls for, and is refused only if there's none. Free neighbors merge into one gap. A block's bytes start at `block.offset()`. A report names no label that has no block there, and `pinned_segments` leaves out unpinned blocks. Only `take_emptied` lets a segment go. Counts of blocks and bytes, the order of lists, a label's name and `shrink_to`'s result are right. | The model (ebbheap.tests), and a plain list of gaps (gaps.tests) |
 | A replacement gets the shortest gap that fits, in a pinned segment or not. | Drawn heaps (tests/placing.tests and tests/pinning.tests) |
 | A block that should move, and could grow where it is, is refused only if no open segment has space for its new size, counting what's reserved for it. What a trim gives up is free at once. | The model, and drawn heaps (tests/resizing.tests) |
 | The sparsest unpinned segments are tried first, the older of two equals, and no more drain than the target needs. | An exact answer for blocks of one size (tests/shrinking.tests). With mixed sizes, the model lets a segment be passed over if its blocks might not have fitted. |
@@ -182,12 +198,12 @@ The claims are in ebbheap.stet and proved.stet, in words that meaning.stet defin
 | A program that has claims, or must only panic explicitly, can write, resize, pin and unpin as often as it likes with no proof step for the heap's sake. No call lends part of the heap to edit, which the compiler checks. | Programs that import the package (test/writer.sh and test/importer.sh) |
 
 ## Speed
-The work in `allocate`, `resize`, `free`, `pin` and `unpin` doesn't grow with the number of blocks or segments, except that a call that gives a segment its first pin, or takes its last, visits that segment's blocks and the space that's reserved in it. So pinning and unpinning a segment's only pinned block pays for that each time.
+**Calls on one block stay quick in a large heap.** The work in `allocate`, `resize`, `free`, `pin` and `unpin` doesn't grow with the number of blocks or segments. The exception is a call that gives a segment its first pin, or takes its last, which visits that segment's blocks and the space that's reserved in it. So pinning and unpinning a segment's only pinned block pays for that each time.
 
-`shrink_to`, `drain`, `cancel_drain`, `progress` and `pinned_segments` visit the blocks of the segments concerned, and use scratch lists for one segment's blocks at a time. `shrink_to`, `progress`, `pinned_segments` and `take_emptied` also sort a list of all the segments.
+**Write a run of bytes in one call where you can,** since each `write` checks its handle. `contents` can't borrow from the same heap, so pass `copy heap.bytes(other)`, or go through an array to take no memory from the system.
 
-Each `write` checks its handle, so write a run of bytes in one call where you can. `contents` can't borrow from the same heap, so pass `copy heap.bytes(other)`, or go through an array to take no memory from the system.
+**Calls on whole segments cost more.** `shrink_to`, `drain`, `cancel_drain`, `progress` and `pinned_segments` visit the blocks of the segments concerned, and take scratch memory from the system to list one segment's blocks at a time. `shrink_to`, `progress`, `pinned_segments` and `take_emptied` also sort a list of all the segments.
 
-Space that's reserved in a segment has to be found again if that one drains too. `shrink_to` avoids that where it can, by closing all the segments that it needs before it reserves anything. So ask for a target in one call, and not a segment at a time. It opens one of them again for a block that fits nowhere else, and closes those again if finding the same space over and over comes to three searches for each block. If it falls short, it tries the remaining segments one by one, and again for as long as any of them drains. It then visits the blocks twice to judge the other order, with a scratch count of the gaps of each length. A shrink that changes its order takes about three times as long as one that doesn't.
+**Ask for a target in one call, and not a segment at a time.** Space that's reserved in a segment has to be found again if that one drains too, and a single `shrink_to` avoids most of that. A shrink is slower if the sparsest segments fall short, since it then judges the other order too, with a scratch count of the gaps of each length. One that changes its order takes about three times as long as one that doesn't.
 
 `stet build bench/main.stet -o tmp/bench && tmp/bench 1024 1048576 256` fills 1 GiB with 7 million blocks, frees nine in ten at random and shrinks the heap. On a small virtual machine, `shrink_to` took 0.5 s, the moves took 0.2 s, and 916 of the 1,024 segments were returned. A free and an allocation took about 70 ns together in a 1 MiB heap, and 640 ns at random places in the 1 GiB one.
