@@ -21,11 +21,7 @@ internal fn start_drains(edit region: Region, batch: [u32]) -> Size {
   claim are_sound(region) and have_same_blocks(old region, region)
   claim has_taken_turns(old region, region, batch, batch.size, result)
 
-  for place, index in batch {
-    invariant has_closed_all(old region, region, batch[..place])
-
-    close(edit region, index)
-  }
+  for index in batch { close(edit region, index) }
 
   var none_to_reopen = Shortlist.new([]), started: Size = 0
   for place, index in batch {
