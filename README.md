@@ -6,7 +6,7 @@ That's hard for an ordinary heap, because a few blocks are left in each piece of
 ## How it works
 The host lends the heap its memory in **segments**, which are lists of bytes that all have the same size. The heap cuts them into **blocks**. You reach a block through its **handle**, and give it a **label**, so that a report can say whose it is. A run of free space in a segment is a **gap**, and a block has to fit in a single gap.
 
-A segment starts out **open**, which means that new blocks can go in it. To **drain** a segment is to empty it, so that it can go back to the host. The heap first **reserves** space in the open segments for each block that's in it. The segment is then **draining**, and takes no new blocks. Its remaining blocks are said to *hold it open*, since they keep it from going back. Once they've all been moved or freed, it's **emptied**.
+A segment starts out **open**, which means that new blocks can go in it. To **drain** a segment is to empty it, so that it can go back to the host. The heap first **reserves** space in the open segments for each block that's in it. The segment is then **draining**, and takes no new blocks. It no longer counts as an open segment, but the reports say that its remaining blocks *hold it open*, since they keep it from going back. Once they've all been moved or freed, it's **emptied**.
 
 Moving a block gives you a **replacement**, which has the same bytes and a new handle. The old handle is then **stale**, as a freed block's is, and the heap refuses it.
 
